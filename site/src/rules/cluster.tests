@@ -1,0 +1,40 @@
+import ./samples { cluster_in, hosts, put }
+
+test "a machine can be filled exactly, and no further" {
+  var cluster = cluster_in([:a])
+  put(edit cluster, "base", 5, 20, host: 0)
+  expect put(edit cluster, "wide", 4, 1, host: 0) fails Refused {}
+  expect put(edit cluster, "deep", 1, 13, host: 0) fails Refused {}
+  put(edit cluster, "exact", 3, 12, host: 0)
+  expect cluster.free(0) == Resources { cpu: 0, memory: 0 }
+}
+
+test "copies that stay apart can't share a zone, but one can move within its own" {
+  var cluster = cluster_in([:a, :a, :b])
+  put(edit cluster, "db-1", 1, 1, host: 0, stays_apart: true)
+  put(edit cluster, "db-2", 1, 1, host: 2, stays_apart: true)
+  expect cluster.place("db-2", 1) fails Refused {}
+  cluster.place("db-1", 1)
+  expect hosts(cluster) == [1, 2]
+}
+
+test "a zone that fails loses its copies, and takes none until it's restored" {
+  var cluster = cluster_in([:a, :b])
+  put(edit cluster, "web-1", 1, 1, host: 0)
+  put(edit cluster, "web-2", 1, 1, host: 1)
+  cluster.fail_zone(:a)
+  expect hosts(cluster) == [none, 1]
+  expect cluster.place("web-1", 0) fails Refused {}
+  cluster.restore_zone(:a)
+  cluster.place("web-1", 0)
+}
+
+test "a machine that's draining keeps its copies, and takes no more" {
+  var cluster = cluster_in([:a])
+  put(edit cluster, "web-1", 1, 1, host: 0)
+  cluster.drain(0)
+  expect put(edit cluster, "web-2", 1, 1, host: 0) fails Refused {}
+  cluster.reopen(0)
+  cluster.place("web-2", 0)
+  expect hosts(cluster) == [0, 0]
+}

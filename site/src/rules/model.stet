@@ -1,0 +1,68 @@
+// The things that a cluster is made of. Processor is counted in cores, and memory in GiB.
+
+pub type Amount = Int where it >= 1
+
+pub data Resources { cpu: Int, memory: Int }
+
+pub fn Resources.plus(self, other: Resources) -> Resources {
+  Resources { cpu: @cpu + other.cpu, memory: @memory + other.memory }
+}
+
+pub fn Resources.minus(self, other: Resources) -> Resources {
+  Resources { cpu: @cpu - other.cpu, memory: @memory - other.memory }
+}
+
+pub fn Resources.fits_in(self, room: Resources) -> Bool {
+  @cpu <= room.cpu and @memory <= room.memory
+}
+
+pub table Zone | label: Str {
+  a            | "Zone A"
+  b            | "Zone B"
+  c            | "Zone C"
+}
+
+pub table Priority | label: Str | rank: Int {
+  batch            | "Batch"    | 1
+  standard         | "Standard" | 2
+  urgent           | "Urgent"   | 3
+}
+
+pub data Machine { name: Text, zone: Zone, cpu: Amount, memory: Amount }
+
+pub fn Machine.capacity(self) -> Resources { Resources { cpu: @cpu, memory: @memory } }
+
+// `cpu` and `memory` are what each copy needs.
+pub data Workload {
+  name: Text,
+  cpu: Amount,
+  memory: Amount,
+  priority: Priority = :standard,
+  stays_apart: Bool = false,
+}
+
+pub fn Workload.needs(self) -> Resources { Resources { cpu: @cpu, memory: @memory } }
+
+// One copy of a workload. `host` is the position of its machine, and is none while it waits.
+// `leaked` is the memory that it has reserved beyond what its workload asked for.
+pub data Replica { key name: Text, workload: Workload, host: Int? = none, leaked: Size = 0 }
+
+pub fn Replica.needs(self) -> Resources {
+  Resources { cpu: @workload.cpu, memory: @workload.memory + @leaked }
+}
+
+pub fn Replica.is_running(self) -> Bool { @host is not none }
+
+pub fn Replica.stopped(self) -> Replica { Replica { ..self, host: none, leaked: 0 } }
+
+pub fn Replica.outranks(self, other: Replica) -> Bool {
+  @workload.priority.rank > other.workload.priority.rank
+}
+
+pub fn Replica.is_sibling_of(self, other: Replica) -> Bool {
+  @name != other.name and @workload.name == other.workload.name
+}
+
+pub fn Replica.must_avoid(self, other: Replica) -> Bool {
+  (@workload.stays_apart or other.workload.stays_apart) and @is_sibling_of(other)
+}
