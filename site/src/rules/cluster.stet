@@ -32,6 +32,19 @@ pub type Cluster {
       }
     }
   }
+  // Nobody loses a machine for nothing. Short of a crash, an outage or a deletion, a copy that
+  // stops has made way for one of strictly higher priority, which now runs on that machine.
+  claim every method except [stop, fail_zone, remove] {
+    every name, was in old @replicas {
+      if was.host is not none and @replicas.get(name)?.host is none {
+        any winner, now in @replicas {
+          now.host == was.host
+            and now.workload.priority.rank > was.workload.priority.rank
+            and (old @replicas).get(winner) != now
+        }
+      }
+    }
+  }
   claim every name, replica in @replicas { replica.name == name }
 
 spec fn cpu_on(replicas: Map<Text, Replica>, host: Int) -> Int {
@@ -50,6 +63,18 @@ spec fn changes_only(was: Cluster, now: Cluster, name: Str) -> Bool {
     and every other: Text {
       other == name or now.replicas.get(other) == was.replicas.get(other)
     }
+}
+
+// Apart from the named copy, each is either untouched, or has strictly lower priority and was sent
+// from that copy's machine to wait.
+spec fn evicts_only_lesser(before: Cluster, after: Cluster, name: Str, host: Int) -> Bool {
+  every other, was in before.replicas {
+    if other != name and after.replicas.get(other) != was {
+      was.host == host
+        and was.workload.priority.rank < before.replicas[name].workload.priority.rank
+        and after.replicas.get(other) == was.stopped()
+    }
+  }
 }
 
 pub fn Cluster.new(take machines: List<Machine>) -> Cluster { Cluster { machines } }
@@ -113,12 +138,68 @@ pub fn Cluster.place(edit self, name: Str, host: Int) {
 }
 
 // Sends a copy back to wait. It gives up all that it had reserved, including any leak.
-fn Cluster.stop(edit self, name: Str) {
+pub fn Cluster.stop(edit self, name: Str) {
   require @replicas.has(name)
   claim @replicas.get(name) == (old @replicas[name]).stopped()
   claim changes_only(old self, self, name)
 
   @replicas[name] = @replicas[name].stopped()
+}
+
+// What the cluster would be if `victims` made way for a copy on a machine. It's only a trial, which
+// the caller throws away unless the copy then fits.
+fn Cluster.without(self, victims: [Text], evictor: Replica, host: Int) -> Cluster {
+  claim if succeeds { identical(result.machines, @machines) }
+  claim if succeeds {
+    every name, was in @replicas {
+      result.replicas.get(name) == was
+        or (was.host == host
+          and evictor.outranks(was)
+          and result.replicas.get(name) == was.stopped())
+    }
+  }
+
+  var trial = copy self
+  for victim_name in victims {
+    victim = trial.replicas.get(victim_name) else fail Refused {}
+    if victim.host != host or not evictor.outranks(victim) { fail Refused {} }
+    trial.stop(victim_name)
+  }
+
+  trial
+}
+
+// Places a copy by evicting others, or else changes nothing.
+pub fn Cluster.preempt(edit self, name: Str, host: Int, victims: [Text]) {
+  require @replicas.has(name) and 0 <= host < @machines.size
+  claim if fails { identical(self, old self) } else { @replicas[name].host == host }
+  claim evicts_only_lesser(old self, self, name, host)
+
+  var trial = @without(victims, @replicas[name], host)
+  trial.place(name, host)
+  self = trial
+}
+
+// Reserves one more GiB for a running copy, evicting `victims` for it, or else changes nothing.
+pub fn Cluster.grow(edit self, name: Str, host: Int, victims: [Text]) {
+  require @replicas.has(name) and @replicas[name].host == host
+  claim if fails { identical(self, old self) }
+  claim if succeeds {
+    @replicas[name].host == host and @replicas[name].leaked == old @replicas[name].leaked + 1
+  }
+
+  claim evicts_only_lesser(old self, self, name, host)
+
+  var trial = @without(victims, @replicas[name], host)
+  trial.add_memory(name, host)
+  self = trial
+}
+
+fn Cluster.add_memory(edit self, name: Str, host: Int) {
+  require @replicas.has(name) and @replicas[name].host == host
+
+  if @free(host).memory < 1 { fail Refused {} }
+  @replicas[name].leaked += 1
 }
 
 pub fn Cluster.fail_zone(edit self, zone: Zone) {

@@ -38,3 +38,33 @@ test "a machine that's draining keeps its copies, and takes no more" {
   cluster.place("web-2", 0)
   expect hosts(cluster) == [0, 0]
 }
+
+fn full_machine() -> Cluster {
+  var cluster = cluster_in([:a])
+  put(edit cluster, "crawler", 2, 8, host: 0, priority: :batch)
+  put(edit cluster, "web", 6, 24, host: 0)
+  cluster
+}
+
+test "a copy evicts lesser work, but not its equal" {
+  var cluster = full_machine()
+  put(edit cluster, "api", 2, 8)
+  expect cluster.preempt("api", 0, ["web"]) fails Refused {}
+  cluster.preempt("api", 0, ["crawler"])
+  expect hosts(cluster) == [none, 0, 0]
+}
+
+test "nothing is evicted for a copy that still wouldn't fit" {
+  var cluster = full_machine()
+  put(edit cluster, "api", 3, 8)
+  expect cluster.preempt("api", 0, ["crawler"]) fails Refused {}
+  expect hosts(cluster) == [0, 0, none]
+}
+
+test "on a full machine, a copy only grows by evicting lesser work" {
+  var cluster = full_machine()
+  expect cluster.grow("web", 0, []) fails Refused {}
+  expect cluster.grow("crawler", 0, ["web"]) fails Refused {}
+  cluster.grow("web", 0, ["crawler"])
+  expect cluster.reserved(0) == Resources { cpu: 6, memory: 25 }
+}
