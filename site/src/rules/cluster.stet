@@ -47,13 +47,29 @@ pub type Cluster {
   }
   claim every name, replica in @replicas { replica.name == name }
 
-spec fn cpu_on(replicas: Map<Text, Replica>, host: Int) -> Int {
+pub spec fn cpu_on(replicas: Map<Text, Replica>, host: Int) -> Int {
   replicas.values().sum(replica => if replica.host == host { replica.workload.cpu } else { 0 })
 }
 
-spec fn memory_on(replicas: Map<Text, Replica>, host: Int) -> Int {
+pub spec fn memory_on(replicas: Map<Text, Replica>, host: Int) -> Int {
   replicas.values()
     .sum(replica => if replica.host == host { replica.workload.memory + replica.leaked } else { 0 })
+}
+
+// Whether a copy may go to a machine as things stand.
+pub spec fn can_go(cluster: Cluster, replica: Replica, host: Int) -> Bool {
+  machine = cluster.machines[host]
+  replica.host != host
+    and not cluster.failed_zones.has(machine.zone)
+    and not cluster.draining.has(host)
+    and cpu_on(cluster.replicas, host) + replica.workload.cpu <= machine.cpu
+    and memory_on(cluster.replicas, host) + replica.workload.memory + replica.leaked
+      <= machine.memory
+    and every _, other in cluster.replicas {
+      if replica.must_avoid(other) and other.host is some(there) {
+        cluster.machines[there].zone != machine.zone
+      }
+    }
 }
 
 spec fn changes_only(was: Cluster, now: Cluster, name: Str) -> Bool {
@@ -79,6 +95,8 @@ spec fn evicts_only_lesser(before: Cluster, after: Cluster, name: Str, host: Int
 
 pub fn Cluster.new(take machines: List<Machine>) -> Cluster { Cluster { machines } }
 
+pub fn Cluster.hosts(self) -> List<Int> { List.filled_by(@machines.size, host => host) }
+
 pub fn Cluster.reserved(self, host: Int) -> Resources {
   claim result.cpu == cpu_on(@replicas, host) and result.memory == memory_on(@replicas, host)
 
@@ -92,6 +110,10 @@ pub fn Cluster.reserved(self, host: Int) -> Resources {
 
 pub fn Cluster.free(self, host: Int) -> Resources {
   @machines[host].capacity().minus(@reserved(host))
+}
+
+pub fn Cluster.residents(self, host: Int) -> List<Replica> {
+  @replicas.filter_map((_, replica) => if replica.host == host { replica } else { none })
 }
 
 pub fn Cluster.is_down(self, host: Int) -> Bool { @failed_zones.has(@machines[host].zone) }
@@ -109,6 +131,9 @@ pub fn Cluster.allows(self, replica: Replica, host: Int) -> Bool {
 }
 
 pub fn Cluster.accepts(self, replica: Replica, host: Int) -> Bool {
+  require 0 <= host < @machines.size
+  claim result == can_go(self, replica, host)
+
   replica.host != host and @allows(replica, host) and replica.needs().fits_in(@free(host))
 }
 
@@ -124,7 +149,7 @@ pub fn Cluster.remove(edit self, name: Str) { @replicas.swap_remove(name) }
 // Starts a waiting copy on a machine, or moves a running one there.
 pub fn Cluster.place(edit self, name: Str, host: Int) {
   require @replicas.has(name) and 0 <= host < @machines.size
-  claim succeeds == old @accepts(@replicas[name], host)
+  claim succeeds == can_go(old self, old @replicas[name], host)
   claim if fails {
     identical(self, old self)
   } else {
