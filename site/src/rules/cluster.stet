@@ -121,6 +121,8 @@ pub fn Cluster.is_down(self, host: Int) -> Bool { @failed_zones.has(@machines[ho
 // Whether a machine takes new work.
 pub fn Cluster.is_open(self, host: Int) -> Bool { not @is_down(host) and not @draining.has(host) }
 
+pub fn Cluster.open_hosts(self) -> List<Int> { @hosts().filter(host => @is_open(host)) }
+
 pub fn Cluster.zone_of(self, replica: Replica) -> Zone? { @machines[try replica.host].zone }
 
 // Whether a machine would take this copy, if it had the room.

@@ -66,3 +66,6 @@ pub fn Replica.is_sibling_of(self, other: Replica) -> Bool {
 pub fn Replica.must_avoid(self, other: Replica) -> Bool {
   (@workload.stays_apart or other.workload.stays_apart) and @is_sibling_of(other)
 }
+
+// `from` is none for a copy that was waiting.
+pub data Move { name: Text, from: Int?, to: Int }

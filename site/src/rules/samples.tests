@@ -1,4 +1,5 @@
 // Small clusters for the tests of the rules.
+import random
 import ./cluster { Cluster }
 import ./model { Amount, Machine, Priority, Workload, Zone }
 
@@ -27,3 +28,22 @@ pub fn put(
 }
 
 pub fn hosts(cluster: Cluster) -> List<Int?> { cluster.replicas.map((_, replica) => replica.host) }
+
+// Four machines with copies strewn over them, and some left waiting. One machine may be draining.
+pub fn crowded_cluster(seed: Int) -> Cluster {
+  var rng = random.new(seed)
+  var cluster = cluster_in([:a, :a, :b, :c])
+  for workload in 0..7 {
+    (cpu, memory) = (1 + rng.below(5), 1 + rng.below(18))
+    (priority, stays_apart) = (Priority.all[rng.below(3)], rng.chance(0.4))
+    for number in 0..=rng.below(2) {
+      name = "w{workload}-{number}"
+      put(edit cluster, name, cpu, memory, priority: priority, stays_apart: stays_apart)
+      host = rng.below(4)
+      if cluster.accepts(cluster.replicas[name], host) { cluster.place(name, host) }
+    }
+  }
+
+  if rng.chance(0.2) { cluster.drain(rng.below(4)) }
+  cluster
+}

@@ -1,0 +1,66 @@
+import ./samples { cluster_in, crowded_cluster, put }
+import ./scheduler
+
+test "one move joins two gaps" {
+  var cluster = cluster_in([:a, :a])
+  put(edit cluster, "web-1", 4, 4, host: 0)
+  put(edit cluster, "web-2", 4, 4, host: 1)
+  put(edit cluster, "large", 6, 6)
+  expect propose(cluster, "large")
+    == [Move { name: "web-1", from: 0, to: 1 }, Move { name: "large", from: none, to: 0 }]
+}
+
+test "two copies aren't swapped if neither can go first, though the end would fit" {
+  var cluster = cluster_in([:a, :a])
+  put(edit cluster, "left-1", 4, 14, host: 0)
+  put(edit cluster, "left-2", 1, 14, host: 0)
+  put(edit cluster, "right-1", 4, 14, host: 1)
+  put(edit cluster, "right-2", 1, 14, host: 1)
+  put(edit cluster, "large", 6, 1)
+  expect propose(cluster, "large") is none
+
+  swap = [Move { name: "left-1", from: 0, to: 1 }, Move { name: "right-2", from: 1, to: 0 }]
+  expect rehearse(cluster, swap) is none
+}
+
+test "a sibling is moved out of the only zone that has room" {
+  var cluster = cluster_in([:a, :b])
+  put(edit cluster, "db-1", 2, 2, host: 0, stays_apart: true)
+  put(edit cluster, "web", 5, 2, host: 1)
+  put(edit cluster, "db-2", 7, 2, stays_apart: true)
+  expect propose(cluster, "db-2")
+    == [Move { name: "db-1", from: 0, to: 1 }, Move { name: "db-2", from: none, to: 0 }]
+}
+
+// Tries every move of every copy, which is slow but plainly right.
+fn can_make_room(cluster: Cluster, name: Str, moves: Int) -> Bool {
+  if cluster.hosts().any(host => cluster.accepts(cluster.replicas[name], host)) { return true }
+  if moves == 0 { return false }
+
+  for other, replica in cluster.replicas {
+    for host in cluster.hosts() {
+      if not replica.is_running() or not cluster.accepts(replica, host) { continue }
+      var next = copy cluster
+      next.place(other, host)
+      if can_make_room(next, name, moves - 1) { return true }
+    }
+  }
+
+  false
+}
+
+test "up to three moves, a plan is as short as any that trying every move can find" {
+  set_time_limit(2m)
+  var lengths_seen = Set<Int>()
+  for seed in 0..1500 {
+    cluster = crowded_cluster(seed)
+    for replica in scheduler.queue(cluster) {
+      fewest = [0, 1, 2, 3].first_where(moves => can_make_room(cluster, replica.name, moves))
+      proposed = propose(cluster, replica.name).map(moves => moves.size - 1)
+      expect (seed, proposed else 4) == (seed, fewest else 4)
+      lengths_seen.add(fewest else 4)
+    }
+  }
+
+  expect lengths_seen.size == 5
+}
