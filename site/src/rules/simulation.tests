@@ -1,0 +1,56 @@
+import ./samples { cluster_in, crowded_cluster, hosts, put }
+
+fn events_after(edit simulation: Simulation, steps: Int) -> List<Event> {
+  for _ in 0..steps { simulation.step() }
+  simulation.log.map(entry => entry.event)
+}
+
+test "an evicted copy starts again where there's room" {
+  var cluster = cluster_in([:a, :b])
+  put(edit cluster, "job", 2, 2, host: 0, priority: :batch)
+  put(edit cluster, "web", 4, 4, host: 1)
+  put(edit cluster, "huge", 9, 9, priority: :urgent)
+  put(edit cluster, "api", 8, 8)
+  var simulation = Simulation { cluster }
+  expect events_after(edit simulation, 2) == [
+    :evicted("job", 0, "api"),
+    :placed(Move { name: "api", from: none, to: 0 }),
+    :placed(Move { name: "job", from: none, to: 1 }),
+  ]
+  expect not simulation.is_busy()
+}
+
+test "a draining machine loses one copy at each step, until it's empty" {
+  var cluster = cluster_in([:a, :a])
+  for name in ["web-1", "web-2"] { put(edit cluster, name, 2, 2, host: 0) }
+  cluster.drain(0)
+  var simulation = Simulation { cluster }
+  expect events_after(edit simulation, 1) == [:placed(Move { name: "web-1", from: 0, to: 1 })]
+  expect events_after(edit simulation, 1).last() == :emptied(0)
+}
+
+test "a leak takes the free memory, evicts lesser work, and is then killed" {
+  var cluster = cluster_in([:a])
+  put(edit cluster, "cache", 1, 10, host: 0)
+  put(edit cluster, "web", 1, 17, host: 0)
+  put(edit cluster, "job", 1, 2, host: 0, priority: :batch)
+  var simulation = Simulation { cluster }
+  simulation.leaking.add("cache")
+  expect events_after(edit simulation, 3) == []
+  expect events_after(edit simulation, 2) == [:evicted("job", 0, "cache")]
+  expect events_after(edit simulation, 1)[1] == :crashed("cache", 0, 15)
+  expect hosts(simulation.cluster) == [0, 0, none]
+  expect simulation.cluster.reserved(0).memory == 27
+}
+
+test "left alone, a cluster settles, and nothing waits that has a machine to go to" {
+  for seed in 0..300 {
+    var simulation = Simulation { cluster: crowded_cluster(seed) }
+    for _ in 0..40 { simulation.step() }
+    cluster = simulation.cluster
+    expect not simulation.is_busy()
+    for replica in scheduler.queue(cluster) {
+      expect not cluster.hosts().any(host => cluster.accepts(replica, host))
+    }
+  }
+}
