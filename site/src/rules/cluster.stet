@@ -100,7 +100,7 @@ pub fn Cluster.hosts(self) -> List<Int> { List.filled_by(@machines.size, host =>
 pub fn Cluster.reserved(self, host: Int) -> Resources {
   claim result.cpu == cpu_on(@replicas, host) and result.memory == memory_on(@replicas, host)
 
-  var total = Resources { cpu: 0, memory: 0 }
+  var total = Resources {}
   for _, replica in @replicas {
     if replica.host == host { total = total.plus(replica.needs()) }
   }

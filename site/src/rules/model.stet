@@ -2,7 +2,7 @@
 
 pub type Amount = Int where it >= 1
 
-pub data Resources { cpu: Int, memory: Int }
+pub data Resources { cpu: Int = 0, memory: Int = 0 }
 
 pub fn Resources.plus(self, other: Resources) -> Resources {
   Resources { cpu: @cpu + other.cpu, memory: @memory + other.memory }

@@ -1,0 +1,11 @@
+// Ways for the page tests to read the board.
+import test_tabs { BrowserTab, css }
+
+pub fn on_machine(tab: BrowserTab, machine: Str, selector: Str) -> List<Text> {
+  tab.texts(css("[data-machine={machine}] {selector}"))
+}
+
+// The names in a machine's picture, from the bottom up.
+pub fn copies_on(tab: BrowserTab, machine: Str) -> List<Text> {
+  on_machine(tab, machine, ".copy .name")
+}

@@ -1,0 +1,54 @@
+// The customer's machines and her usual workloads.
+import ./cluster { Cluster }
+import ./model { Machine, Workload, Zone }
+
+// Each zone has two standard machines, one with less memory and one with fewer cores.
+const shapes = [(12, 48), (12, 32), (8, 48), (12, 48)]
+
+pub const catalog = [
+  Workload { name: "checkout", cpu: 2, memory: 6, priority: :urgent, stays_apart: true },
+  Workload { name: "ledger", cpu: 3, memory: 16, priority: :urgent, stays_apart: true },
+  Workload { name: "web", cpu: 2, memory: 4 },
+  Workload { name: "api", cpu: 3, memory: 8 },
+  Workload { name: "search", cpu: 4, memory: 14 },
+  Workload { name: "cache", cpu: 1, memory: 14 },
+  Workload { name: "queue", cpu: 2, memory: 8 },
+  Workload { name: "encoder", cpu: 4, memory: 6, priority: :batch },
+  Workload { name: "reports", cpu: 2, memory: 14, priority: :batch },
+  Workload { name: "crawler", cpu: 1, memory: 4, priority: :batch },
+  Workload { name: "backup", cpu: 2, memory: 12, priority: :batch },
+]
+
+pub fn empty_cluster() -> Cluster {
+  var machines = List<Machine>()
+  for zone in Zone.all {
+    for i, (cpu, memory) in shapes {
+      machines.push(Machine { name: "{zone.name.upper_ascii()}{i + 1}", zone, cpu, memory })
+    }
+  }
+
+  Cluster(machines)
+}
+
+// `layout` has a line for each machine, with the names of the workloads that have a copy on it.
+pub fn cluster_with(layout: [Str]) -> Cluster {
+  var cluster = empty_cluster()
+  for host, line in layout {
+    for word in line.words() {
+      workload = catalog.first_where(known => known.name == word) else panic("not in the catalog")
+      name = add_copy(edit cluster, workload)
+      cluster.place(name, host) catch _ { panic("the layout breaks a rule") }
+    }
+  }
+
+  cluster
+}
+
+// Adds a waiting copy, and returns its name, which has the first number that's free.
+pub fn add_copy(edit cluster: Cluster, workload: Workload) -> ignorable Text {
+  var number = 1
+  while cluster.replicas.has("{workload.name}-{number}") { number += 1 }
+  name = "{workload.name}-{number}"
+  cluster.add(name, workload)
+  name
+}

@@ -1,0 +1,22 @@
+.board { display: grid; grid-template-columns: repeat(3, minmax(0, 1fr)); gap: 12px }
+
+.zone { display: grid; grid-template-columns: repeat(2, minmax(0, 1fr)); align-content: start; gap: 2px; padding: 6px }
+.zone > header { grid-column: 1 / -1; margin: 0 6px; padding: 2px 0 6px; border-bottom: 1px solid var(--border) }
+header { display: flex; align-items: center; justify-content: space-between; gap: 6px }
+
+.machine { display: flex; flex-direction: column; padding: 4px 6px 6px; border-radius: 8px }
+.machine h3 { font-size: 0.875rem }
+
+.free { display: flex; justify-content: space-between; margin-top: 5px; color: var(--muted-foreground) }
+.free p { font-size: 0.75rem; line-height: 1.15 }
+.free p:last-child { text-align: end }
+.free b { color: var(--foreground); font-size: 0.875rem }
+.free small { display: block; font-size: 0.6875rem }
+
+@media (max-width: 860px) {
+  .board { grid-template-columns: minmax(0, 1fr) }
+}
+
+@media (min-width: 560px) and (max-width: 860px) {
+  .zone { grid-template-columns: repeat(4, minmax(0, 1fr)) }
+}

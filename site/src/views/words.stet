@@ -1,0 +1,6 @@
+// How the page words things.
+import ../rules/model { Resources }
+
+pub fn cores(count: Int) -> Text { count.with_noun("core", "cores") }
+
+pub fn amounts(resources: Resources) -> Text { "{cores(resources.cpu)} and {resources.memory} GiB" }
