@@ -1,5 +1,5 @@
 import test_tabs { css, open_tab }
-import ./reading { copies_on, on_machine }
+import ./reading { band, copies_on, headline, on_machine, verdict_of }
 
 with test_tabs
 
@@ -17,4 +17,29 @@ test "a band is as thick as its cores on the left, and as its memory on the righ
   // It has 3 cores and 16 GiB, and lies on a copy that has 2 and 6.
   expect tab.attribute(css("[aria-label=ledger-1] path"), "d")
     == "M0 142 H62 C94 142 94 135 126 135 H160 V191 H126 C94 191 94 184 62 184 H0 Z"
+}
+
+test "the summary says that a third is idle while a copy waits" {
+  tab = open_tab("/")
+  expect headline(tab) == "33% of the cluster is idle, yet analytics-1 has nowhere to go."
+  expect tab.texts(css(".meters p")) == ["44 of 132 cores free", "176 of 528 GiB free"]
+}
+
+test "every machine says why it refuses 6 cores and 30 GiB, and draws the overflow" {
+  tab = open_tab("/")
+  expect tab.count(css(".machine:has(.refusal)")) == 12
+  expect verdict_of(tab, "A1") == ["18 GiB short", "No lesser work to evict"]
+  expect verdict_of(tab, "B3") == ["3 cores short", "Evicting isn’t enough"]
+  expect verdict_of(tab, "B2") == ["1 core short", "20 GiB short", "Evicting isn’t enough"]
+  expect on_machine(tab, "B2", ".ghost-band text") == ["+1", "+20"]
+}
+
+test "picking a running copy asks every machine about that one, until it's picked again" {
+  tab = open_tab("/")
+  tab.click(band("checkout-1"))
+  expect verdict_of(tab, "A1") == ["checkout-1 runs here"]
+  expect verdict_of(tab, "A2") == ["Has room"]
+  expect verdict_of(tab, "C2") == ["checkout-3 is in this zone", "2 GiB short"]
+  tab.press_in(band("checkout-1"), "enter")
+  expect verdict_of(tab, "A1")[0] == "18 GiB short"
 }

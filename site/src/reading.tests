@@ -9,3 +9,11 @@ pub fn on_machine(tab: BrowserTab, machine: Str, selector: Str) -> List<Text> {
 pub fn copies_on(tab: BrowserTab, machine: Str) -> List<Text> {
   on_machine(tab, machine, ".copy .name")
 }
+
+pub fn verdict_of(tab: BrowserTab, machine: Str) -> List<Text> {
+  on_machine(tab, machine, ".verdict > *")
+}
+
+pub fn headline(tab: BrowserTab) -> Text { tab.texts(css(".headline")).join("") }
+
+pub fn band(name: Str) -> Text { css(".copy[aria-label={name}]") }

@@ -21,6 +21,6 @@ const everyday_layout = [
 
 pub fn third_idle() -> Simulation {
   var cluster = fleet.cluster_with(everyday_layout)
-  fleet.add_copy(edit cluster, Workload { name: "analytics", cpu: 6, memory: 24 })
+  fleet.add_copy(edit cluster, Workload { name: "analytics", cpu: 6, memory: 30 })
   Simulation { cluster }
 }

@@ -13,6 +13,9 @@ header { display: flex; align-items: center; justify-content: space-between; gap
 .free b { color: var(--foreground); font-size: 0.875rem }
 .free small { display: block; font-size: 0.6875rem }
 
+/* The height is held, so that the board doesn't jump as the verdicts change. */
+.verdict { display: flex; flex-wrap: wrap; align-content: start; gap: 2px; min-height: 36px; margin-top: 5px }
+
 @media (max-width: 860px) {
   .board { grid-template-columns: minmax(0, 1fr) }
 }

@@ -2,6 +2,7 @@
 import ../console
 import ../rules/model { Zone }
 import ./tank { Tank }
+import ./verdict { Verdict }
 
 pub view Board() {
   <div class="board">
@@ -28,6 +29,9 @@ view MachineCard(host: Int) {
     <div class="free">
       <p><b>"{@free.cpu}"</b>" of {@machine.cpu} " <small>"cores free"</small></p>
       <p><b>"{@free.memory}"</b>" of {@machine.memory} " <small>"GiB free"</small></p>
+    </div>
+    <div class="verdict">
+      if console.subject is some(replica) { <Verdict replica={replica} host={host}/> }
     </div>
   </article>
 }

@@ -1,7 +1,7 @@
 // The picture of one machine.
 import ../console
-import ../rules/model { Resources }
-import ./bands { Layer }
+import ../rules/model { Replica, Resources }
+import ./bands { Band, Layer }
 import ./colors
 import ./words
 
@@ -12,27 +12,74 @@ pub view Tank(host: Int) {
   live machine = console.cluster.machines[host]
   live walls = bands.band(Resources {}, @machine.capacity())
 
+  // Where the copy that's being explained would lie, if it were put on top of the others.
+  live ghost: Band? = if console.subject is some(replica) and could_visit(replica, host) {
+    bands.band(console.cluster.reserved(host), replica.needs())
+  } else {
+    none
+  }
+
   <svg
     class="tank"
     viewBox="0 0 {bands.width} {bands.height}"
     role="group"
     aria-label="Copies on {@machine.name}"
   >
+    // The walls cover this, so that it only shows where the ghost overflows them.
+    if @ghost is some(ghost) { <path class="overflow" d={ghost.outline()}/> }
     <path class="walls" d={@walls.outline()}/>
     for layer in bands.stack(console.cluster.residents(host)) key layer.replica.name {
       <CopyBand layer={layer}/>
     }
+    if @ghost is some(ghost) { <Ghost band={ghost} capacity={@machine.capacity()}/> }
   </svg>
+}
+
+fn could_visit(replica: Replica, host: Int) -> Bool {
+  replica.host != host and console.cluster.allows(replica, host)
+}
+
+view Ghost(band: Band, capacity: Resources) {
+  live excess = band.top.minus(capacity)
+
+  <g class="ghost-band" class.fits={band.top.fits_in(capacity)} aria-hidden="true">
+    <path d={band.outline()}/>
+    if @excess.cpu > 0 {
+      <text x="4" y={label_y(bands.left_y(band.top))}>"+{@excess.cpu}"</text>
+    }
+    if @excess.memory > 0 {
+      <text class="gib" x={bands.width - 4} y={label_y(bands.right_y(band.top))}>
+        "+{@excess.memory}"
+      </text>
+    }
+  </g>
+}
+
+// A label goes above the ghost's top edge, or just below if that's at the top of the picture.
+fn label_y(edge: F64) -> F64 {
+  if edge > 12.0 { edge - 7.0 } else { edge + 9.0 }
 }
 
 view CopyBand(layer: Layer) {
   live name = layer.replica.name
   live needs = layer.replica.needs()
+  live is_selected = console.selected?.name == @name
+
+  fn toggle() {
+    if @is_selected { console.deselect() } else { console.select(@name) }
+  }
 
   <g
     class="copy"
     style.--hue={colors.hue(layer.replica.workload)}
     aria-label={@name}
+    role="button"
+    tabindex="0"
+    aria-pressed={@is_selected}
+    class.sibling={console.subject is some(subject) and subject.is_sibling_of(layer.replica)}
+    on.click={toggle()}
+    on.keydown.enter={toggle()}
+    on.keydown.space.prevent={toggle()}
     data-tip="{@name}: {words.amounts(@needs)}, {layer.replica.workload.priority.name}"
   >
     <path d={layer.band.outline()}/>

@@ -4,3 +4,8 @@ import ../rules/model { Resources }
 pub fn cores(count: Int) -> Text { count.with_noun("core", "cores") }
 
 pub fn amounts(resources: Resources) -> Text { "{cores(resources.cpu)} and {resources.memory} GiB" }
+
+pub fn list(items: [Text]) -> Text {
+  if items.size <= 1 { return items.join("") }
+  "{items[..items.size - 1].join(", ")} and {items[items.size - 1]}"
+}

@@ -1,0 +1,62 @@
+// The headline, and meters that show how the free room is split between the machines.
+import ../console
+import ../rules/diagnosis
+
+live headline = match console.stuck {
+  [] if console.queue.is_empty() => "{@idle}, and nothing is waiting."
+  [] => "Finding room for {console.queue.size.with_noun("copy", "copies")}…"
+  [only] => "{@idle}, {@but} {only.name} has nowhere to go."
+  else => "{@idle}, {@but} {console.stuck.size} copies have nowhere to go."
+}
+
+live idle_percent = diagnosis.idle_percent(console.cluster)
+
+live idle = if console.cluster.open_hosts().is_empty() {
+  "No machine is open"
+} else {
+  "{@idle_percent}% of the cluster is idle"
+}
+
+live but = if @idle_percent >= 15 { "yet" } else { "and" }
+
+pub view Summary() {
+  live gaps = console.cluster.open_hosts().map(host => (host, console.cluster.free(host)))
+  live capacity = diagnosis.total_capacity(console.cluster)
+
+  <section class="summary" aria-label="Summary">
+    <div>
+      <h2 class="headline">{@headline}</h2>
+    </div>
+    <div class="meters">
+      <Meter
+        unit="cores"
+        capacity={@capacity.cpu}
+        gaps={@gaps.map(((host, free)) => (host, free.cpu))}
+      />
+      <Meter
+        unit="GiB"
+        capacity={@capacity.memory}
+        gaps={@gaps.map(((host, free)) => (host, free.memory))}
+      />
+    </div>
+  </section>
+}
+
+// Each of `gaps` is a machine, and how much it has free.
+view Meter(unit: Str, capacity: Int, gaps: [(Int, Int)]) {
+  live free = gaps.sum(gap => gap.1)
+
+  <div class="meter" aria-hidden="true">
+    <span class="reserved" style.flex-grow={capacity - @free}></span>
+    for (host, amount) in gaps key host {
+      if amount > 0 {
+        <span
+          class="gap"
+          style.flex-grow={amount}
+          data-tip="{amount} free on {console.cluster.machines[host].name}"
+        ></span>
+      }
+    }
+  </div>
+  <p><b>"{@free}"</b>" of {capacity} {unit} free"</p>
+}
