@@ -1,13 +1,18 @@
 // A cloud console that explains why a workload won't fit, and how to make room for it.
 import widgets/tooltips
+import ./views/activity { Activity }
 import ./views/board { Board }
 import ./views/summary { Summary }
+import ./views/toolbar { Toolbar }
 
 view Page() {
-  <main>
-    <h1>"Room on the Cluster"</h1>
-    <Summary/>
-    <Board/>
+  <div class="page">
+    <Toolbar/>
+    <main>
+      <div class="top"><Summary/></div>
+      <div class="stage"><Board/></div>
+      <div class="history"><Activity/></div>
+    </main>
     <tooltips.Tooltips/>
-  </main>
+  </div>
 }

@@ -17,3 +17,6 @@ pub fn verdict_of(tab: BrowserTab, machine: Str) -> List<Text> {
 pub fn headline(tab: BrowserTab) -> Text { tab.texts(css(".headline")).join("") }
 
 pub fn band(name: Str) -> Text { css(".copy[aria-label={name}]") }
+
+// The log, with the earliest event first.
+pub fn events(tab: BrowserTab) -> List<Text> { tab.texts(css(".activity li")).reversed() }

@@ -1,11 +1,13 @@
 // The cluster over time: what happens by itself at each step, and a log of it.
 import ./cluster { Cluster }
+import ./commands { Command }
 import ./model { Move, Replica, Resources }
 import ./scheduler { Placement }
 
 const max_log_size = 200
 
 pub type Event =
+  | commanded(Command)
   | placed(Move)
   | evicted(name: Text, host: Int, evictor: Text)
   | crashed(name: Text, host: Int, gib: Int)

@@ -2,7 +2,17 @@
 
 .zone { display: grid; grid-template-columns: repeat(2, minmax(0, 1fr)); align-content: start; gap: 2px; padding: 6px }
 .zone > header { grid-column: 1 / -1; margin: 0 6px; padding: 2px 0 6px; border-bottom: 1px solid var(--border) }
-header { display: flex; align-items: center; justify-content: space-between; gap: 6px }
+header { display: flex; align-items: center; gap: 6px }
+header button { margin-inline: auto -4px; min-height: 24px; padding: 0 6px; color: var(--muted-foreground); font-size: 0.75rem }
+
+.zone.down { border-color: var(--bad); --stripe: var(--bad) }
+.zone.down .free { visibility: hidden }
+.machine.draining { --stripe: var(--caution) }
+.drain-state { color: var(--caution); font-size: 0.6875rem; font-weight: 600 }
+
+.zone.down, .machine.draining {
+  background-image: repeating-linear-gradient(135deg, color-mix(in srgb, var(--stripe) 8%, transparent) 0 8px, transparent 8px 16px);
+}
 
 .machine { display: flex; flex-direction: column; padding: 4px 6px 6px; border-radius: 8px }
 .machine h3 { font-size: 0.875rem }

@@ -1,4 +1,5 @@
 // The zones, and the machines in each.
+import icons { Icon }
 import ../console
 import ../rules/model { Zone }
 import ./tank { Tank }
@@ -11,8 +12,21 @@ pub view Board() {
 }
 
 view ZoneCard(zone: Zone) {
-  <section class="zone panel" aria-label={zone.label}>
-    <header><h2>{zone.label}</h2></header>
+  live is_down = console.cluster.failed_zones.has(zone)
+  live verb = if @is_down { "Restore" } else { "Fail" }
+
+  <section class="zone panel" class.down={@is_down} aria-label={zone.label}>
+    <header>
+      <h2>{zone.label}</h2>
+      if @is_down { <span class="badge danger">"Down"</span> }
+      <button
+        class="ghost small"
+        aria-label="{@verb} {zone.label}"
+        on.click={console.run(if @is_down { :restore_zone(zone) } else { :fail_zone(zone) })}
+      >
+        <Icon name={if @is_down { icons.power } else { icons.zap_off }}/>"{@verb} zone"
+      </button>
+    </header>
     for host, machine in console.cluster.machines key host {
       if machine.zone == zone { <MachineCard host={host}/> }
     }
@@ -23,8 +37,16 @@ view MachineCard(host: Int) {
   live machine = console.cluster.machines[host]
   live free = console.cluster.free(host)
 
-  <article class="machine" data-machine={@machine.name} aria-label="Machine {@machine.name}">
-    <header><h3>{@machine.name}</h3></header>
+  <article
+    class="machine"
+    class.draining={console.cluster.draining.has(host)}
+    data-machine={@machine.name}
+    aria-label="Machine {@machine.name}"
+  >
+    <header>
+      <h3>{@machine.name}</h3>
+      <DrainControl host={host}/>
+    </header>
     <Tank host={host}/>
     <div class="free">
       <p><b>"{@free.cpu}"</b>" of {@machine.cpu} " <small>"cores free"</small></p>
@@ -34,4 +56,23 @@ view MachineCard(host: Int) {
       if console.subject is some(replica) { <Verdict replica={replica} host={host}/> }
     </div>
   </article>
+}
+
+view DrainControl(host: Int) {
+  live is_draining = console.cluster.draining.has(host)
+  live verb = if @is_draining { "Reopen" } else { "Empty" }
+
+  if @is_draining {
+    <span class="drain-state">
+      if console.cluster.residents(host).is_empty() { "Emptied" } else { "Emptying" }
+    </span>
+  }
+  <button
+    class="ghost small"
+    aria-label="{@verb} {console.name_of(host)}"
+    disabled={console.cluster.is_down(host)}
+    on.click={console.run(if @is_draining { :reopen(host) } else { :drain(host) })}
+  >
+    {@verb}
+  </button>
 }

@@ -1,10 +1,13 @@
 // The headline, and meters that show how the free room is split between the machines.
 import ../console
 import ../rules/diagnosis
+import ./activity
+import ./words
 
 live headline = match console.stuck {
   [] if console.queue.is_empty() => "{@idle}, and nothing is waiting."
-  [] => "Finding room for {console.queue.size.with_noun("copy", "copies")}…"
+  [] if console.is_paused => "Paused, with {words.copies(console.queue.size)} to place."
+  [] => "Finding room for {words.copies(console.queue.size)}…"
   [only] => "{@idle}, {@but} {only.name} has nowhere to go."
   else => "{@idle}, {@but} {console.stuck.size} copies have nowhere to go."
 }
@@ -19,6 +22,11 @@ live idle = if console.cluster.open_hosts().is_empty() {
 
 live but = if @idle_percent >= 15 { "yet" } else { "and" }
 
+live latest: Text = match console.simulation.log.last() {
+  some(entry) => activity.describe(entry.event)
+  none => "Pick any copy to see where it could go. Then fail a zone, or empty a machine."
+}
+
 pub view Summary() {
   live gaps = console.cluster.open_hosts().map(host => (host, console.cluster.free(host)))
   live capacity = diagnosis.total_capacity(console.cluster)
@@ -26,6 +34,7 @@ pub view Summary() {
   <section class="summary" aria-label="Summary">
     <div>
       <h2 class="headline">{@headline}</h2>
+      <p class="latest" role="status">{@latest}</p>
     </div>
     <div class="meters">
       <Meter

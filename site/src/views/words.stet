@@ -3,6 +3,8 @@ import ../rules/model { Resources }
 
 pub fn cores(count: Int) -> Text { count.with_noun("core", "cores") }
 
+pub fn copies(count: Int) -> Text { count.with_noun("copy", "copies") }
+
 pub fn amounts(resources: Resources) -> Text { "{cores(resources.cpu)} and {resources.memory} GiB" }
 
 pub fn list(items: [Text]) -> Text {

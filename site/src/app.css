@@ -1,0 +1,19 @@
+.page { min-height: 100dvh }
+
+main {
+  display: grid;
+  grid-template-columns: minmax(0, 1fr) 21rem;
+  grid-template-areas: "top top" "stage history";
+  gap: 12px;
+  max-width: 108rem;
+  margin-inline: auto;
+  padding: 12px 16px 32px;
+}
+
+.top { grid-area: top }
+.stage { grid-area: stage }
+.history { grid-area: history }
+
+@media (max-width: 1180px) {
+  main { grid-template-columns: minmax(0, 1fr); grid-template-areas: "top" "stage" "history"; padding-inline: 10px }
+}
