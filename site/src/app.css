@@ -3,7 +3,7 @@
 main {
   display: grid;
   grid-template-columns: minmax(0, 1fr) 21rem;
-  grid-template-areas: "top top" "stage history";
+  grid-template-areas: "top top" "stage details" "history history";
   gap: 12px;
   max-width: 108rem;
   margin-inline: auto;
@@ -11,9 +11,10 @@ main {
 }
 
 .top { grid-area: top }
+.details { grid-area: details }
 .stage { grid-area: stage }
 .history { grid-area: history }
 
 @media (max-width: 1180px) {
-  main { grid-template-columns: minmax(0, 1fr); grid-template-areas: "top" "stage" "history"; padding-inline: 10px }
+  main { grid-template-columns: minmax(0, 1fr); grid-template-areas: "top" "details" "stage" "history"; padding-inline: 10px }
 }

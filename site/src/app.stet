@@ -2,6 +2,7 @@
 import widgets/tooltips
 import ./views/activity { Activity }
 import ./views/board { Board }
+import ./views/inspector { Inspector }
 import ./views/summary { Summary }
 import ./views/toolbar { Toolbar }
 
@@ -10,6 +11,7 @@ view Page() {
     <Toolbar/>
     <main>
       <div class="top"><Summary/></div>
+      <div class="details"><Inspector/></div>
       <div class="stage"><Board/></div>
       <div class="history"><Activity/></div>
     </main>

@@ -20,3 +20,5 @@ pub fn band(name: Str) -> Text { css(".copy[aria-label={name}]") }
 
 // The log, with the earliest event first.
 pub fn events(tab: BrowserTab) -> List<Text> { tab.texts(css(".activity li")).reversed() }
+
+pub fn explanation(tab: BrowserTab) -> Text { tab.texts(css(".explanation")).join("") }

@@ -18,3 +18,7 @@ pub fn hue(workload: Workload) -> Int {
   for byte in workload.name.bytes { shade = (shade * 5 + byte) % 7 }
   first_hue(workload.priority) + shade * hue_step(workload.priority)
 }
+
+pub view Swatch(workload: Workload) {
+  <span class="swatch" style.--hue={hue(workload)}></span>
+}

@@ -1,0 +1,89 @@
+// The copies that need a machine, and the story of the one that's being explained.
+import icons { Icon }
+import ../console
+import ../rules/diagnosis
+import ../rules/model { Replica }
+import ../rules/scheduler
+import ./colors { Swatch }
+import ./words
+
+pub view Inspector() {
+  <section class="inspector panel" aria-label="Inspector" tabindex="-1">
+    <Queue/>
+    if console.subject is some(replica) {
+      <Subject replica={replica}/>
+    } else {
+      <p class="muted">
+        "Every copy has a machine. Pick one to see where else it could go, or make some trouble."
+      </p>
+    }
+  </section>
+}
+
+view Queue() {
+  <h2 class="queue-title">"Waiting for a machine: {console.queue.size}"</h2>
+  if not console.queue.is_empty() {
+    <div class="queue">
+      for replica in console.queue {
+        <button
+          class="small"
+          aria-label="Explain {replica.name}"
+          aria-pressed={console.subject?.name == replica.name}
+          on.click={console.select(replica.name)}
+        >
+          <Swatch workload={replica.workload}/>{replica.name}
+        </button>
+      }
+    </div>
+  }
+}
+
+view Subject(replica: Replica) {
+  <header>
+    <h3><Swatch workload={replica.workload}/>{replica.name}</h3>
+    if console.selected is not none {
+      <button class="ghost icon small" aria-label="Deselect" on.click={console.deselect()}>
+        <Icon name={icons.x}/>
+      </button>
+    }
+  </header>
+  <p class="facts">
+    <span class="badge">{words.cores(replica.workload.cpu)}</span>
+    <span class="badge">"{replica.needs().memory} GiB"</span>
+    <span class="badge">"{replica.workload.priority.label} priority"</span>
+    if replica.workload.stays_apart { <span class="badge">"Stays apart"</span> }
+  </p>
+  <p class="explanation">{explain(replica)}</p>
+}
+
+fn explain(replica: Replica) -> Text {
+  host = replica.host else return outlook(replica)
+  if scheduler.needs_machine(console.cluster, replica) {
+    "It keeps running on {console.name_of(host)} until it can leave. {outlook(replica)}"
+  } else {
+    others = console.cluster.hosts().count(other => console.cluster.accepts(replica, other))
+    "It’s running on {console.name_of(host)}, and {others.with_noun("other machine", "other machines")} would take it."
+  }
+}
+
+fn outlook(replica: Replica) -> Text {
+  placement = scheduler.choose(console.cluster, replica) else return why_stuck(replica)
+  machine = console.name_of(placement.host)
+  if placement.victims.is_empty() {
+    "As things stand, it will go to {machine}."
+  } else {
+    "As things stand, it will go to {machine}, evicting {words.list(placement.victims)}."
+  }
+}
+
+fn why_stuck(replica: Replica) -> Text {
+  free = words.amounts(diagnosis.total_free(console.cluster))
+  match diagnosis.obstacle(console.cluster, replica) {
+    :all_closed => "No machine is taking work. Restore a zone, or reopen a machine."
+    :too_large => "It’s too large for any open machine, even an empty one, so no move can help."
+    :no_zone_left =>
+      "Its copies stay apart, and every zone that’s taking work already has one. No move can help."
+    :too_little_free => "The open machines have only {free} free between them, so no move can help."
+    :scattered => "The cluster has {free} free, but in pieces. A copy has to fit on one machine, and none that may take it has enough of both."
+  }
+}
