@@ -7,6 +7,7 @@
   --desk: light-dark(#eef1f6, #0a0d14);
   --well: light-dark(#f1f4f9, #0d111a);
   --well-edge: light-dark(#bcc5d4, #3a4459);
+  --wall: light-dark(#7d8aa3, #66738f);
   --bad: light-dark(#c8203f, #ff7b90);
   --good: light-dark(#0a7a48, #55d99a);
   --caution: light-dark(#9a5800, #f5b94f);

@@ -1,7 +1,9 @@
 // What the page knows. The views read it, and change it only through the functions here.
 import extra/undo
 import ./rules/commands { Command }
-import ./rules/model { Replica }
+import ./rules/diagnosis
+import ./rules/model { Move, Replica }
+import ./rules/plans
 import ./rules/scheduler
 import ./rules/simulation { Simulation }
 import ./rules/stories
@@ -13,53 +15,92 @@ pub var is_paused = false
 var history = undo.History<Simulation>.new(max_steps: 100)
 
 // The name of the copy that the person has picked out.
-var selected_name: Text? = none
+pub var selected_name: Text? = none
 
-pub live cluster = @simulation.cluster
+// How many of the proposed moves the page is previewing, or 0 if it shows the cluster as it is.
+pub var previewed = 0
+
+// The cluster that's drawn.
+pub live cluster = plans.rehearse(@simulation.cluster, @proposal[..@previewed])
+  else panic("a proposal has already been rehearsed")
+
 pub live is_busy = @simulation.is_busy()
 pub live can_undo = @history.can_undo()
-pub live queue = scheduler.queue(@cluster)
-pub live stuck = @queue.filter(replica => scheduler.choose(@cluster, replica) is none)
+pub live queue = scheduler.queue(@simulation.cluster)
+pub live stuck = @queue.filter(replica => scheduler.choose(@simulation.cluster, replica) is none)
 
-pub live selected: Replica? = if @selected_name is some(name) {
-  @cluster.replicas.get(name)
-} else {
-  none
-}
+live is_selected_waiting = @queue.any(replica => replica.name == @selected_name)
 
 // The copy that the page explains. Unless one was picked, it's the one most in need of a machine.
-pub live subject: Replica? = @selected else @stuck.first() else @queue.first()
+live subject_name: Text? = @selected_name
+  else @simulation.plan.last()?.name
+  else @stuck.first()?.name
+  else @queue.first()?.name
+
+pub live subject: Replica? = @subject_name.map(name => @cluster.replicas[name])
+
+// The subject, if it's stuck in a way that moves might mend.
+pub live plannable: Replica? = @stuck.first_where(
+  replica => replica.name == @subject_name
+    and diagnosis.obstacle(@simulation.cluster, replica) == :scattered
+)
+
+live proposal: List<Move> = match @plannable {
+  some(replica) if @simulation.plan.is_empty() =>
+    plans.propose(@simulation.cluster, replica.name) else []
+  else => []
+}
+
+// The moves that are under way, or else those that are proposed.
+pub live plan = if @simulation.plan.is_empty() { @proposal } else { @simulation.plan }
+pub live moves_shown = @simulation.moves_made + @previewed
 
 task keep_time {
-  run while @is_busy and not @is_paused
+  run while @is_busy and not @is_paused and @previewed == 0
 
   loop {
     await sleep(step_time)
-    @simulation.step()
+    step()
   }
+}
+
+fn step() {
+  was_waiting = @is_selected_waiting
+  @previewed = 0
+  @simulation.step()
+
+  // Once the copy that was picked has its machine, the page turns to the next one that needs help.
+  if was_waiting and not @is_selected_waiting { deselect() }
 }
 
 pub fn toggle_pause() { @is_paused = not @is_paused }
 
 pub fn step_by_hand() {
   @is_paused = true
-  @simulation.step()
+  step()
 }
 
 pub fn run(command: Command) {
+  deselect()
   @history.record(@simulation)
   commands.apply(edit @simulation, command)
-  deselect()
 }
 
 // This also takes back all that the scheduler has done since that command.
 pub fn undo_command() {
-  @history.undo(edit @simulation)
   deselect()
+  @history.undo(edit @simulation)
 }
 
 pub fn name_of(host: Int) -> Text { @cluster.machines[host].name }
 
-pub fn select(name: Str) { @selected_name = name }
+pub fn select(name: Str?) {
+  @selected_name = name
+  @previewed = 0
+}
 
-pub fn deselect() { @selected_name = none }
+pub fn deselect() { select(none) }
+
+pub fn toggle_preview(moves: Int) {
+  @previewed = if @previewed == moves { 0 } else { moves }
+}

@@ -10,7 +10,7 @@ test "the inspector explains the stuck copy, unless another is picked" {
   tab.click(band("cache-1"))
   expect explanation(tab) == "It’s running on A1, and 4 other machines would take it."
   tab.click("Deselect")
-  expect tab.texts(css(".inspector h3")) == ["analytics-1"]
+  expect tab.texts(css(".inspector > header h3")) == ["analytics-1"]
 }
 
 test "after an outage, each waiting copy has its own outlook" {

@@ -1,15 +1,30 @@
 // What a person can do to the simulation.
 import ./model { Zone }
+import ./plans
 import ./simulation { Simulation }
 
-pub type Command = fail_zone(Zone) | restore_zone(Zone) | drain(host: Int) | reopen(host: Int)
+pub type Command =
+  | fail_zone(Zone)
+  | restore_zone(Zone)
+  | drain(host: Int)
+  | reopen(host: Int)
+  | make_room(name: Text)
+  | stop_plan
 
 pub fn apply(edit simulation: Simulation, command: Command) {
   simulation.record(:commanded(command))
+
+  // A plan was only checked against the cluster as it was, so any command ends it.
+  if not simulation.plan.is_empty() and command != :stop_plan { simulation.record(:plan_dropped) }
+  simulation.end_plan()
+
   match command {
     :fail_zone(zone) => simulation.cluster.fail_zone(zone)
     :restore_zone(zone) => simulation.cluster.restore_zone(zone)
     :drain(host) => simulation.cluster.drain(host)
     :reopen(host) => simulation.cluster.reopen(host)
+    :make_room(name) =>
+      simulation.plan = plans.propose(simulation.cluster, name) else panic("no plan was on offer")
+    :stop_plan => {}
   }
 }

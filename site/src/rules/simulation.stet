@@ -12,6 +12,7 @@ pub type Event =
   | evicted(name: Text, host: Int, evictor: Text)
   | crashed(name: Text, host: Int, gib: Int)
   | emptied(host: Int)
+  | plan_dropped
 
 pub data Entry { key number: Int, event: Event }
 

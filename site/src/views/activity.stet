@@ -23,7 +23,7 @@ fn tone(event: Event) -> Literal {
   match event {
     :commanded(_) => "yours"
     :placed(_) | :emptied(_) => "good"
-    :evicted(_, _, _) => "caution"
+    :evicted(_, _, _) | :plan_dropped => "caution"
     :crashed(_, _, _) => "bad"
   }
 }
@@ -40,6 +40,7 @@ pub fn describe(event: Event) -> Text {
     :crashed(name, host, gib) =>
       "{name} ran out of memory on {console.name_of(host)} at {gib} GiB, and was killed."
     :emptied(host) => "{console.name_of(host)} is now empty."
+    :plan_dropped => "The rest of the plan was dropped, since the cluster changed."
   }
 }
 
@@ -49,5 +50,7 @@ fn deed(command: Command) -> Text {
     :restore_zone(zone) => "restored {zone.label}"
     :drain(host) => "began emptying {console.name_of(host)}"
     :reopen(host) => "reopened {console.name_of(host)}"
+    :make_room(name) => "began making room for {name}"
+    :stop_plan => "stopped the plan"
   }
 }

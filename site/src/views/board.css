@@ -3,8 +3,9 @@
 .zone { display: grid; grid-template-columns: repeat(2, minmax(0, 1fr)); align-content: start; gap: 2px; padding: 6px }
 .zone > header { grid-column: 1 / -1; margin: 0 6px; padding: 2px 0 6px; border-bottom: 1px solid var(--border) }
 header { display: flex; align-items: center; gap: 6px }
-header button { margin-inline: auto -4px; min-height: 24px; padding: 0 6px; color: var(--muted-foreground); font-size: 0.75rem }
+header button { gap: 4px; margin-inline-start: auto; min-height: 24px; padding: 0 7px; box-shadow: none; color: var(--muted-foreground); font-size: 0.75rem }
 
+.preview .zone { border: 1px dashed var(--primary); background-color: color-mix(in srgb, var(--primary) 4%, var(--card)) }
 .zone.down { border-color: var(--bad); --stripe: var(--bad) }
 .zone.down .free { visibility: hidden }
 .machine.draining { --stripe: var(--caution) }

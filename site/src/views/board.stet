@@ -2,11 +2,12 @@
 import icons { Icon }
 import ../console
 import ../rules/model { Zone }
-import ./tank { Tank }
+import ./tank { Hatching, Tank }
 import ./verdict { Verdict }
 
 pub view Board() {
-  <div class="board">
+  <div class="board" class.preview={console.previewed > 0}>
+    <Hatching/>
     for zone in Zone.all { <ZoneCard zone={zone}/> }
   </div>
 }
@@ -20,7 +21,7 @@ view ZoneCard(zone: Zone) {
       <h2>{zone.label}</h2>
       if @is_down { <span class="badge danger">"Down"</span> }
       <button
-        class="ghost small"
+        class="small"
         aria-label="{@verb} {zone.label}"
         on.click={console.run(if @is_down { :restore_zone(zone) } else { :fail_zone(zone) })}
       >
@@ -68,11 +69,11 @@ view DrainControl(host: Int) {
     </span>
   }
   <button
-    class="ghost small"
+    class="small"
     aria-label="{@verb} {console.name_of(host)}"
     disabled={console.cluster.is_down(host)}
     on.click={console.run(if @is_draining { :reopen(host) } else { :drain(host) })}
   >
-    {@verb}
+    if @is_draining { "Reopen" } else { <Icon name={icons.log_out}/>"Empty" }
   </button>
 }

@@ -5,6 +5,7 @@ import ../rules/diagnosis
 import ../rules/model { Replica }
 import ../rules/scheduler
 import ./colors { Swatch }
+import ./plan { Plan }
 import ./words
 
 pub view Inspector() {
@@ -17,6 +18,7 @@ pub view Inspector() {
         "Every copy has a machine. Pick one to see where else it could go, or make some trouble."
       </p>
     }
+    <Plan/>
   </section>
 }
 
@@ -41,7 +43,7 @@ view Queue() {
 view Subject(replica: Replica) {
   <header>
     <h3><Swatch workload={replica.workload}/>{replica.name}</h3>
-    if console.selected is not none {
+    if console.selected_name is not none {
       <button class="ghost icon small" aria-label="Deselect" on.click={console.deselect()}>
         <Icon name={icons.x}/>
       </button>
@@ -57,6 +59,10 @@ view Subject(replica: Replica) {
 }
 
 fn explain(replica: Replica) -> Text {
+  if console.previewed > 0 {
+    return "The board shows how things would stand after step {console.previewed}. Every machine stays within its capacity at each step along the way."
+  }
+
   host = replica.host else return outlook(replica)
   if scheduler.needs_machine(console.cluster, replica) {
     "It keeps running on {console.name_of(host)} until it can leave. {outlook(replica)}"

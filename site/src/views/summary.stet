@@ -5,6 +5,7 @@ import ./activity
 import ./words
 
 live headline = match console.stuck {
+  _ if console.previewed > 0 => "Preview: after step {console.previewed} of {console.plan.size}"
   [] if console.queue.is_empty() => "{@idle}, and nothing is waiting."
   [] if console.is_paused => "Paused, with {words.copies(console.queue.size)} to place."
   [] => "Finding room for {words.copies(console.queue.size)}…"
@@ -23,6 +24,7 @@ live idle = if console.cluster.open_hosts().is_empty() {
 live but = if @idle_percent >= 15 { "yet" } else { "and" }
 
 live latest: Text = match console.simulation.log.last() {
+  _ if console.previewed > 0 => "Nothing has moved yet. Pick that step again to leave the preview."
   some(entry) => activity.describe(entry.event)
   none => "Pick any copy to see where it could go. Then fail a zone, or empty a machine."
 }

@@ -2,7 +2,7 @@
 path { transition: d 0.4s ease }
 text { font-size: 10.5px; font-weight: 600; dominant-baseline: central }
 .gib { text-anchor: end }
-.walls { fill: var(--well); stroke: var(--well-edge); stroke-width: 1.5 }
+.walls { fill: var(--well); stroke: var(--wall); stroke-width: 4.5; stroke-linejoin: round; paint-order: stroke }
 
 .copy { cursor: pointer; outline: none }
 .copy path { fill: oklch(var(--copy-tone) var(--hue)); stroke: var(--card); stroke-width: 1.5 }
@@ -13,8 +13,19 @@ text { font-size: 10.5px; font-weight: 600; dominant-baseline: central }
 .copy[aria-pressed="true"] text { fill: white }
 .copy:focus-visible path { stroke: var(--foreground); stroke-width: 3 }
 
-.overflow { fill: color-mix(in srgb, var(--bad) 24%, transparent) }
+.overflow { fill: url(#hatching) }
+.shared { position: absolute; width: 0; height: 0 }
+.shared rect { fill: var(--bad); fill-opacity: 0.3 }
+
+/* A ghost that's too tall for the picture fades out at the top. */
+.overflow, .ghost-band path { mask: linear-gradient(transparent 1px, black 18px) view-box no-clip }
+
 .ghost-band { color: var(--bad); pointer-events: none }
 .ghost-band.fits { color: var(--good) }
 .ghost-band text { fill: currentColor }
-.ghost-band path { fill: currentColor; fill-opacity: 0.05; stroke: currentColor; stroke-opacity: 0.7; stroke-dasharray: 3 3 }
+.ghost-band path { fill: currentColor; fill-opacity: 0; stroke: currentColor; stroke-opacity: 0.7; stroke-dasharray: 3 3 }
+.ghost-band.fits path { fill-opacity: 0.12 }
+
+.move-tag { pointer-events: none }
+.move-tag rect { fill: var(--foreground); stroke: var(--card) }
+.move-tag text { fill: var(--card); text-anchor: middle }

@@ -8,8 +8,24 @@ import ./words
 // A thinner band has no room for its label.
 const least_labeled_gib = 3
 
+// The pattern that every tank fills its overflow with. It's drawn once.
+pub view Hatching() {
+  <svg class="shared" aria-hidden="true">
+    <pattern
+      id="hatching"
+      width="5"
+      height="5"
+      patternUnits="userSpaceOnUse"
+      patternTransform="rotate(45)"
+    >
+      <rect width="1.5" height="5"/>
+    </pattern>
+  </svg>
+}
+
 pub view Tank(host: Int) {
   live machine = console.cluster.machines[host]
+  live layers = bands.stack(console.cluster.residents(host))
   live walls = bands.band(Resources {}, @machine.capacity())
 
   // Where the copy that's being explained would lie, if it were put on top of the others.
@@ -28,10 +44,11 @@ pub view Tank(host: Int) {
     // The walls cover this, so that it only shows where the ghost overflows them.
     if @ghost is some(ghost) { <path class="overflow" d={ghost.outline()}/> }
     <path class="walls" d={@walls.outline()}/>
-    for layer in bands.stack(console.cluster.residents(host)) key layer.replica.name {
+    for layer in @layers key layer.replica.name {
       <CopyBand layer={layer}/>
     }
     if @ghost is some(ghost) { <Ghost band={ghost} capacity={@machine.capacity()}/> }
+    for layer in @layers key layer.replica.name { <MoveTag layer={layer}/> }
   </svg>
 }
 
@@ -63,7 +80,7 @@ fn label_y(edge: F64) -> F64 {
 view CopyBand(layer: Layer) {
   live name = layer.replica.name
   live needs = layer.replica.needs()
-  live is_selected = console.selected?.name == @name
+  live is_selected = console.selected_name == @name
 
   fn toggle() {
     if @is_selected { console.deselect() } else { console.select(@name) }
@@ -87,5 +104,17 @@ view CopyBand(layer: Layer) {
     if @needs.memory >= least_labeled_gib {
       <text class="gib" x={bands.width - 5} y={layer.band.right_middle()}>"{@needs.memory}"</text>
     }
+  </g>
+}
+
+// Marks a copy that the plan has yet to move, with the number of its step and where it goes.
+view MoveTag(layer: Layer) {
+  ahead = console.plan[console.moves_shown..]
+  index = ahead.find_where(move => move.name == layer.replica.name) else return
+  middle = (layer.band.left_middle() + layer.band.right_middle()) / 2.0
+
+  <g class="move-tag" transform="translate(98 {middle})" aria-hidden="true">
+    <rect x="-25" y="-8" width="50" height="16" rx="8"/>
+    <text>"{console.moves_shown + index + 1} → {console.name_of(ahead[index].to)}"</text>
   </g>
 }

@@ -1,0 +1,65 @@
+import test_tabs { css, open_tab, wait }
+import ./reading { copies_on, events, headline, on_machine, verdict_of }
+
+with test_tabs
+
+fn step(number: Int) -> Text { css(".plan li:nth-child({number}) button") }
+
+test "the moves that are proposed are the moves that are made" {
+  tab = open_tab("/")
+  expect tab.is_visible("2 moves would make room")
+  expect tab.texts(css(".step-text"))
+    == ["Move cache-1 from A1 to A3", "Move checkout-1 from A1 to A2", "Start analytics-1 on A1"]
+  expect on_machine(tab, "A1", ".move-tag") == ["2 → A2", "1 → A3"]
+
+  tab.double_click("Make these moves")
+  wait(1s)
+  expect tab.count(css(".step.done")) == 1 and tab.texts(css(".move-tag")) == ["2 → A2"]
+  wait(5s)
+  expect events(tab) == [
+    "You began making room for analytics-1.",
+    "cache-1 moved from A1 to A3.",
+    "checkout-1 moved from A1 to A2.",
+    "analytics-1 started on A1.",
+  ]
+  expect headline(tab) == "27% of the cluster is idle, and nothing is waiting."
+}
+
+test "a preview shows the cluster midway, and changes nothing" {
+  tab = open_tab("/")
+  tab.click(step(1))
+  expect headline(tab) == "Preview: after step 1 of 3"
+  expect verdict_of(tab, "A1")[0] == "4 GiB short" and copies_on(tab, "A3").has("cache-1")
+  tab.click(step(3))
+  expect copies_on(tab, "A1") == ["ledger-1", "analytics-1"]
+
+  wait(5s)
+  tab.click(step(3))
+  expect copies_on(tab, "A1") == ["checkout-1", "ledger-1", "cache-1"] and events(tab) == []
+}
+
+test "a command during a preview acts on the real cluster" {
+  tab = open_tab("/")
+  tab.click(step(3))
+  tab.click("Fail Zone C")
+  expect copies_on(tab, "A1") == ["checkout-1", "ledger-1", "cache-1"]
+}
+
+test "a plan that's stopped midway leaves a shorter one on offer" {
+  tab = open_tab("/")
+  tab.click("Make these moves")
+  wait(1s)
+  tab.click("Stop moving")
+  wait(5s)
+  expect tab.is_visible("1 move would make room")
+}
+
+test "a plan is dropped if a zone fails under it" {
+  tab = open_tab("/")
+  tab.click("Make these moves")
+  wait(1s)
+  tab.click("Fail Zone A")
+  expect events(tab).last() == "The rest of the plan was dropped, since the cluster changed."
+  wait(30s)
+  expect copies_on(tab, "A2") == []
+}
