@@ -12,9 +12,14 @@ main {
 
 .top { grid-area: top }
 .details { grid-area: details }
+
+@media (min-width: 901px) and (max-width: 1220px) {
+  .details > :global(:first-child) { position: sticky; top: 12px; z-index: 3 }
+}
+
 .stage { grid-area: stage }
 .history { grid-area: history }
 
-@media (max-width: 1180px) {
+@media (max-width: 900px) {
   main { grid-template-columns: minmax(0, 1fr); grid-template-areas: "top" "details" "stage" "history"; padding-inline: 10px }
 }

@@ -1,13 +1,15 @@
 // A cloud console that explains why a workload won't fit, and how to make room for it.
+import widgets/toasts
 import widgets/tooltips
 import ./views/activity { Activity }
 import ./views/board { Board }
+import ./views/carrying { Carried }
 import ./views/inspector { Inspector }
 import ./views/summary { Summary }
 import ./views/toolbar { Toolbar }
 
 view Page() {
-  <div class="page">
+  <div class="page" on.touchmove={if carrying.drag.is_lifted { event.prevent_default() }}>
     <Toolbar/>
     <main>
       <div class="top"><Summary/></div>
@@ -15,6 +17,8 @@ view Page() {
       <div class="stage"><Board/></div>
       <div class="history"><Activity/></div>
     </main>
+    <Carried/>
+    <toasts.ToastList/>
     <tooltips.Tooltips/>
   </div>
 }

@@ -38,7 +38,7 @@ test "picking a running copy asks every machine about that one, until it's picke
   tab = open_tab("/")
   tab.click(band("checkout-1"))
   expect verdict_of(tab, "A1") == ["checkout-1 runs here"]
-  expect verdict_of(tab, "A2") == ["Has room"]
+  expect verdict_of(tab, "A2") == ["Put it here"]
   expect verdict_of(tab, "C2") == ["checkout-3 is in this zone", "2 GiB short"]
   tab.press_in(band("checkout-1"), "enter")
   expect verdict_of(tab, "A1")[0] == "18 GiB short"

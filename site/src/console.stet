@@ -12,10 +12,11 @@ const step_time = 700ms
 
 pub var simulation = stories.third_idle()
 pub var is_paused = false
+var is_clock_held = false
 var history = undo.History<Simulation>.new(max_steps: 100)
 
 // The name of the copy that the person has picked out.
-pub var selected_name: Text? = none
+var selected_name: Text? = none
 
 // How many of the proposed moves the page is previewing, or 0 if it shows the cluster as it is.
 pub var previewed = 0
@@ -38,6 +39,7 @@ live subject_name: Text? = @selected_name
   else @queue.first()?.name
 
 pub live subject: Replica? = @subject_name.map(name => @cluster.replicas[name])
+pub live selected: Replica? = if @selected_name is none { none } else { @subject }
 
 // The subject, if it's stuck in a way that moves might mend.
 pub live plannable: Replica? = @stuck.first_where(
@@ -56,7 +58,7 @@ pub live plan = if @simulation.plan.is_empty() { @proposal } else { @simulation.
 pub live moves_shown = @simulation.moves_made + @previewed
 
 task keep_time {
-  run while @is_busy and not @is_paused and @previewed == 0
+  run while @is_busy and not @is_paused and not @is_clock_held and @previewed == 0
 
   loop {
     await sleep(step_time)
@@ -74,6 +76,9 @@ fn step() {
 }
 
 pub fn toggle_pause() { @is_paused = not @is_paused }
+
+// The clock is held during a drag, so that nothing shifts under the pointer.
+pub fn hold_clock(is_held: Bool) { @is_clock_held = is_held }
 
 pub fn step_by_hand() {
   @is_paused = true

@@ -8,6 +8,7 @@ pub type Command =
   | restore_zone(Zone)
   | drain(host: Int)
   | reopen(host: Int)
+  | move(name: Text, host: Int)
   | make_room(name: Text)
   | stop_plan
 
@@ -23,6 +24,9 @@ pub fn apply(edit simulation: Simulation, command: Command) {
     :restore_zone(zone) => simulation.cluster.restore_zone(zone)
     :drain(host) => simulation.cluster.drain(host)
     :reopen(host) => simulation.cluster.reopen(host)
+    :move(name, host) => simulation.cluster.place(name, host) catch _ {
+      panic("the page offered a machine that refuses")
+    }
     :make_room(name) =>
       simulation.plan = plans.propose(simulation.cluster, name) else panic("no plan was on offer")
     :stop_plan => {}

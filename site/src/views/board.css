@@ -15,7 +15,8 @@ header button { gap: 4px; margin-inline-start: auto; min-height: 24px; padding: 
   background-image: repeating-linear-gradient(135deg, color-mix(in srgb, var(--stripe) 8%, transparent) 0 8px, transparent 8px 16px);
 }
 
-.machine { display: flex; flex-direction: column; padding: 4px 6px 6px; border-radius: 8px }
+.machine { display: flex; flex-direction: column; padding: 4px 6px 6px; border-radius: 8px; outline: none }
+.machine.target { box-shadow: 0 0 0 2px var(--primary) }
 .machine h3 { font-size: 0.875rem }
 
 .free { display: flex; justify-content: space-between; margin-top: 5px; color: var(--muted-foreground) }
@@ -27,10 +28,10 @@ header button { gap: 4px; margin-inline-start: auto; min-height: 24px; padding: 
 /* The height is held, so that the board doesn't jump as the verdicts change. */
 .verdict { display: flex; flex-wrap: wrap; align-content: start; gap: 2px; min-height: 36px; margin-top: 5px }
 
-@media (max-width: 860px) {
+@media (max-width: 1220px) {
   .board { grid-template-columns: minmax(0, 1fr) }
 }
 
-@media (min-width: 560px) and (max-width: 860px) {
+@media (min-width: 620px) and (max-width: 1220px) {
   .zone { grid-template-columns: repeat(4, minmax(0, 1fr)) }
 }

@@ -2,6 +2,7 @@
 import icons { Icon }
 import ../console
 import ../rules/model { Zone }
+import ./carrying
 import ./tank { Hatching, Tank }
 import ./verdict { Verdict }
 
@@ -40,6 +41,8 @@ view MachineCard(host: Int) {
 
   <article
     class="machine"
+    tabindex="-1"
+    class.target={carrying.target == host}
     class.draining={console.cluster.draining.has(host)}
     data-machine={@machine.name}
     aria-label="Machine {@machine.name}"

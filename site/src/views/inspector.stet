@@ -4,6 +4,7 @@ import ../console
 import ../rules/diagnosis
 import ../rules/model { Replica }
 import ../rules/scheduler
+import ./carrying
 import ./colors { Swatch }
 import ./plan { Plan }
 import ./words
@@ -31,6 +32,7 @@ view Queue() {
           class="small"
           aria-label="Explain {replica.name}"
           aria-pressed={console.subject?.name == replica.name}
+          on.pointerdown={carrying.drag.begin(replica.name, event.handle)}
           on.click={console.select(replica.name)}
         >
           <Swatch workload={replica.workload}/>{replica.name}
@@ -43,7 +45,7 @@ view Queue() {
 view Subject(replica: Replica) {
   <header>
     <h3><Swatch workload={replica.workload}/>{replica.name}</h3>
-    if console.selected_name is not none {
+    if console.selected is not none {
       <button class="ghost icon small" aria-label="Deselect" on.click={console.deselect()}>
         <Icon name={icons.x}/>
       </button>

@@ -4,7 +4,7 @@ text { font-size: 10.5px; font-weight: 600; dominant-baseline: central }
 .gib { text-anchor: end }
 .walls { fill: var(--well); stroke: var(--wall); stroke-width: 4.5; stroke-linejoin: round; paint-order: stroke }
 
-.copy { cursor: pointer; outline: none }
+.copy { cursor: grab; outline: none }
 .copy path { fill: oklch(var(--copy-tone) var(--hue)); stroke: var(--card); stroke-width: 1.5 }
 .copy text { fill: #101828 }
 .copy .gib { font-weight: 400 }

@@ -2,6 +2,7 @@
 import ../console
 import ../rules/model { Replica, Resources }
 import ./bands { Band, Layer }
+import ./carrying
 import ./colors
 import ./words
 
@@ -80,7 +81,7 @@ fn label_y(edge: F64) -> F64 {
 view CopyBand(layer: Layer) {
   live name = layer.replica.name
   live needs = layer.replica.needs()
-  live is_selected = console.selected_name == @name
+  live is_selected = console.selected?.name == @name
 
   fn toggle() {
     if @is_selected { console.deselect() } else { console.select(@name) }
@@ -94,6 +95,7 @@ view CopyBand(layer: Layer) {
     tabindex="0"
     aria-pressed={@is_selected}
     class.sibling={console.subject is some(subject) and subject.is_sibling_of(layer.replica)}
+    on.pointerdown={carrying.drag.begin(@name, event.handle)}
     on.click={toggle()}
     on.keydown.enter={toggle()}
     on.keydown.space.prevent={toggle()}

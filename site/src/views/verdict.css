@@ -11,3 +11,6 @@ p { flex-basis: 100%; color: var(--muted-foreground); font-size: 0.6875rem; line
   text-align: center;
   font-weight: 500;
 }
+
+button.welcome { min-height: 28px; border: 1px solid currentColor; font-size: 0.75rem; font-weight: 600 }
+button.welcome:hover { background: var(--good); color: var(--card) }

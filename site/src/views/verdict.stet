@@ -11,8 +11,16 @@ pub view Verdict(replica: Replica, host: Int) {
   } else {
     reasons = refusals.refusals(console.cluster, replica, host)
     for reason in reasons key reason { <p class="refusal">{describe(reason)}</p> }
-    if reasons.is_empty() {
-      <p class="welcome">"Has room"</p>
+    if reasons.is_empty() and console.previewed > 0 {
+      <p class="welcome">"Would have room"</p>
+    } else if reasons.is_empty() {
+      <button
+        class="plain welcome"
+        aria-label="Put it here, on {console.name_of(host)}"
+        on.click={console.run(:move(replica.name, host))}
+      >
+        "Put it here"
+      </button>
     } else if not replica.is_running() and console.cluster.allows(replica, host) {
       <EvictionNote replica={replica} host={host}/>
     }
@@ -29,7 +37,7 @@ view EvictionNote(replica: Replica, host: Int) {
   }
 }
 
-fn describe(refusal: Refusal) -> Text {
+pub fn describe(refusal: Refusal) -> Text {
   match refusal {
     :zone_down => "Its zone is down"
     :draining => "Closed to new work"

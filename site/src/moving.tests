@@ -1,0 +1,49 @@
+import test_tabs { css, open_tab, wait }
+import ./reading { band, copies_on, events }
+
+with test_tabs
+
+fn machine(name: Str) -> Text { css("[data-machine={name}] h3") }
+
+test "room that's made by hand goes to the waiting copy" {
+  tab = open_tab("/")
+  tab.press_in(band("checkout-1"), "enter")
+  tab.click("Put it here, on A2")
+  tab.press_in(band("cache-1"), "space")
+  tab.click("Put it here, on B3")
+  wait(1s)
+  expect events(tab)
+    == ["You put checkout-1 on A2.", "You put cache-1 on B3.", "analytics-1 started on A1."]
+}
+
+test "a dragged copy moves if it fits, and otherwise the machine says why not" {
+  tab = open_tab("/")
+  tab.resize(1440, 900)
+  tab.drag(band("search-1"), machine("A2"))
+  expect tab.is_visible("A2 refused search-1. 6 GiB short.") and events(tab) == []
+  tab.drag(band("api-1"), machine("C4"))
+  expect copies_on(tab, "C4") == ["checkout-3", "ledger-3", "api-1", "cache-4", "crawler-3"]
+}
+
+test "a drag holds the clock, and Escape drops it and lets the clock run" {
+  tab = open_tab("/")
+  tab.resize(1440, 900)
+  tab.click("Empty B1")
+  tab.hover(band("api-1"))
+  tab.pointer_down()
+  tab.point_at(machine("C4"), 2.0, 2.0)
+  wait(5s)
+  expect tab.count(css(".carried")) == 1 and copies_on(tab, "B1").size == 4
+
+  tab.press("escape")
+  tab.pointer_up()
+  wait(5s)
+  expect tab.count(css(".carried")) == 0 and copies_on(tab, "B1") == []
+  expect copies_on(tab, "A4").has("api-1")
+}
+
+test "a copy can't be put into room that only a preview has" {
+  tab = open_tab("/")
+  tab.click(css(".plan li:nth-child(2) button"))
+  expect tab.is_visible("Would have room") and not tab.is_visible("Put it here")
+}
