@@ -12,9 +12,10 @@ main {
 
 .top { grid-area: top }
 .details { grid-area: details }
+.panels { display: grid; gap: 12px }
 
 @media (min-width: 901px) and (max-width: 1220px) {
-  .details > :global(:first-child) { position: sticky; top: 12px; z-index: 3 }
+  .panels { position: sticky; top: 12px; z-index: 3 }
 }
 
 .stage { grid-area: stage }

@@ -5,6 +5,7 @@ import ./views/activity { Activity }
 import ./views/board { Board }
 import ./views/carrying { Carried }
 import ./views/inspector { Inspector }
+import ./views/leaks { Leaks }
 import ./views/summary { Summary }
 import ./views/toolbar { Toolbar }
 
@@ -13,7 +14,7 @@ view Page() {
     <Toolbar/>
     <main>
       <div class="top"><Summary/></div>
-      <div class="details"><Inspector/></div>
+      <div class="details"><div class="panels"><Leaks/><Inspector/></div></div>
       <div class="stage"><Board/></div>
       <div class="history"><Activity/></div>
     </main>

@@ -1,5 +1,5 @@
 import test_tabs { css, open_tab, wait }
-import ./reading { copies_on, events, headline, on_machine, verdict_of }
+import ./reading { band, copies_on, events, headline, on_machine, verdict_of }
 
 with test_tabs
 
@@ -55,4 +55,30 @@ test "Undo takes back a command, and all that followed from it" {
   tab.click("Undo")
   wait(5s)
   expect tab.texts(css("main")) == start and tab.is_disabled("Undo")
+}
+
+test "a leak grows by a GiB at each step, and fixing it gives the memory back" {
+  tab = open_tab("/")
+  tab.click("Start a leak")
+  tab.click("Leak in cache-1")
+  for _ in 0..5 { tab.click("Step") }
+  expect tab.texts(css(".leak p")) == ["cache-1 has leaked 5 GiB"]
+  expect on_machine(tab, "A1", ".copy .gib") == ["6", "16", "19"]
+  expect on_machine(tab, "A1", ".free b") == ["6", "7"]
+
+  tab.click("Fix cache-1")
+  expect on_machine(tab, "A1", ".free b") == ["6", "12"] and tab.is_disabled("Step")
+}
+
+test "a leak evicts the batch work beside it, but is killed before it can touch its equals" {
+  tab = open_tab("/")
+  tab.press_in(band("cache-2"), "enter")
+  tab.click("Make it leak memory")
+  wait(14s)
+
+  // It had 14 GiB, and gained the 6 that were free and the backup's 12.
+  expect events(tab).filter(line => not line.contains("started")) == [
+    "backup-1 was evicted from A4 for cache-2.",
+    "cache-2 ran out of memory on A4 at 32 GiB, and was killed.",
+  ]
 }

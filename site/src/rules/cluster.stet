@@ -229,6 +229,12 @@ fn Cluster.add_memory(edit self, name: Str, host: Int) {
   @replicas[name].leaked += 1
 }
 
+pub fn Cluster.release_leak(edit self, name: Str) {
+  require @replicas.has(name)
+
+  @replicas[name].leaked = 0
+}
+
 pub fn Cluster.fail_zone(edit self, zone: Zone) {
   claim @failed_zones.has(zone)
   claim every name, was in old @replicas {

@@ -8,6 +8,8 @@ pub type Command =
   | restore_zone(Zone)
   | drain(host: Int)
   | reopen(host: Int)
+  | start_leak(name: Text)
+  | fix_leak(name: Text)
   | move(name: Text, host: Int)
   | make_room(name: Text)
   | stop_plan
@@ -24,6 +26,8 @@ pub fn apply(edit simulation: Simulation, command: Command) {
     :restore_zone(zone) => simulation.cluster.restore_zone(zone)
     :drain(host) => simulation.cluster.drain(host)
     :reopen(host) => simulation.cluster.reopen(host)
+    :start_leak(name) => simulation.leaking.add(name)
+    :fix_leak(name) => fix_leak(edit simulation, name)
     :move(name, host) => simulation.cluster.place(name, host) catch _ {
       panic("the page offered a machine that refuses")
     }
@@ -31,4 +35,9 @@ pub fn apply(edit simulation: Simulation, command: Command) {
       simulation.plan = plans.propose(simulation.cluster, name) else panic("no plan was on offer")
     :stop_plan => {}
   }
+}
+
+fn fix_leak(edit simulation: Simulation, name: Str) {
+  simulation.leaking.swap_remove(name)
+  simulation.cluster.release_leak(name)
 }

@@ -1,6 +1,6 @@
 // The customer's machines and her usual workloads.
 import ./cluster { Cluster }
-import ./model { Machine, Workload, Zone }
+import ./model { Machine, Replica, Workload, Zone }
 
 // Each zone has two standard machines, one with less memory and one with fewer cores.
 const shapes = [(12, 48), (12, 32), (8, 48), (12, 48)]
@@ -51,4 +51,14 @@ pub fn add_copy(edit cluster: Cluster, workload: Workload) -> ignorable Text {
   name = "{workload.name}-{number}"
   cluster.add(name, workload)
   name
+}
+
+// The workloads that have a copy in the cluster, by priority and then by name.
+pub fn workloads(cluster: Cluster) -> List<Workload> {
+  by_name = Map.of(cluster.replicas.values(), replica => (replica.workload.name, replica.workload))
+  by_name.values().sorted_by(workload => (-workload.priority.rank, workload.name[..]))
+}
+
+pub fn copies_of(cluster: Cluster, workload_name: Str) -> List<Replica> {
+  cluster.replicas.values().filter(replica => replica.workload.name == workload_name)
 }

@@ -50,6 +50,8 @@ fn deed(command: Command) -> Text {
     :restore_zone(zone) => "restored {zone.label}"
     :drain(host) => "began emptying {console.name_of(host)}"
     :reopen(host) => "reopened {console.name_of(host)}"
+    :start_leak(name) => "started a memory leak in {name}"
+    :fix_leak(name) => "fixed the leak in {name}"
     :move(name, host) => "put {name} on {console.name_of(host)}"
     :make_room(name) => "began making room for {name}"
     :stop_plan => "stopped the plan"

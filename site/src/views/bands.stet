@@ -29,6 +29,11 @@ pub fn stack(replicas: [Replica]) -> List<Layer> {
   layers
 }
 
+// The sliver along the top of a copy's band that its leak has added.
+pub fn Layer.leak(self) -> Band {
+  Band { bottom: @band.top.minus(Resources { memory: @replica.leaked }), top: @band.top }
+}
+
 pub fn left_y(level: Resources) -> F64 {
   F64(height) - F64(min(level.cpu, ceiling.cpu)) * core_height
 }

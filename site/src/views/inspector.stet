@@ -6,6 +6,7 @@ import ../rules/model { Replica }
 import ../rules/scheduler
 import ./carrying
 import ./colors { Swatch }
+import ./leaks { LeakButton }
 import ./plan { Plan }
 import ./words
 
@@ -58,6 +59,9 @@ view Subject(replica: Replica) {
     if replica.workload.stays_apart { <span class="badge">"Stays apart"</span> }
   </p>
   <p class="explanation">{explain(replica)}</p>
+  if console.previewed == 0 and not scheduler.needs_machine(console.cluster, replica) {
+    <LeakButton name={replica.name}/>
+  }
 }
 
 fn explain(replica: Replica) -> Text {

@@ -11,6 +11,7 @@ text { font-size: 10.5px; font-weight: 600; dominant-baseline: central }
 .copy:hover path, .copy.sibling path { fill: oklch(0.72 0.16 var(--hue)) }
 .copy[aria-pressed="true"] path { fill: oklch(0.5 0.15 var(--hue)) }
 .copy[aria-pressed="true"] text { fill: white }
+.tank .copy path.leaked { fill: #ff6b84; stroke: none }
 .copy:focus-visible path { stroke: var(--foreground); stroke-width: 3 }
 
 .overflow { fill: url(#hatching) }

@@ -102,6 +102,7 @@ view CopyBand(layer: Layer) {
     data-tip="{@name}: {words.amounts(@needs)}, {layer.replica.workload.priority.name}"
   >
     <path d={layer.band.outline()}/>
+    if console.simulation.leaking.has(@name) { <path class="leaked" d={layer.leak().outline()}/> }
     <text class="name" x="5" y={layer.band.left_middle()}>{@name}</text>
     if @needs.memory >= least_labeled_gib {
       <text class="gib" x={bands.width - 5} y={layer.band.right_middle()}>"{@needs.memory}"</text>

@@ -1,11 +1,13 @@
 // The bar along the top of the page.
 import icons { Icon }
 import ../console
+import ./leaks { LeakMenu }
 
 pub view Toolbar() {
   <header class="toolbar">
     <h1><Icon name={icons.boxes}/>"Room on the Cluster"</h1>
     <ClockControls/>
+    <div class="controls"><LeakMenu/></div>
   </header>
 }
 
