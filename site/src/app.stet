@@ -4,20 +4,24 @@ import widgets/tooltips
 import ./views/activity { Activity }
 import ./views/board { Board }
 import ./views/carrying { Carried }
+import ./views/deploy { DeployDialog }
 import ./views/inspector { Inspector }
 import ./views/leaks { Leaks }
 import ./views/summary { Summary }
 import ./views/toolbar { Toolbar }
 
+var is_deploying = false
+
 view Page() {
   <div class="page" on.touchmove={if carrying.drag.is_lifted { event.prevent_default() }}>
-    <Toolbar/>
+    <Toolbar on.deploy={@is_deploying = true}/>
     <main>
       <div class="top"><Summary/></div>
       <div class="details"><div class="panels"><Leaks/><Inspector/></div></div>
       <div class="stage"><Board/></div>
       <div class="history"><Activity/></div>
     </main>
+    if @is_deploying { <DeployDialog on.close={@is_deploying = false}/> }
     <Carried/>
     <toasts.ToastList/>
     <tooltips.Tooltips/>

@@ -1,9 +1,11 @@
 // What a person can do to the simulation.
-import ./model { Zone }
+import ./fleet
+import ./model { Workload, Zone }
 import ./plans
 import ./simulation { Simulation }
 
 pub type Command =
+  | deploy(workload: Workload, copies: Int)
   | fail_zone(Zone)
   | restore_zone(Zone)
   | drain(host: Int)
@@ -22,6 +24,9 @@ pub fn apply(edit simulation: Simulation, command: Command) {
   simulation.end_plan()
 
   match command {
+    :deploy(workload, copies) => for _ in 0..copies {
+      fleet.add_copy(edit simulation.cluster, workload)
+    }
     :fail_zone(zone) => simulation.cluster.fail_zone(zone)
     :restore_zone(zone) => simulation.cluster.restore_zone(zone)
     :drain(host) => simulation.cluster.drain(host)

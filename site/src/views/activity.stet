@@ -2,6 +2,7 @@
 import ../console
 import ../rules/commands { Command }
 import ../rules/simulation { Event }
+import ./words
 
 pub view Activity() {
   <section class="activity panel" aria-label="Activity">
@@ -46,6 +47,7 @@ pub fn describe(event: Event) -> Text {
 
 fn deed(command: Command) -> Text {
   match command {
+    :deploy(workload, copies) => "asked for {words.copies(copies)} of {workload.name}"
     :fail_zone(zone) => "failed {zone.label}"
     :restore_zone(zone) => "restored {zone.label}"
     :drain(host) => "began emptying {console.name_of(host)}"

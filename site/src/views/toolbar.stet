@@ -3,11 +3,14 @@ import icons { Icon }
 import ../console
 import ./leaks { LeakMenu }
 
-pub view Toolbar() {
+pub view Toolbar(on.deploy) {
   <header class="toolbar">
     <h1><Icon name={icons.boxes}/>"Room on the Cluster"</h1>
     <ClockControls/>
-    <div class="controls"><LeakMenu/></div>
+    <div class="controls">
+      <LeakMenu/>
+      <button on.click={on.deploy()}><Icon name={icons.plus}/>"Add a workload"</button>
+    </div>
   </header>
 }
 

@@ -1,0 +1,37 @@
+// What the page checks, and foresees, before a workload is deployed.
+import ./cluster { Cluster }
+import ./commands
+import ./fleet
+import ./model { Workload }
+import ./simulation { Simulation }
+
+// A longer name wouldn't fit on its band.
+const max_name_size = 10
+
+pub data Forecast { started: Int, evicted: Int }
+
+pub fn name_problem(cluster: Cluster, name: Str) -> Text? {
+  if name.is_empty() { return "Give it a name." }
+  if not name.bytes.all(byte => byte is 'a'..='z' | '0'..='9' | '-') {
+    return "Use only the letters a to z, digits and hyphens."
+  }
+
+  if name.size > max_name_size { return "Use at most {max_name_size} characters." }
+  if not fleet.copies_of(cluster, name).is_empty() { return "That name is taken." }
+  none
+}
+
+// Plays a deployment out until the scheduler has nothing left to do. Leaks are left as they are.
+pub fn forecast(cluster: Cluster, workload: Workload, copies: Int) -> Forecast {
+  var trial = Simulation { cluster }
+  commands.apply(edit trial, :deploy(workload, copies))
+  while trial.is_busy() { trial.step() }
+
+  var evicted = Set<Text>()
+  for entry in trial.log {
+    if entry.event is :evicted(name, _, _) { evicted.add(name) }
+  }
+
+  started = fleet.copies_of(trial.cluster, workload.name).count(replica => replica.is_running())
+  Forecast { started, evicted: evicted.size }
+}

@@ -1,0 +1,91 @@
+// The form for a new workload.
+import widgets/dialog
+import ../console
+import ../rules/deploying { Forecast }
+import ../rules/model { Amount, Priority, Workload }
+import ./words
+
+pub view DeployDialog(on.close) {
+  var name = suggested_name()
+  var cpu: Amount = 4
+  var memory: Amount = 12
+  var copies: Amount = 3
+  var priority = Priority.standard
+  var stays_apart = false
+
+  live workload = Workload {
+    name: @name.trim().lower_ascii(),
+    cpu: @cpu,
+    memory: @memory,
+    priority: @priority,
+    stays_apart: @stays_apart,
+  }
+
+  live problem = deploying.name_problem(console.simulation.cluster, @workload.name)
+
+  fn deploy() {
+    console.run(:deploy(@workload, @copies))
+    on.close()
+  }
+
+  <dialog.Dialog class="deploy" aria-label="New workload" on.close={on.close()}>
+    <form on.submit={deploy()}>
+      <h2>"Deploy a workload"</h2>
+      <div class="fields">
+        <label>
+          "Name" <input value={edit @name} autocomplete="off" aria-invalid={@problem is not none}/>
+        </label>
+        <Slider label="Cores for each copy" max={14} amount={edit @cpu}/>
+        <Slider label="GiB for each copy" max={56} amount={edit @memory}/>
+        <Slider label="Copies" max={9} amount={edit @copies}/>
+        <label>
+          "Priority"
+          <select value={edit @priority}>
+            for choice in Priority.all { <option value={choice.name}>{choice.label}</option> }
+          </select>
+        </label>
+        <label>
+          <input type="checkbox" role="switch" checked={edit @stays_apart}/>
+          "Keep its copies in separate zones"
+        </label>
+      </div>
+      <footer>
+        <p class="forecast" class.danger={@problem is not none} role="status">
+          {
+            @problem else describe(
+              deploying.forecast(console.simulation.cluster, @workload, @copies),
+              @copies,
+            )
+          }
+        </p>
+        <button type="button" on.click={on.close()}>"Cancel"</button>
+        <button class="primary" disabled={@problem is not none}>"Deploy"</button>
+      </footer>
+    </form>
+  </dialog.Dialog>
+}
+
+view Slider(label: Str, max: Int, edit amount: Amount) {
+  <label>
+    <span class="slider-label">{label}<b>"{@amount}"</b></span>
+    <input type="range" aria-label={label} min="1" max={max} value={edit @amount}/>
+  </label>
+}
+
+fn suggested_name() -> Text {
+  var number = 1
+  while deploying.name_problem(console.simulation.cluster, "app{number}") is not none {
+    number += 1
+  }
+
+  "app{number}"
+}
+
+fn describe(forecast: Forecast, copies: Int) -> Text {
+  start = "{forecast.started} of {words.copies(copies)} would start"
+  if forecast.evicted == 0 {
+    "{start}."
+  } else {
+    "{start}, and {forecast.evicted.with_noun("other", "others")} would be evicted."
+  }
+}

@@ -1,0 +1,68 @@
+import test_tabs { BrowserTab, css, open_tab, wait }
+import ./reading { events, explanation }
+
+with test_tabs
+
+fn open_form(cores: Int, gib: Int, copies: Int) -> BrowserTab {
+  tab = open_tab("/")
+  tab.click("Add a workload")
+  tab.type("Cores for each copy", "{cores}")
+  tab.type("GiB for each copy", "{gib}")
+  tab.type(css("dialog [aria-label=Copies]"), "{copies}")
+  tab
+}
+
+fn forecast(tab: BrowserTab) -> Text { tab.texts(css(".forecast"))[0] }
+
+test "a fourth copy that stays apart has no zone, as the form foretells" {
+  tab = open_form(1, 2, 4)
+  expect forecast(tab) == "4 of 4 copies would start."
+  tab.click("Keep its copies in separate zones")
+  expect forecast(tab) == "3 of 4 copies would start."
+  tab.click("Deploy")
+  wait(5s)
+  expect events(tab)[1..]
+    == ["app1-1 started on A4.", "app1-2 started on C1.", "app1-3 started on B1."]
+  tab.click("Explain app1-4")
+  expect explanation(tab).starts_with("Its copies stay apart") and tab.count(css(".plan")) == 0
+}
+
+test "urgent work evicts for room that batch work has to wait for" {
+  tab = open_form(8, 48, 1)
+  tab.type("Priority", "Batch")
+  expect forecast(tab) == "0 of 1 copy would start."
+  tab.type("Priority", "Urgent")
+  expect forecast(tab) == "1 of 1 copy would start, and 3 others would be evicted."
+  tab.click("Deploy")
+  wait(10s)
+  expect events(tab).filter(line => line.contains("evicted")) == [
+    "search-2 was evicted from B3 for app1-1.",
+    "crawler-2 was evicted from B3 for app1-1.",
+    "backup-2 was evicted from B1 for search-2.",
+  ]
+}
+
+test "a workload that's larger than any machine is told so" {
+  tab = open_form(13, 1, 1)
+  tab.click("Deploy")
+  tab.click("Explain app1-1")
+  expect explanation(tab).starts_with("It’s too large for any open machine")
+}
+
+test "a bad name stops the form, and a canceled form leaves nothing behind" {
+  tab = open_form(1, 1, 1)
+  for (name, problem) in [
+    (" ", "Give it a name."),
+    (" Web ", "That name is taken."),
+    ("my app", "Use only the letters a to z, digits and hyphens."),
+    ("recommender", "Use at most 10 characters."),
+  ] {
+    tab.type("Name", name)
+    tab.press("enter")
+    expect forecast(tab) == problem and tab.is_disabled("Deploy")
+  }
+
+  tab.click("Cancel")
+  tab.click("Add a workload")
+  expect tab.value("Name") == "app1" and events(tab) == []
+}
