@@ -66,3 +66,16 @@ test "a bad name stops the form, and a canceled form leaves nothing behind" {
   tab.click("Add a workload")
   expect tab.value("Name") == "app1" and events(tab) == []
 }
+
+test "the map draws the room on each machine, and the size that's chosen" {
+  tab = open_form(4, 8, 1)
+  dot = css(".fit-map circle")
+  expect tab.attribute(dot, "cx") == "114" and tab.attribute(dot, "cy") == "226"
+
+  // A2 has just that much free, and 10 cores and 28 GiB without its batch work.
+  (vacant, evicting) = (css(".fit-map path:nth-of-type(26)"), css(".fit-map path:nth-of-type(14)"))
+  expect tab.attribute(vacant, "d") == "M34 262 H114 V226 H34 Z"
+  expect tab.attribute(evicting, "d") == "M34 262 H234 V136 H34 Z"
+  tab.type("Priority", "Batch")
+  expect tab.attribute(evicting, "d") == "M34 262 H114 V226 H34 Z"
+}

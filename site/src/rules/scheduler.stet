@@ -69,11 +69,10 @@ pub fn victims_for(
   host: Int,
   wanted: Resources,
 ) -> List<Text>? {
-  var lesser = cluster.residents(host).filter(other => evictor.outranks(other))
-  var room = cluster.free(host)
-  for other in lesser { room = room.plus(other.needs()) }
+  var room = room_by_evicting(cluster, evictor, host)
   if not wanted.fits_in(room) { return none }
 
+  var lesser = cluster.residents(host).filter(other => evictor.outranks(other))
   lesser.sort_by(other => (-other.workload.priority.rank, bulk(other.needs())))
   var victims = List<Text>()
   for other in lesser {
@@ -82,4 +81,14 @@ pub fn victims_for(
   }
 
   victims
+}
+
+// What a machine would have free if a copy evicted all the lesser work there.
+pub fn room_by_evicting(cluster: Cluster, evictor: Replica, host: Int) -> Resources {
+  var room = cluster.free(host)
+  for other in cluster.residents(host) {
+    if evictor.outranks(other) { room = room.plus(other.needs()) }
+  }
+
+  room
 }

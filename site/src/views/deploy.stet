@@ -3,6 +3,7 @@ import widgets/dialog
 import ../console
 import ../rules/deploying { Forecast }
 import ../rules/model { Amount, Priority, Workload }
+import ./fit_map { FitMap }
 import ./words
 
 pub view DeployDialog(on.close) {
@@ -35,8 +36,8 @@ pub view DeployDialog(on.close) {
         <label>
           "Name" <input value={edit @name} autocomplete="off" aria-invalid={@problem is not none}/>
         </label>
-        <Slider label="Cores for each copy" max={14} amount={edit @cpu}/>
-        <Slider label="GiB for each copy" max={56} amount={edit @memory}/>
+        <Slider label="Cores for each copy" max={fit_map.largest.cpu} amount={edit @cpu}/>
+        <Slider label="GiB for each copy" max={fit_map.largest.memory} amount={edit @memory}/>
         <Slider label="Copies" max={9} amount={edit @copies}/>
         <label>
           "Priority"
@@ -49,6 +50,7 @@ pub view DeployDialog(on.close) {
           "Keep its copies in separate zones"
         </label>
       </div>
+      <FitMap workload={@workload}/>
       <footer>
         <p class="forecast" class.danger={@problem is not none} role="status">
           {
