@@ -3,7 +3,7 @@
 main {
   display: grid;
   grid-template-columns: minmax(0, 1fr) 21rem;
-  grid-template-areas: "top top" "stage details" "history history";
+  grid-template-areas: "top top" "stage details" "inventory history";
   gap: 12px;
   max-width: 108rem;
   margin-inline: auto;
@@ -19,8 +19,9 @@ main {
 }
 
 .stage { grid-area: stage }
+.inventory { grid-area: inventory }
 .history { grid-area: history }
 
 @media (max-width: 900px) {
-  main { grid-template-columns: minmax(0, 1fr); grid-template-areas: "top" "details" "stage" "history"; padding-inline: 10px }
+  main { grid-template-columns: minmax(0, 1fr); grid-template-areas: "top" "details" "stage" "history" "inventory"; padding-inline: 10px }
 }

@@ -9,6 +9,7 @@ import ./views/inspector { Inspector }
 import ./views/leaks { Leaks }
 import ./views/summary { Summary }
 import ./views/toolbar { Toolbar }
+import ./views/workload_table { WorkloadTable }
 
 var is_deploying = false
 
@@ -19,6 +20,7 @@ view Page() {
       <div class="top"><Summary/></div>
       <div class="details"><div class="panels"><Leaks/><Inspector/></div></div>
       <div class="stage"><Board/></div>
+      <div class="inventory"><WorkloadTable/></div>
       <div class="history"><Activity/></div>
     </main>
     if @is_deploying { <DeployDialog on.close={@is_deploying = false}/> }

@@ -1,5 +1,5 @@
 import test_tabs { BrowserTab, css, open_tab, wait }
-import ./reading { events, explanation }
+import ./reading { band, events, explanation }
 
 with test_tabs
 
@@ -29,9 +29,9 @@ test "a fourth copy that stays apart has no zone, as the form foretells" {
 
 test "urgent work evicts for room that batch work has to wait for" {
   tab = open_form(8, 48, 1)
-  tab.type("Priority", "Batch")
+  tab.type(css("dialog select"), "Batch")
   expect forecast(tab) == "0 of 1 copy would start."
-  tab.type("Priority", "Urgent")
+  tab.type(css("dialog select"), "Urgent")
   expect forecast(tab) == "1 of 1 copy would start, and 3 others would be evicted."
   tab.click("Deploy")
   wait(10s)
@@ -76,6 +76,34 @@ test "the map draws the room on each machine, and the size that's chosen" {
   (vacant, evicting) = (css(".fit-map path:nth-of-type(26)"), css(".fit-map path:nth-of-type(14)"))
   expect tab.attribute(vacant, "d") == "M34 262 H114 V226 H34 Z"
   expect tab.attribute(evicting, "d") == "M34 262 H234 V136 H34 Z"
-  tab.type("Priority", "Batch")
+  tab.type(css("dialog select"), "Batch")
   expect tab.attribute(evicting, "d") == "M34 262 H114 V226 H34 Z"
+}
+
+fn row_of(tab: BrowserTab, name: Str) -> List<Text> {
+  tab.texts(css("tr:has([aria-label='Delete {name}']) > :not(:last-child)"))
+}
+
+test "the table follows a workload as it's scaled, and a waiting copy is the first to go" {
+  tab = open_tab("/")
+  expect row_of(tab, "api") == ["api", "Standard", "3", "8", "A B B C", "4 of 4"]
+  tab.click("Add a copy of ledger")
+  tab.click("Fail Zone A")
+  wait(30s)
+  expect row_of(tab, "ledger") == ["ledger", "Urgent", "3", "16", "B C Stays apart", "2 of 4"]
+  for _ in 0..2 { tab.click("Remove a copy of ledger") }
+  expect row_of(tab, "ledger").last() == "2 of 2"
+  tab.click("Remove a copy of ledger")
+  expect row_of(tab, "ledger").last() == "1 of 1" and tab.is_disabled("Remove a copy of ledger")
+}
+
+test "a workload can be deleted while one of its copies leaks and is picked" {
+  tab = open_tab("/")
+  tab.click("Start a leak")
+  tab.click("Leak in cache-1")
+  tab.press_in(band("cache-1"), "enter")
+  tab.click("Delete cache")
+  wait(5s)
+  expect row_of(tab, "cache") == [] and tab.count(css(".leak")) == 0
+  expect row_of(tab, "analytics").last() == "1 of 1"
 }

@@ -146,7 +146,7 @@ pub fn Cluster.add(edit self, name: Str, workload: Workload) {
   @replicas[name] = Replica { name, workload }
 }
 
-pub fn Cluster.remove(edit self, name: Str) { @replicas.swap_remove(name) }
+pub fn Cluster.remove(edit self, name: Str) { @replicas.retain((other, _) => other != name) }
 
 // Starts a waiting copy on a machine, or moves a running one there.
 pub fn Cluster.place(edit self, name: Str, host: Int) {

@@ -6,6 +6,8 @@ import ./simulation { Simulation }
 
 pub type Command =
   | deploy(workload: Workload, copies: Int)
+  | scale_down(workload_name: Text)
+  | delete(workload_name: Text)
   | fail_zone(Zone)
   | restore_zone(Zone)
   | drain(host: Int)
@@ -27,6 +29,8 @@ pub fn apply(edit simulation: Simulation, command: Command) {
     :deploy(workload, copies) => for _ in 0..copies {
       fleet.add_copy(edit simulation.cluster, workload)
     }
+    :scale_down(workload_name) => scale_down(edit simulation, workload_name)
+    :delete(workload_name) => delete(edit simulation, workload_name)
     :fail_zone(zone) => simulation.cluster.fail_zone(zone)
     :restore_zone(zone) => simulation.cluster.restore_zone(zone)
     :drain(host) => simulation.cluster.drain(host)
@@ -40,6 +44,24 @@ pub fn apply(edit simulation: Simulation, command: Command) {
       simulation.plan = plans.propose(simulation.cluster, name) else panic("no plan was on offer")
     :stop_plan => {}
   }
+}
+
+// A copy that's waiting goes before one that's running, and otherwise the newest does.
+fn scale_down(edit simulation: Simulation, workload_name: Str) {
+  copies = fleet.copies_of(simulation.cluster, workload_name)
+  spare = copies.last_where(replica => not replica.is_running()) else copies.last() else return
+  remove(edit simulation, spare.name)
+}
+
+fn delete(edit simulation: Simulation, workload_name: Str) {
+  for replica in fleet.copies_of(simulation.cluster, workload_name) {
+    remove(edit simulation, replica.name)
+  }
+}
+
+fn remove(edit simulation: Simulation, name: Str) {
+  simulation.leaking.swap_remove(name)
+  simulation.cluster.remove(name)
 }
 
 fn fix_leak(edit simulation: Simulation, name: Str) {

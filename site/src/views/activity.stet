@@ -48,6 +48,8 @@ pub fn describe(event: Event) -> Text {
 fn deed(command: Command) -> Text {
   match command {
     :deploy(workload, copies) => "asked for {words.copies(copies)} of {workload.name}"
+    :scale_down(workload_name) => "removed a copy of {workload_name}"
+    :delete(workload_name) => "deleted {workload_name}"
     :fail_zone(zone) => "failed {zone.label}"
     :restore_zone(zone) => "restored {zone.label}"
     :drain(host) => "began emptying {console.name_of(host)}"

@@ -1,0 +1,93 @@
+// The table of workloads, where each can be scaled or deleted.
+import fields
+import icons { Icon }
+import extra/data_table
+import ../console
+import ../rules/fleet
+import ../rules/model { Workload }
+import ./colors { Swatch }
+
+data Row { workload: Workload, running: Int, copies: Int, zones: Text }
+Row is fields.Fields
+
+fn row_for(workload: Workload) -> Row {
+  copies = fleet.copies_of(console.cluster, workload.name)
+  zones = copies.filter_map(replica => console.cluster.zone_of(replica))
+  letters = zones.map(zone => zone.name.upper_ascii()).sorted()
+  Row { workload, running: zones.size, copies: copies.size, zones: letters.join(" ") }
+}
+
+pub view WorkloadTable() {
+  live columns = [
+    data_table.column("workload.name", "Workload"),
+    data_table.column("workload.priority", "Priority"),
+    data_table.column("workload.cpu", "Cores", numeric: true),
+    data_table.column("workload.memory", "GiB", numeric: true),
+    data_table.column("zones", "Zones", sortable: false),
+    data_table.column("running", "Running", numeric: true),
+    data_table.actions_column("Scale or delete", width: 128),
+  ]
+  live table = data_table.table(
+    fleet.workloads(console.cluster).map(row_for),
+    row => row.workload.name,
+    @columns,
+    is_paged: false,
+  )
+
+  <section class="workloads panel" tabindex="-1">
+    <h2>"Workloads"</h2>
+    <data_table.Table
+      table={@table}
+      label="Workloads"
+      empty="There are none. Add a workload to begin."
+    >
+      view cell(row, field) {
+        match field {
+          "workload.name" => <span class="name">
+            <Swatch workload={row.workload}/>{row.workload.name}
+          </span>
+          "workload.priority" => "{row.workload.priority.label}"
+          "zones" => {
+            "{row.zones} "
+            if row.workload.stays_apart { <span class="badge">"Stays apart"</span> }
+          }
+          "running" => <span class.short={row.running < row.copies}>
+            "{row.running} of {row.copies}"
+          </span>
+          "actions" => <Actions workload={row.workload} copies={row.copies}/>
+          else => "{@table.cell_text(row, field)}"
+        }
+      }
+    </data_table.Table>
+  </section>
+}
+
+view Actions(workload: Workload, copies: Int) {
+  <span class="scaling">
+    <button
+      class="ghost icon small"
+      aria-label="Remove a copy of {workload.name}"
+      data-tip="Remove a copy"
+      disabled={copies == 1}
+      on.click={console.run(:scale_down(workload.name))}
+    >
+      <Icon name={icons.minus}/>
+    </button>
+    <button
+      class="ghost icon small"
+      aria-label="Add a copy of {workload.name}"
+      data-tip="Add a copy"
+      on.click={console.run(:deploy(workload, 1))}
+    >
+      <Icon name={icons.plus}/>
+    </button>
+    <button
+      class="ghost icon small"
+      aria-label="Delete {workload.name}"
+      data-tip="Delete"
+      on.click={console.run(:delete(workload.name))}
+    >
+      <Icon name={icons.trash_2}/>
+    </button>
+  </span>
+}
