@@ -6,11 +6,12 @@ import ./rules/model { Move, Replica }
 import ./rules/plans
 import ./rules/scheduler
 import ./rules/simulation { Simulation }
-import ./rules/stories
+import ./rules/stories { Story }
 
 const step_time = 700ms
 
-pub var simulation = stories.third_idle()
+pub var story = Story.third_idle
+pub var simulation = stories.begin(:third_idle)
 pub var is_paused = false
 var is_clock_held = false
 var history = undo.History<Simulation>.new(max_steps: 100)
@@ -83,6 +84,14 @@ pub fn hold_clock(is_held: Bool) { @is_clock_held = is_held }
 pub fn step_by_hand() {
   @is_paused = true
   step()
+}
+
+pub fn open(chosen: Story) {
+  deselect()
+  @story = chosen
+  @simulation = stories.begin(chosen)
+  @history.clear()
+  @is_paused = false
 }
 
 pub fn run(command: Command) {

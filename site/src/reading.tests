@@ -1,5 +1,5 @@
 // Ways for the page tests to read the board.
-import test_tabs { BrowserTab, css }
+import test_tabs { BrowserTab, css, open_tab, role }
 
 pub fn on_machine(tab: BrowserTab, machine: Str, selector: Str) -> List<Text> {
   tab.texts(css("[data-machine={machine}] {selector}"))
@@ -22,3 +22,10 @@ pub fn band(name: Str) -> Text { css(".copy[aria-label={name}]") }
 pub fn events(tab: BrowserTab) -> List<Text> { tab.texts(css(".activity li")).reversed() }
 
 pub fn explanation(tab: BrowserTab) -> Text { tab.texts(css(".explanation")).join("") }
+
+pub fn open_scenario(title: Str) -> BrowserTab {
+  tab = open_tab("/")
+  tab.click("Scenario")
+  tab.click(role(:option, title))
+  tab
+}

@@ -26,7 +26,7 @@ live but = if @idle_percent >= 15 { "yet" } else { "and" }
 live latest: Text = match console.simulation.log.last() {
   _ if console.previewed > 0 => "Nothing has moved yet. Pick that step again to leave the preview."
   some(entry) => activity.describe(entry.event)
-  none => "Pick any copy to see where it could go. Then fail a zone, or empty a machine."
+  none => console.story.hint
 }
 
 pub view Summary() {

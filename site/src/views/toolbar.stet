@@ -1,17 +1,31 @@
 // The bar along the top of the page.
 import icons { Icon }
+import widgets/menus
 import ../console
+import ../rules/stories { Story }
 import ./leaks { LeakMenu }
 
 pub view Toolbar(on.deploy) {
   <header class="toolbar">
     <h1><Icon name={icons.boxes}/>"Room on the Cluster"</h1>
+    <StoryMenu/>
     <ClockControls/>
     <div class="controls">
       <LeakMenu/>
       <button on.click={on.deploy()}><Icon name={icons.plus}/>"Add a workload"</button>
     </div>
   </header>
+}
+
+view StoryMenu() {
+  <menus.Select aria-label="Scenario" class="scenario">
+    view label() { <span class="muted">"Scenario"</span>{console.story.title} }
+    for story in Story.all {
+      <menus.Option selected={story == console.story} on.click={console.open(story)}>
+        {story.title}
+      </menus.Option>
+    }
+  </menus.Select>
 }
 
 view ClockControls() {

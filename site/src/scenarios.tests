@@ -1,0 +1,40 @@
+import test_tabs { css, wait }
+import ./reading { copies_on, events, explanation, headline, open_scenario }
+
+with test_tabs
+
+test "the wrong shape leaves even a small copy waiting" {
+  tab = open_scenario("The wrong shape")
+  wait(5s)
+  expect headline(tab) == "33% of the cluster is idle, yet metrics-1 has nowhere to go."
+  expect tab.is_visible("1 move would make room")
+}
+
+test "a flash sale evicts its way into every zone" {
+  tab = open_scenario("A flash sale")
+  wait(20s)
+  expect events(tab)[0].ends_with("for sale-1.")
+  expect tab.count(css(".zone:has(.copy[aria-label^=sale])")) == 3
+}
+
+test "a copy stays on the machine to repair, until a plan gets it off" {
+  tab = open_scenario("A machine to repair")
+  wait(5s)
+  expect copies_on(tab, "A1") == ["ledger-1"]
+  expect explanation(tab).starts_with("It keeps running on A1 until it can leave.")
+  tab.click("Make these moves")
+  wait(5s)
+  expect events(tab).last() == "A1 is now empty."
+}
+
+test "a new scenario leaves nothing of the last one" {
+  tab = open_scenario("A slow leak")
+  tab.click("Fail Zone C")
+  tab.click("Pause")
+  expect tab.count(css(".leak")) == 1
+  tab.click("Scenario")
+  tab.click("An empty cluster")
+  expect headline(tab) == "100% of the cluster is idle, and nothing is waiting."
+  expect tab.count(css(".leak, .down")) == 0 and events(tab) == []
+  expect tab.is_disabled("Undo") and tab.is_visible("Pause")
+}
