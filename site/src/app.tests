@@ -1,10 +1,10 @@
-import test_tabs { css, open_tab }
-import ./reading { band, copies_on, headline, on_machine, verdict_of }
+import test_tabs { css }
+import ./reading { band, copies_on, headline, on_machine, verdict_of, open_page }
 
 with test_tabs
 
 test "each machine shows its copies, with the least important on top, and what's free" {
-  tab = open_tab("/")
+  tab = open_page()
   expect tab.count(css(".machine")) == 12 and tab.count(css(".copy")) == 38
   expect copies_on(tab, "A1") == ["checkout-1", "ledger-1", "cache-1"]
   expect on_machine(tab, "A1", ".free p") == ["6 of 12 cores free", "12 of 48 GiB free"]
@@ -12,7 +12,7 @@ test "each machine shows its copies, with the least important on top, and what's
 }
 
 test "a band is as thick as its cores on the left, and as its memory on the right" {
-  tab = open_tab("/")
+  tab = open_page()
 
   // It has 3 cores and 16 GiB, and lies on a copy that has 2 and 6.
   expect tab.attribute(css("[aria-label=ledger-1] path"), "d")
@@ -20,13 +20,13 @@ test "a band is as thick as its cores on the left, and as its memory on the righ
 }
 
 test "the summary says that a third is idle while a copy waits" {
-  tab = open_tab("/")
+  tab = open_page()
   expect headline(tab) == "33% of the cluster is idle, yet analytics-1 has nowhere to go."
   expect tab.texts(css(".meters p")) == ["44 of 132 cores free", "176 of 528 GiB free"]
 }
 
 test "every machine says why it refuses 6 cores and 30 GiB, and draws the overflow" {
-  tab = open_tab("/")
+  tab = open_page()
   expect tab.count(css(".machine:has(.refusal)")) == 12
   expect verdict_of(tab, "A1") == ["18 GiB short", "No lesser work to evict"]
   expect verdict_of(tab, "B3") == ["3 cores short", "Evicting isn’t enough"]
@@ -35,7 +35,7 @@ test "every machine says why it refuses 6 cores and 30 GiB, and draws the overfl
 }
 
 test "picking a running copy asks every machine about that one, until it's picked again" {
-  tab = open_tab("/")
+  tab = open_page()
   tab.click(band("checkout-1"))
   expect verdict_of(tab, "A1") == ["checkout-1 runs here"]
   expect verdict_of(tab, "A2") == ["Put it here"]

@@ -2,6 +2,7 @@
 import extra/undo
 import ./rules/commands { Command }
 import ./rules/diagnosis
+import ./rules/fleet
 import ./rules/model { Move, Replica }
 import ./rules/plans
 import ./rules/scheduler
@@ -21,6 +22,9 @@ var selected_name: Text? = none
 
 // How many of the proposed moves the page is previewing, or 0 if it shows the cluster as it is.
 pub var previewed = 0
+
+// The cluster that was drawn before the latest change, so that copies can fly from where they were.
+pub var last_drawn = fleet.empty_cluster()
 
 // The cluster that's drawn.
 pub live cluster = plans.rehearse(@simulation.cluster, @proposal[..@previewed])
@@ -69,11 +73,11 @@ task keep_time {
 
 fn step() {
   was_waiting = @is_selected_waiting
-  @previewed = 0
+  preview(0)
   @simulation.step()
 
   // Once the copy that was picked has its machine, the page turns to the next one that needs help.
-  if was_waiting and not @is_selected_waiting { deselect() }
+  if was_waiting and not @is_selected_waiting { @selected_name = none }
 }
 
 pub fn toggle_pause() { @is_paused = not @is_paused }
@@ -109,12 +113,18 @@ pub fn undo_command() {
 pub fn name_of(host: Int) -> Text { @cluster.machines[host].name }
 
 pub fn select(name: Str?) {
+  preview(0)
   @selected_name = name
-  @previewed = 0
 }
 
 pub fn deselect() { select(none) }
 
 pub fn toggle_preview(moves: Int) {
-  @previewed = if @previewed == moves { 0 } else { moves }
+  preview(if @previewed == moves { 0 } else { moves })
+}
+
+// Every change to what's drawn begins here.
+fn preview(moves: Int) {
+  @last_drawn = @cluster
+  @previewed = moves
 }

@@ -1,10 +1,10 @@
-import test_tabs { css, open_tab, wait }
-import ./reading { band, copies_on, events, headline, on_machine, verdict_of }
+import test_tabs { css, wait }
+import ./reading { band, copies_on, events, headline, on_machine, verdict_of, open_page }
 
 with test_tabs
 
 test "a failed zone's urgent copies wait for it, since they can't share the other zones" {
-  tab = open_tab("/")
+  tab = open_page()
   tab.click("Fail Zone B")
   expect tab.count(css(".copy")) == 26
   expect tab.texts(css(".meters p")) == ["30 of 88 cores free", "104 of 352 GiB free"]
@@ -19,7 +19,7 @@ test "a failed zone's urgent copies wait for it, since they can't share the othe
 }
 
 test "emptying a machine moves its copies off, and reopening it lets the waiting copy in" {
-  tab = open_tab("/")
+  tab = open_page()
   tab.click("Empty B1")
   expect on_machine(tab, "B1", ".drain-state") == ["Emptying"]
   wait(10s)
@@ -34,7 +34,7 @@ test "emptying a machine moves its copies off, and reopening it lets the waiting
 }
 
 test "while the clock is paused, only Step moves anything" {
-  tab = open_tab("/")
+  tab = open_page()
   expect tab.is_disabled("Step")
   tab.click("Pause")
   tab.click("Empty B1")
@@ -48,7 +48,7 @@ test "while the clock is paused, only Step moves anything" {
 }
 
 test "Undo takes back a command, and all that followed from it" {
-  tab = open_tab("/")
+  tab = open_page()
   start = tab.texts(css("main"))
   tab.click("Fail Zone A")
   wait(5s)
@@ -58,7 +58,7 @@ test "Undo takes back a command, and all that followed from it" {
 }
 
 test "a leak grows by a GiB at each step, and fixing it gives the memory back" {
-  tab = open_tab("/")
+  tab = open_page()
   tab.click("Start a leak")
   tab.click("Leak in cache-1")
   for _ in 0..5 { tab.click("Step") }
@@ -71,7 +71,7 @@ test "a leak grows by a GiB at each step, and fixing it gives the memory back" {
 }
 
 test "a leak evicts the batch work beside it, but is killed before it can touch its equals" {
-  tab = open_tab("/")
+  tab = open_page()
   tab.press_in(band("cache-2"), "enter")
   tab.click("Make it leak memory")
   wait(14s)

@@ -1,10 +1,10 @@
-import test_tabs { css, open_tab }
-import ./reading { band, explanation, headline, verdict_of }
+import test_tabs { css }
+import ./reading { band, explanation, headline, verdict_of, open_page }
 
 with test_tabs
 
 test "the inspector explains the stuck copy, unless another is picked" {
-  tab = open_tab("/")
+  tab = open_page()
   expect tab.texts(css(".facts .badge")) == ["6 cores", "30 GiB", "Standard priority"]
   expect explanation(tab).starts_with("The cluster has 44 cores and 176 GiB free, but in pieces.")
   tab.click(band("cache-1"))
@@ -14,7 +14,7 @@ test "the inspector explains the stuck copy, unless another is picked" {
 }
 
 test "after an outage, each waiting copy has its own outlook" {
-  tab = open_tab("/")
+  tab = open_page()
   tab.click("Pause")
   tab.click("Fail Zone B")
   expect tab.is_visible("Waiting for a machine: 13")
@@ -28,7 +28,7 @@ test "after an outage, each waiting copy has its own outlook" {
 }
 
 test "the page still makes sense with every zone down" {
-  tab = open_tab("/")
+  tab = open_page()
   for zone in ["A", "B", "C"] { tab.click("Fail Zone {zone}") }
   expect headline(tab) == "No machine is open, and 39 copies have nowhere to go."
   expect explanation(tab).starts_with("No machine is taking work.")

@@ -1,12 +1,12 @@
-import test_tabs { css, open_tab, wait }
-import ./reading { copies_on, events, headline, on_machine, verdict_of }
+import test_tabs { css, wait }
+import ./reading { copies_on, events, headline, on_machine, verdict_of, open_page }
 
 with test_tabs
 
 fn step(number: Int) -> Text { css(".plan li:nth-child({number}) button") }
 
 test "the moves that are proposed are the moves that are made" {
-  tab = open_tab("/")
+  tab = open_page()
   expect tab.is_visible("2 moves would make room")
   expect tab.texts(css(".step-text"))
     == ["Move cache-1 from A1 to A3", "Move checkout-1 from A1 to A2", "Start analytics-1 on A1"]
@@ -26,7 +26,7 @@ test "the moves that are proposed are the moves that are made" {
 }
 
 test "a preview shows the cluster midway, and changes nothing" {
-  tab = open_tab("/")
+  tab = open_page()
   tab.click(step(1))
   expect headline(tab) == "Preview: after step 1 of 3"
   expect verdict_of(tab, "A1")[0] == "4 GiB short" and copies_on(tab, "A3").has("cache-1")
@@ -39,14 +39,14 @@ test "a preview shows the cluster midway, and changes nothing" {
 }
 
 test "a command during a preview acts on the real cluster" {
-  tab = open_tab("/")
+  tab = open_page()
   tab.click(step(3))
   tab.click("Fail Zone C")
   expect copies_on(tab, "A1") == ["checkout-1", "ledger-1", "cache-1"]
 }
 
 test "a plan that's stopped midway leaves a shorter one on offer" {
-  tab = open_tab("/")
+  tab = open_page()
   tab.click("Make these moves")
   wait(1s)
   tab.click("Stop moving")
@@ -55,7 +55,7 @@ test "a plan that's stopped midway leaves a shorter one on offer" {
 }
 
 test "a plan is dropped if a zone fails under it" {
-  tab = open_tab("/")
+  tab = open_page()
   tab.click("Make these moves")
   wait(1s)
   tab.click("Fail Zone A")

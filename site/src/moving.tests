@@ -1,12 +1,12 @@
 import test_tabs { css, open_tab, wait }
-import ./reading { band, copies_on, events }
+import ./reading { band, copies_on, events, open_page }
 
 with test_tabs
 
 fn machine(name: Str) -> Text { css("[data-machine={name}] h3") }
 
 test "room that's made by hand goes to the waiting copy" {
-  tab = open_tab("/")
+  tab = open_page()
   tab.press_in(band("checkout-1"), "enter")
   tab.click("Put it here, on A2")
   tab.press_in(band("cache-1"), "space")
@@ -17,7 +17,7 @@ test "room that's made by hand goes to the waiting copy" {
 }
 
 test "a dragged copy moves if it fits, and otherwise the machine says why not" {
-  tab = open_tab("/")
+  tab = open_page()
   tab.resize(1440, 900)
   tab.drag(band("search-1"), machine("A2"))
   expect tab.is_visible("A2 refused search-1. 6 GiB short.") and events(tab) == []
@@ -26,7 +26,7 @@ test "a dragged copy moves if it fits, and otherwise the machine says why not" {
 }
 
 test "a drag holds the clock, and Escape drops it and lets the clock run" {
-  tab = open_tab("/")
+  tab = open_page()
   tab.resize(1440, 900)
   tab.click("Empty B1")
   tab.hover(band("api-1"))
@@ -43,7 +43,19 @@ test "a drag holds the clock, and Escape drops it and lets the clock run" {
 }
 
 test "a copy can't be put into room that only a preview has" {
-  tab = open_tab("/")
+  tab = open_page()
   tab.click(css(".plan li:nth-child(2) button"))
   expect tab.is_visible("Would have room") and not tab.is_visible("Put it here")
+}
+
+test "a copy that moves flies in from its old machine" {
+  tab = open_tab("/")
+  tab.resize(1440, 900)
+  expect tab.count(css(".flying")) == 0
+  tab.press_in(band("cache-1"), "enter")
+  tab.click("Put it here, on A3")
+
+  // A1 is straight above A3.
+  style = tab.attribute(band("cache-1"), "style") else ""
+  expect style.contains("--from-x: 0px") and style.contains("--from-y: -")
 }

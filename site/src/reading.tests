@@ -1,5 +1,5 @@
-// Ways for the page tests to read the board.
-import test_tabs { BrowserTab, css, open_tab, role }
+// Ways for the page tests to open the page and read it.
+import test_tabs { BrowserTab, css, open_blank_tab, role }
 
 pub fn on_machine(tab: BrowserTab, machine: Str, selector: Str) -> List<Text> {
   tab.texts(css("[data-machine={machine}] {selector}"))
@@ -23,8 +23,16 @@ pub fn events(tab: BrowserTab) -> List<Text> { tab.texts(css(".activity li")).re
 
 pub fn explanation(tab: BrowserTab) -> Text { tab.texts(css(".explanation")).join("") }
 
+// A copy's flight needs a real layout, so a test that turns motion off runs much faster.
+pub fn open_page() -> BrowserTab {
+  tab = open_blank_tab()
+  tab.set_reduced_motion(true)
+  tab.visit("/")
+  tab
+}
+
 pub fn open_scenario(title: Str) -> BrowserTab {
-  tab = open_tab("/")
+  tab = open_page()
   tab.click("Scenario")
   tab.click(role(:option, title))
   tab

@@ -1,10 +1,10 @@
-import test_tabs { BrowserTab, css, open_tab, wait }
-import ./reading { band, events, explanation }
+import test_tabs { BrowserTab, css, wait }
+import ./reading { band, events, explanation, open_page }
 
 with test_tabs
 
 fn open_form(cores: Int, gib: Int, copies: Int) -> BrowserTab {
-  tab = open_tab("/")
+  tab = open_page()
   tab.click("Add a workload")
   tab.type("Cores for each copy", "{cores}")
   tab.type("GiB for each copy", "{gib}")
@@ -85,7 +85,7 @@ fn row_of(tab: BrowserTab, name: Str) -> List<Text> {
 }
 
 test "the table follows a workload as it's scaled, and a waiting copy is the first to go" {
-  tab = open_tab("/")
+  tab = open_page()
   expect row_of(tab, "api") == ["api", "Standard", "3", "8", "A B B C", "4 of 4"]
   tab.click("Add a copy of ledger")
   tab.click("Fail Zone A")
@@ -98,7 +98,7 @@ test "the table follows a workload as it's scaled, and a waiting copy is the fir
 }
 
 test "a workload can be deleted while one of its copies leaks and is picked" {
-  tab = open_tab("/")
+  tab = open_page()
   tab.click("Start a leak")
   tab.click("Leak in cache-1")
   tab.press_in(band("cache-1"), "enter")

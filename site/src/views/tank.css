@@ -1,4 +1,4 @@
-.tank { display: block; width: 100%; overflow: visible; user-select: none }
+.tank { position: relative; display: block; width: 100%; overflow: visible; user-select: none }
 path { transition: d 0.4s ease }
 text { font-size: 10.5px; font-weight: 600; dominant-baseline: central }
 .gib { text-anchor: end }
@@ -30,3 +30,15 @@ text { font-size: 10.5px; font-weight: 600; dominant-baseline: central }
 .move-tag { pointer-events: none }
 .move-tag rect { fill: var(--foreground); stroke: var(--card) }
 .move-tag text { fill: var(--card); text-anchor: middle }
+
+.flying { animation: fly 0.6s cubic-bezier(0.5, 0, 0.2, 1); pointer-events: none }
+.tank:has(.flying) { z-index: 2 }
+
+@keyframes fly {
+  from { translate: var(--from-x) var(--from-y) }
+  50% { filter: drop-shadow(0 6px 6px rgb(0 0 0 / 0.35)) }
+}
+
+@media (prefers-reduced-motion) {
+  path { transition: none }
+}

@@ -4,6 +4,7 @@ import ../rules/model { Replica, Resources }
 import ./bands { Band, Layer }
 import ./carrying
 import ./colors
+import ./flights
 import ./words
 
 // A thinner band has no room for its label.
@@ -46,7 +47,7 @@ pub view Tank(host: Int) {
     if @ghost is some(ghost) { <path class="overflow" d={ghost.outline()}/> }
     <path class="walls" d={@walls.outline()}/>
     for layer in @layers key layer.replica.name {
-      <CopyBand layer={layer}/>
+      <CopyBand layer={layer} host={host}/>
     }
     if @ghost is some(ghost) { <Ghost band={ghost} capacity={@machine.capacity()}/> }
     for layer in @layers key layer.replica.name { <MoveTag layer={layer}/> }
@@ -78,7 +79,10 @@ fn label_y(edge: F64) -> F64 {
   if edge > 12.0 { edge - 7.0 } else { edge + 9.0 }
 }
 
-view CopyBand(layer: Layer) {
+view CopyBand(layer: Layer, host: Int) {
+  var flight = flights.arrival(layer.replica.name, host, layer.band.left_middle())
+  var has_landed = false
+
   live name = layer.replica.name
   live needs = layer.replica.needs()
   live is_selected = console.selected?.name == @name
@@ -89,12 +93,16 @@ view CopyBand(layer: Layer) {
 
   <g
     class="copy"
+    class.flying={@flight is not none and not @has_landed}
+    style.--from-x="{@flight?.x else 0.0}px"
+    style.--from-y="{@flight?.y else 0.0}px"
     style.--hue={colors.hue(layer.replica.workload)}
     aria-label={@name}
     role="button"
     tabindex="0"
     aria-pressed={@is_selected}
     class.sibling={console.subject is some(subject) and subject.is_sibling_of(layer.replica)}
+    on.animationend={@has_landed = true}
     on.pointerdown={carrying.drag.begin(@name, event.handle)}
     on.click={toggle()}
     on.keydown.enter={toggle()}

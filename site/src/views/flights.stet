@@ -1,0 +1,25 @@
+// Where a band flies in from, when its copy has just arrived on a machine.
+import page { Rect }
+import ../console
+import ./bands
+
+// How far the place that a copy came from is from its band, in the units of a machine's picture.
+pub data Flight { x: F64, y: F64 }
+
+pub fn arrival(name: Str, host: Int, middle: F64) -> Flight? {
+  was = try console.last_drawn.replicas.get(name)
+  if was.host == host or Window.matches_media("(prefers-reduced-motion: reduce)") { return none }
+
+  here = try tank_box(host)
+  from = was.host else return offset(try page.rect(".queue-title"), here, -middle)
+  layer =
+    try bands.stack(console.last_drawn.residents(from)).first_where(one => one.replica.name == name)
+  offset(try tank_box(from), here, layer.band.left_middle() - middle)
+}
+
+fn tank_box(host: Int) -> Rect? { page.rect("[data-machine={console.name_of(host)}] .tank") }
+
+fn offset(there: Rect, here: Rect, drop: F64) -> Flight {
+  scale = F64(bands.width) / here.width
+  Flight { x: (there.x - here.x) * scale, y: (there.y - here.y) * scale + drop }
+}
