@@ -2,8 +2,12 @@
 
 main {
   display: grid;
-  grid-template-columns: minmax(0, 1fr) 21rem;
-  grid-template-areas: "top top" "stage details" "inventory history";
+  grid-template:
+    "top top"
+    "stage details"
+    "inventory details" 1fr
+    / minmax(0, 1fr) 21rem;
+  align-items: start;
   gap: 12px;
   max-width: 108rem;
   margin-inline: auto;
@@ -11,17 +15,18 @@ main {
 }
 
 .top { grid-area: top }
-.details { grid-area: details }
-.panels { display: grid; gap: 12px }
-
-@media (min-width: 901px) and (max-width: 1220px) {
-  .panels { position: sticky; top: 12px; z-index: 3 }
-}
-
 .stage { grid-area: stage }
 .inventory { grid-area: inventory }
-.history { grid-area: history }
+.details { grid-area: details }
+.details, .current, .reference { display: grid; gap: 12px }
+
+/* The zones are stacked here, so the inspector stays in view as they scroll by. */
+@media (max-width: 1220px) {
+  .details { position: sticky; top: 12px }
+}
 
 @media (max-width: 900px) {
-  main { grid-template-columns: minmax(0, 1fr); grid-template-areas: "top" "details" "stage" "history" "inventory"; padding-inline: 10px }
+  main { display: flex; flex-direction: column; align-items: stretch; padding-inline: 10px }
+  .details { display: contents }
+  .reference, .inventory { order: 1 }
 }

@@ -7,6 +7,7 @@ import ./views/carrying { Carried }
 import ./views/deploy { DeployDialog }
 import ./views/inspector { Inspector }
 import ./views/leaks { Leaks }
+import ./views/legend { Legend }
 import ./views/summary { Summary }
 import ./views/toolbar { Toolbar }
 import ./views/workload_table { WorkloadTable }
@@ -18,10 +19,12 @@ view Page() {
     <Toolbar on.deploy={@is_deploying = true}/>
     <main>
       <div class="top"><Summary/></div>
-      <div class="details"><div class="panels"><Leaks/><Inspector/></div></div>
+      <div class="details">
+        <div class="current"><Leaks/><Inspector/></div>
+        <div class="reference"><Legend/><Activity/></div>
+      </div>
       <div class="stage"><Board/></div>
       <div class="inventory"><WorkloadTable/></div>
-      <div class="history"><Activity/></div>
     </main>
     if @is_deploying { <DeployDialog on.close={@is_deploying = false}/> }
     <Carried/>

@@ -1,7 +1,7 @@
 .board { display: grid; grid-template-columns: repeat(3, minmax(0, 1fr)); gap: 12px }
 
-.zone { display: grid; grid-template-columns: repeat(2, minmax(0, 1fr)); align-content: start; gap: 2px; padding: 6px }
-.zone > header { grid-column: 1 / -1; margin: 0 6px; padding: 2px 0 6px; border-bottom: 1px solid var(--border) }
+.zone { display: grid; grid-template-columns: repeat(2, minmax(0, 1fr)); align-content: start; gap: 4px 0; padding: 6px 5px }
+.zone > header { grid-column: 1 / -1; margin: 0 8px; padding: 2px 0 6px; border-bottom: 1px solid var(--border) }
 header { display: flex; align-items: center; gap: 6px }
 header button { gap: 4px; margin-inline-start: auto; min-height: 24px; padding: 0 7px; box-shadow: none; color: var(--muted-foreground); font-size: 0.75rem }
 
@@ -15,7 +15,7 @@ header button { gap: 4px; margin-inline-start: auto; min-height: 24px; padding: 
   background-image: repeating-linear-gradient(135deg, color-mix(in srgb, var(--stripe) 8%, transparent) 0 8px, transparent 8px 16px);
 }
 
-.machine { display: flex; flex-direction: column; padding: 4px 6px 6px; border-radius: 8px; outline: none }
+.machine { display: flex; flex-direction: column; padding: 6px 8px 4px; border-radius: 8px; outline: none }
 .machine.target { box-shadow: 0 0 0 2px var(--primary) }
 .machine h3 { font-size: 0.875rem }
 
@@ -26,7 +26,7 @@ header button { gap: 4px; margin-inline-start: auto; min-height: 24px; padding: 
 .free small { display: block; font-size: 0.6875rem }
 
 /* The height is held, so that the board doesn't jump as the verdicts change. */
-.verdict { display: flex; flex-wrap: wrap; align-content: start; gap: 2px; min-height: 36px; margin-top: 5px }
+.verdict { display: flex; flex-wrap: wrap; align-content: start; gap: 2px; min-height: 39px; margin-top: 5px }
 
 @media (max-width: 1220px) {
   .board { grid-template-columns: minmax(0, 1fr) }

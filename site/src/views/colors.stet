@@ -19,6 +19,8 @@ pub fn hue(workload: Workload) -> Int {
   first_hue(workload.priority) + shade * hue_step(workload.priority)
 }
 
+pub fn middle_hue(priority: Priority) -> Int { first_hue(priority) + 3 * hue_step(priority) }
+
 pub view Swatch(workload: Workload) {
   <span class="swatch" style.--hue={hue(workload)}></span>
 }

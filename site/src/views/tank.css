@@ -2,7 +2,7 @@
 path { transition: d 0.4s ease }
 text { font-size: 10.5px; font-weight: 600; dominant-baseline: central }
 .gib { text-anchor: end }
-.walls { fill: var(--well); stroke: var(--wall); stroke-width: 4.5; stroke-linejoin: round; paint-order: stroke }
+.walls { fill: var(--well); stroke: var(--wall); stroke-width: 4; stroke-linejoin: round; paint-order: stroke }
 
 .copy { cursor: grab; outline: none }
 .copy path { fill: oklch(var(--copy-tone) var(--hue)); stroke: var(--card); stroke-width: 1.5 }
@@ -24,7 +24,7 @@ text { font-size: 10.5px; font-weight: 600; dominant-baseline: central }
 .ghost-band { color: var(--bad); pointer-events: none }
 .ghost-band.fits { color: var(--good) }
 .ghost-band text { fill: currentColor }
-.ghost-band path { fill: currentColor; fill-opacity: 0; stroke: currentColor; stroke-opacity: 0.7; stroke-dasharray: 3 3 }
+.ghost-band path { fill: currentColor; fill-opacity: 0.045; stroke: currentColor; stroke-opacity: 0.7; stroke-dasharray: 3 3 }
 .ghost-band.fits path { fill-opacity: 0.12 }
 
 .move-tag { pointer-events: none }

@@ -21,9 +21,9 @@ pub view WorkloadTable() {
   live columns = [
     data_table.column("workload.name", "Workload"),
     data_table.column("workload.priority", "Priority"),
-    data_table.column("workload.cpu", "Cores", numeric: true),
-    data_table.column("workload.memory", "GiB", numeric: true),
-    data_table.column("zones", "Zones", sortable: false),
+    data_table.column("workload.cpu", "Cores", width: 88, numeric: true),
+    data_table.column("workload.memory", "GiB", width: 80, numeric: true),
+    data_table.column("zones", "Zones", sortable: false, width: 200),
     data_table.column("running", "Running", numeric: true),
     data_table.actions_column("Scale or delete", width: 128),
   ]
