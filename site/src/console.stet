@@ -14,6 +14,7 @@ const step_time = 700ms
 pub var story = Story.third_idle
 pub var simulation = stories.begin(:third_idle)
 pub var is_paused = false
+pub var is_plan_hidden = false
 var is_clock_held = false
 var history = undo.History<Simulation>.new(max_steps: 100)
 
@@ -93,7 +94,8 @@ pub fn step_by_hand() {
 pub fn open(chosen: Story) {
   deselect()
   @story = chosen
-  @simulation = stories.begin(chosen)
+  @simulation = stories.begin(chosen, Random.below(1 << 30))
+  @is_plan_hidden = chosen == :puzzle
   @history.clear()
   @is_paused = false
 }
@@ -109,6 +111,8 @@ pub fn undo_command() {
   deselect()
   @history.undo(edit @simulation)
 }
+
+pub fn reveal_plan() { @is_plan_hidden = false }
 
 pub fn name_of(host: Int) -> Text { @cluster.machines[host].name }
 

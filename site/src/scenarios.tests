@@ -1,5 +1,5 @@
 import test_tabs { css, wait }
-import ./reading { copies_on, events, explanation, headline, open_scenario }
+import ./reading { band, copies_on, events, explanation, headline, open_scenario }
 
 with test_tabs
 
@@ -37,4 +37,18 @@ test "a new scenario leaves nothing of the last one" {
   expect headline(tab) == "100% of the cluster is idle, and nothing is waiting."
   expect tab.count(css(".leak, .down")) == 0 and events(tab) == []
   expect tab.is_disabled("Undo") and tab.is_visible("Pause")
+}
+
+test "a puzzle keeps its answer until asked, and counts the moves that solve it" {
+  tab = open_scenario("A new puzzle")
+  expect tab.is_visible("3 moves would make room") and tab.count(css(".step, .move-tag")) == 0
+  tab.click("Show me")
+  for step in tab.texts(css(".step-text"))[..3] {
+    parts = step.words().list()
+    tab.press_in(band(parts[1]), "enter")
+    tab.click("Put it here, on {parts[5]}")
+  }
+
+  wait(1s)
+  expect tab.has_text(css(".latest"), "Solved in 3 moves!")
 }

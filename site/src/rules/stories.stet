@@ -2,6 +2,7 @@
 import ./commands { Command }
 import ./fleet
 import ./model { Workload }
+import ./puzzles
 import ./simulation { Simulation }
 
 pub table Story | title: Str            | hint: Str {
@@ -11,6 +12,7 @@ pub table Story | title: Str            | hint: Str {
   outage        | "A zone goes dark"    | "Zone B has failed, and its work needs new machines."
   repair        | "A machine to repair" | "A1 is being emptied, but will everything get off it?"
   leak          | "A slow leak"         | "cache-2 is leaking memory. Watch its neighbors on A4."
+  puzzle        | "A new puzzle"        | "Drag copies between machines until guest-1 fits."
   blank         | "An empty cluster"    | "Add a workload to begin."
 }
 
@@ -50,7 +52,7 @@ const analytics = Workload { name: "analytics", cpu: 6, memory: 30 }
 const metrics = Workload { name: "metrics", cpu: 2, memory: 8, priority: :batch }
 const sale = Workload { name: "sale", cpu: 7, memory: 28, priority: :urgent, stays_apart: true }
 
-pub fn begin(story: Story) -> Simulation {
+pub fn begin(story: Story, seed: Int = 0) -> Simulation {
   match story {
     :third_idle => with_waiting(everyday_layout, analytics, 1)
     :wrong_shape => with_waiting(lopsided_layout, metrics, 1)
@@ -58,6 +60,7 @@ pub fn begin(story: Story) -> Simulation {
     :outage => everyday_after(:fail_zone(:b))
     :repair => everyday_after(:drain(0))
     :leak => everyday_after(:start_leak("cache-2"))
+    :puzzle => Simulation { cluster: puzzles.deal(fleet.cluster_with(everyday_layout), seed) }
     :blank => Simulation { cluster: fleet.empty_cluster() }
   }
 }

@@ -3,48 +3,61 @@ import icons { Icon }
 import ../console
 import ../rules/model { Move }
 import ../rules/plans
+import ./words
+
+live offer = "{words.moves(console.plan.size - 1)} would make room"
 
 pub view Plan() {
-  live is_under_way = not console.simulation.plan.is_empty()
+  if console.plan.is_empty() and console.plannable is none { return }
 
-  if console.plan.last() is some(goal) {
-    <section class="plan" aria-label="Plan">
-      <header>
-        if @is_under_way {
-          <h3>"Room for {goal.name}"</h3>
-          <button class="link" on.click={console.run(:stop_plan)}>"Stop moving"</button>
-        } else {
-          <h3>"{(console.plan.size - 1).with_noun("move", "moves")} would make room"</h3>
-        }
-      </header>
-      <ol>
-        for index, move in console.plan key index {
-          <li><Step number={index + 1} move={move} can_preview={not @is_under_way}/></li>
-        }
-      </ol>
-      <p>
-        if @is_under_way {
-          "Other work waits until this is done."
-        } else {
-          "Nothing is evicted. Pick a step to preview it."
-        }
-      </p>
-      <button
-        class="primary"
-        disabled={@is_under_way}
-        on.click={console.run(:make_room(goal.name))}
-      >
-        if @is_under_way { "Moving…" } else { "Make these moves" }
-      </button>
-    </section>
-  } else if console.plannable is not none {
-    <section class="plan" aria-label="Plan">
+  <section class="plan" aria-label="Plan">
+    if console.plan.is_empty() {
       <h3>"No plan was found"</h3>
       <p>
-        "The search looked up to {plans.max_moves} moves ahead. Try moving some copies by hand, or scaling a workload down."
+        "The search stops at {plans.max_moves} moves. Try moving copies by hand, or scaling a workload down."
       </p>
-    </section>
-  }
+    } else if console.is_plan_hidden {
+      <h3>{@offer}</h3>
+      <p>"Can you see how? Pick a copy, and each machine says whether it would take it."</p>
+      <button on.click={console.reveal_plan()}>"Show me"</button>
+    } else {
+      <Moves goal={console.plan[console.plan.size - 1].name}/>
+    }
+  </section>
+}
+
+view Moves(goal: Str) {
+  live is_under_way = not console.simulation.plan.is_empty()
+
+  <header>
+    if @is_under_way {
+      <h3>"Room for {goal}"</h3>
+      <button class="link" on.click={console.run(:stop_plan)}>"Stop moving"</button>
+    } else {
+      <h3>{@offer}</h3>
+    }
+  </header>
+  <ol>
+    for index, move in console.plan key index {
+      <li><Step number={index + 1} move={move} can_preview={not @is_under_way}/></li>
+    }
+  </ol>
+  <p>
+    if @is_under_way {
+      "Other work waits until this is done."
+    } else {
+      "Nothing is evicted. Pick a step to preview it."
+    }
+  </p>
+  <button class="primary" disabled={@is_under_way} on.click={console.run(:make_room(goal))}>
+    if not @is_under_way {
+      "Make these moves"
+    } else if console.is_paused {
+      "Paused"
+    } else {
+      "Moving…"
+    }
+  </button>
 }
 
 view Step(number: Int, move: Move, can_preview: Bool) {

@@ -120,6 +120,8 @@ view CopyBand(layer: Layer, host: Int) {
 
 // Marks a copy that the plan has yet to move, with the number of its step and where it goes.
 view MoveTag(layer: Layer) {
+  if console.is_plan_hidden { return }
+
   ahead = console.plan[console.moves_shown..]
   index = ahead.find_where(move => move.name == layer.replica.name) else return
   middle = (layer.band.left_middle() + layer.band.right_middle()) / 2.0

@@ -5,6 +5,8 @@ pub fn cores(count: Int) -> Text { count.with_noun("core", "cores") }
 
 pub fn copies(count: Int) -> Text { count.with_noun("copy", "copies") }
 
+pub fn moves(count: Int) -> Text { count.with_noun("move", "moves") }
+
 pub fn amounts(resources: Resources) -> Text { "{cores(resources.cpu)} and {resources.memory} GiB" }
 
 pub fn list(items: [Text]) -> Text {
