@@ -1,0 +1,94 @@
+// Long sessions of random commands, checked by sums that don't use the Cluster's own.
+import random { Rng }
+import ./cluster { Cluster }
+import ./model { Priority }
+import ./scheduler
+import ./stories { Story }
+
+// Returns a command that the page could offer, or none if the one that was drawn doesn't apply.
+fn random_command(cluster: Cluster, edit rng: Rng, new_name: Str) -> Command? {
+  (host, zone, kind) = (rng.below(12), Zone.all[rng.below(3)], rng.below(14))
+  if kind == 0 {
+    return :deploy(random_workload(edit rng, new_name), 1 + rng.below(4))
+  }
+
+  replica = try rng.choice(cluster.replicas.values())
+  match kind {
+    1 => :fail_zone(zone)
+    2 | 3 => :restore_zone(zone)
+    4 => :drain(host)
+    5 => :reopen(host)
+    6 => :start_leak(replica.name)
+    7 => :fix_leak(replica.name)
+    8 => :scale_down(replica.workload.name)
+    9 => :delete(replica.workload.name)
+    10 => :deploy(replica.workload, 1)
+    11 if cluster.accepts(replica, host) => :move(replica.name, host)
+    else => {
+      waiting = try rng.choice(scheduler.queue(cluster))
+      if plans.propose(cluster, waiting.name) is none { none } else { :make_room(waiting.name) }
+    }
+  }
+}
+
+fn random_workload(edit rng: Rng, name: Str) -> Workload {
+  (cpu, memory) = (1 + rng.below(9), 1 + rng.below(36))
+  Workload { name, cpu, memory, priority: Priority.all[rng.below(3)], stays_apart: rng.chance(0.3) }
+}
+
+fn expect_rules_kept(cluster: Cluster) {
+  replicas = cluster.replicas.values()
+  var taken_zones = Set<(Text, Zone)>()
+  for host, machine in cluster.machines {
+    here = replicas.filter(replica => replica.host == host)
+    expect here.sum(replica => replica.workload.cpu) <= machine.cpu
+    expect here.sum(replica => replica.workload.memory + replica.leaked) <= machine.memory
+    for replica in here.filter(one => one.workload.stays_apart) {
+      expect taken_zones.add((replica.workload.name, machine.zone))
+    }
+  }
+}
+
+// Each copy that a step stops is in the log, as killed by its own leak or evicted by its better.
+fn expect_stops_explained(before: Simulation, after: Simulation) {
+  news = after.log.filter(entry => entry.number > before.last_entry_number())
+  for name, was in before.cluster.replicas {
+    if not was.is_running() or after.cluster.replicas[name].is_running() { continue }
+    expect before.plan.is_empty()
+    expect news.any(entry => match entry.event {
+      :crashed(who, _, _) => who == name and before.leaking.has(name)
+      :evicted(who, _, evictor) => who == name
+        and Int(before.cluster.replicas[evictor].workload.priority) > Int(was.workload.priority)
+      else => false
+    })
+  }
+}
+
+test "the rules hold through any mix of commands, and a finished plan has housed its copy" {
+  set_time_limit(2m)
+  var plans_finished = 0
+  for seed in 0..32 {
+    var rng = random.new(seed)
+    var simulation = stories.begin(Story.all[seed % Story.all.size], seed)
+    for turn in 0..150 {
+      if rng.chance(0.3)
+          and random_command(simulation.cluster, edit rng, "w{turn}") is some(command) {
+        apply(edit simulation, command)
+      }
+
+      before = copy simulation
+      simulation.step()
+      expect_rules_kept(simulation.cluster)
+      expect_stops_explained(before, simulation)
+      if simulation.plan.is_empty() and before.plan.last() is some(goal) {
+        expect not scheduler.needs_machine(
+          simulation.cluster,
+          simulation.cluster.replicas[goal.name],
+        )
+        plans_finished += 1
+      }
+    }
+  }
+
+  expect plans_finished >= 20
+}
