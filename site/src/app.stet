@@ -1,6 +1,8 @@
 // A cloud console that explains why a workload won't fit, and how to make room for it.
+import widgets/shortcuts { Command }
 import widgets/toasts
 import widgets/tooltips
+import ./console
 import ./views/activity { Activity }
 import ./views/board { Board }
 import ./views/carrying { Carried }
@@ -12,10 +14,39 @@ import ./views/summary { Summary }
 import ./views/toolbar { Toolbar }
 import ./views/workload_table { WorkloadTable }
 
+type Shortcut = pause | step | undo | deploy | deselect
+
+const keyboard = [
+  Command { id: Shortcut.pause, label: "Pause or resume", keys: "p" },
+  Command { id: Shortcut.step, label: "Step", keys: "s" },
+  Command { id: Shortcut.undo, label: "Undo", keys: "mod+z" },
+  Command { id: Shortcut.deploy, label: "Add a workload", keys: "n" },
+  Command { id: Shortcut.deselect, label: "Deselect, or leave a preview", keys: "escape" },
+]
+
 var is_deploying = false
+var listener = shortcuts.Listener()
+
+fn press(key: KeyEvent) {
+  // An Undo could take away the copy that's being dragged.
+  if carrying.drag.is_pressed { return }
+
+  shortcut = @listener.press(key, keyboard) else return
+  match shortcut {
+    :pause => console.toggle_pause()
+    :step => if console.is_busy { console.step_by_hand() }
+    :undo => console.undo_command()
+    :deploy => @is_deploying = true
+    :deselect => console.deselect()
+  }
+}
 
 view Page() {
-  <div class="page" on.touchmove={if carrying.drag.is_lifted { event.prevent_default() }}>
+  <div
+    class="page"
+    on.keydown={press(event)}
+    on.touchmove={if carrying.drag.is_lifted { event.prevent_default() }}
+  >
     <Toolbar on.deploy={@is_deploying = true}/>
     <main>
       <div class="top"><Summary/></div>

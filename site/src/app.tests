@@ -43,3 +43,22 @@ test "picking a running copy asks every machine about that one, until it's picke
   tab.press_in(band("checkout-1"), "enter")
   expect verdict_of(tab, "A1")[0] == "18 GiB short"
 }
+
+test "the shortcuts work, but not while a name is being typed" {
+  tab = open_page()
+  tab.press("p")
+  tab.click("Empty B1")
+  tab.press("s")
+  expect copies_on(tab, "B1").size == 3
+  tab.press("ctrl+z")
+  expect copies_on(tab, "B1").size == 4
+
+  tab.click(css(".plan li:first-child button"))
+  tab.press("escape")
+  expect headline(tab).starts_with("33%")
+
+  tab.press("n")
+  tab.press_in("Name", "p")
+  tab.click("Cancel")
+  expect tab.is_visible("Resume")
+}

@@ -12,7 +12,9 @@ pub view Toolbar(on.deploy) {
     <ClockControls/>
     <div class="controls">
       <LeakMenu/>
-      <button on.click={on.deploy()}><Icon name={icons.plus}/>"Add a workload"</button>
+      <button data-tip="Choose a size and a priority" data-tip-keys="N" on.click={on.deploy()}>
+        <Icon name={icons.plus}/>"Add a workload"
+      </button>
     </div>
   </header>
 }
@@ -30,17 +32,33 @@ view StoryMenu() {
 
 view ClockControls() {
   <div class="controls clock" role="group" aria-label="Clock">
-    <button class="ghost pause" on.click={console.toggle_pause()}>
+    <button
+      class="ghost pause"
+      data-tip="Stop or start the clock"
+      data-tip-keys="P"
+      on.click={console.toggle_pause()}
+    >
       if console.is_paused {
         <Icon name={icons.play}/>"Resume"
       } else {
         <Icon name={icons.pause}/>"Pause"
       }
     </button>
-    <button class="ghost" disabled={not console.is_busy} on.click={console.step_by_hand()}>
+    <button
+      class="ghost"
+      disabled={not console.is_busy}
+      data-tip="Let one thing happen"
+      data-tip-keys="S"
+      on.click={console.step_by_hand()}
+    >
       <Icon name={icons.step_forward}/>"Step"
     </button>
-    <button class="ghost" disabled={not console.can_undo} on.click={console.undo_command()}>
+    <button
+      class="ghost"
+      disabled={not console.can_undo}
+      data-tip="Go back to before your last change"
+      on.click={console.undo_command()}
+    >
       <Icon name={icons.undo_2}/>"Undo"
     </button>
   </div>
