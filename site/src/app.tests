@@ -62,3 +62,16 @@ test "the shortcuts work, but not while a name is being typed" {
   tab.click("Cancel")
   expect tab.is_visible("Resume")
 }
+
+test "the page fits a phone, a tablet and a laptop" {
+  tab = open_page()
+  for width in [360, 768, 1024, 1280] {
+    tab.resize(width, 800)
+    expect not tab.overflows_horizontally(css("html"))
+  }
+}
+
+test "random clicking never breaks the page" {
+  set_time_limit(2m)
+  open_page().run_random_steps(120)
+}

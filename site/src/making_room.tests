@@ -1,5 +1,5 @@
 import test_tabs { css, wait }
-import ./reading { copies_on, events, headline, on_machine, verdict_of, open_page }
+import ./reading { copies_on, events, explanation, headline, on_machine, verdict_of, open_page }
 
 with test_tabs
 
@@ -15,6 +15,7 @@ test "the moves that are proposed are the moves that are made" {
   tab.double_click("Make these moves")
   wait(1s)
   expect tab.count(css(".step.done")) == 1 and tab.texts(css(".move-tag")) == ["2 → A2"]
+  expect explanation(tab).starts_with("Room is being made for it.")
   wait(5s)
   expect events(tab) == [
     "You began making room for analytics-1.",

@@ -107,3 +107,10 @@ test "a workload can be deleted while one of its copies leaks and is picked" {
   expect row_of(tab, "cache") == [] and tab.count(css(".leak")) == 0
   expect row_of(tab, "analytics").last() == "1 of 1"
 }
+
+test "a double click deletes one workload" {
+  tab = open_page()
+  tab.resize(1440, 1600)
+  tab.double_click("Delete api")
+  expect events(tab) == ["You deleted api."]
+}

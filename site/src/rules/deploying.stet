@@ -25,11 +25,13 @@ pub fn name_problem(cluster: Cluster, name: Str) -> Text? {
 pub fn forecast(cluster: Cluster, workload: Workload, copies: Int) -> Forecast {
   var trial = Simulation { cluster }
   commands.apply(edit trial, :deploy(workload, copies))
-  while trial.is_busy() { trial.step() }
-
   var evicted = Set<Text>()
-  for entry in trial.log {
-    if entry.event is :evicted(name, _, _) { evicted.add(name) }
+  while trial.is_busy() {
+    trial.log.clear()
+    trial.step()
+    for entry in trial.log {
+      if entry.event is :evicted(name, _, _) { evicted.add(name) }
+    }
   }
 
   started = fleet.copies_of(trial.cluster, workload.name).count(replica => replica.is_running())

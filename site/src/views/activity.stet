@@ -47,7 +47,7 @@ pub fn describe(event: Event) -> Text {
 
 fn deed(command: Command) -> Text {
   match command {
-    :deploy(workload, copies) => "asked for {words.copies(copies)} of {workload.name}"
+    :deploy(workload, copies) => "added {words.copies(copies)} of {workload.name}"
     :scale_down(workload_name) => "removed a copy of {workload_name}"
     :delete(workload_name) => "deleted {workload_name}"
     :fail_zone(zone) => "failed {zone.label}"

@@ -69,6 +69,10 @@ fn explain(replica: Replica) -> Text {
     return "The board shows how things would stand after step {console.previewed}. Every machine stays within its capacity at each step along the way."
   }
 
+  if console.simulation.plan.last()?.name == replica.name {
+    return "Room is being made for it. Each copy that moves reserves its place on the new machine before it gives up the old one."
+  }
+
   host = replica.host else return outlook(replica)
   if scheduler.needs_machine(console.cluster, replica) {
     "It keeps running on {console.name_of(host)} until it can leave. {outlook(replica)}"

@@ -85,7 +85,8 @@ view Actions(workload: Workload, copies: Int) {
       class="ghost icon small"
       aria-label="Delete {workload.name}"
       data-tip="Delete"
-      on.click={console.run(:delete(workload.name))}
+      // The second half of a double click would land on the row that has moved up.
+      on.click={if event.click_count <= 1 { console.run(:delete(workload.name)) }}
     >
       <Icon name={icons.trash_2}/>
     </button>
