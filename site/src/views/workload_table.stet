@@ -85,8 +85,7 @@ view Actions(workload: Workload, copies: Int) {
       class="ghost icon small"
       aria-label="Delete {workload.name}"
       data-tip="Delete"
-      // The second half of a double click would land on the row that has moved up.
-      on.click={if event.click_count <= 1 { console.run(:delete(workload.name)) }}
+      on.click={console.run(:delete(workload.name))}
     >
       <Icon name={icons.trash_2}/>
     </button>
