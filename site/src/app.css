@@ -29,4 +29,7 @@ main {
   main { display: flex; flex-direction: column; align-items: stretch; padding-inline: 10px }
   .details { display: contents }
   .reference, .inventory { order: 1 }
+
+  /* These change height when a copy is picked, and the board below should hold still. */
+  .top, .current { overflow-anchor: none }
 }

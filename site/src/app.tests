@@ -31,7 +31,7 @@ test "every machine says why it refuses 6 cores and 30 GiB, and draws the overfl
   expect verdict_of(tab, "A1") == ["18 GiB short", "No lesser work to evict"]
   expect verdict_of(tab, "B3") == ["3 cores short", "Evicting isn’t enough"]
   expect verdict_of(tab, "B2") == ["1 core short", "20 GiB short", "Evicting isn’t enough"]
-  expect on_machine(tab, "B2", ".ghost-band text") == ["+1", "+20"]
+  expect on_machine(tab, "B2", ".ghost-band text") == ["analytics-1?", "+1", "+20"]
 }
 
 test "picking a running copy asks every machine about that one, until it's picked again" {

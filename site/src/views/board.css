@@ -28,6 +28,11 @@ header button { gap: 4px; margin-inline-start: auto; min-height: 24px; padding: 
 /* The height is held, so that the board doesn't jump as the verdicts change. */
 .verdict { display: flex; flex-wrap: wrap; align-content: start; gap: 2px; min-height: 39px; margin-top: 5px }
 
+@media (min-width: 1221px) and (max-width: 1400px) {
+  .machine { padding-inline: 6px }
+  .verdict { min-height: 58px }
+}
+
 @media (max-width: 1220px) {
   .board { grid-template-columns: minmax(0, 1fr) }
 }

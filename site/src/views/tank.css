@@ -24,6 +24,7 @@ text { font-size: 10.5px; font-weight: 600; dominant-baseline: central }
 .ghost-band { color: var(--bad); pointer-events: none }
 .ghost-band.fits { color: var(--good) }
 .ghost-band text { fill: currentColor }
+.ghost-band .visitor { font-style: italic; font-weight: 400 }
 .ghost-band path { fill: currentColor; fill-opacity: 0.045; stroke: currentColor; stroke-opacity: 0.7; stroke-dasharray: 3 3 }
 .ghost-band.fits path { fill-opacity: 0.12 }
 
@@ -37,6 +38,11 @@ text { font-size: 10.5px; font-weight: 600; dominant-baseline: central }
 @keyframes fly {
   from { translate: var(--from-x) var(--from-y) }
   50% { filter: drop-shadow(0 6px 6px rgb(0 0 0 / 0.35)) }
+}
+
+/* The pictures are at their smallest here. */
+@media (min-width: 1221px) and (max-width: 1400px) {
+  text { font-size: 12px }
 }
 
 @media (prefers-reduced-motion) {

@@ -15,6 +15,11 @@ h1 :global(svg) { width: 22px; height: 22px; color: var(--primary-text) }
 .clock { margin-inline-start: auto; gap: 0 }
 .pause { min-width: 6.5rem }
 
+@media (max-width: 1120px) {
+  .scenario { min-width: 0 }
+  .scenario .muted { display: none }
+}
+
 @media (max-width: 560px) {
   .toolbar { padding-inline: 12px }
   .controls, .scenario { flex: 1 1 100% }

@@ -1,4 +1,4 @@
-.workloads { --background: var(--card); display: grid; grid-template-columns: minmax(0, 1fr); gap: 8px; padding: 14px 16px; outline: none }
+.workloads { display: grid; grid-template-columns: minmax(0, 1fr); gap: 8px; padding: 14px 16px; outline: none }
 .name { display: inline-flex; align-items: center; gap: 8px; font-weight: 600 }
 .short { color: var(--bad); font-weight: 600 }
 .scaling { display: inline-flex }
