@@ -45,6 +45,7 @@ pub type Cluster {
       }
     }
   }
+  claim every method { identical(@machines, old @machines) }
   claim every name, replica in @replicas { replica.name == name }
 
 pub spec fn cpu_on(replicas: Map<Text, Replica>, host: Int) -> Int {
@@ -199,7 +200,8 @@ fn Cluster.without(self, victims: [Text], evictor: Replica, host: Int) -> Cluste
 // Places a copy by evicting others, or else changes nothing.
 pub fn Cluster.preempt(edit self, name: Str, host: Int, victims: [Text]) {
   require @replicas.has(name) and 0 <= host < @machines.size
-  claim if fails { identical(self, old self) } else { @replicas[name].host == host }
+  claim if fails { identical(self, old self) }
+  claim if succeeds { @replicas[name] == Replica { ..old @replicas[name], host } }
   claim evicts_only_lesser(old self, self, name, host)
 
   var trial = @without(victims, @replicas[name], host)

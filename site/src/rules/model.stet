@@ -64,6 +64,10 @@ pub fn Replica.is_sibling_of(self, other: Replica) -> Bool {
 }
 
 pub fn Replica.must_avoid(self, other: Replica) -> Bool {
+  // A copy is never kept out of a zone by itself, by another workload, or if neither is marked.
+  claim if @name == other.name or @workload.name != other.workload.name { not result }
+  claim if not @workload.stays_apart and not other.workload.stays_apart { not result }
+
   (@workload.stays_apart or other.workload.stays_apart) and @is_sibling_of(other)
 }
 
