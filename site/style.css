@@ -6,6 +6,7 @@
   --font-size: 14px;
   --card: light-dark(#ffffff, #151a26);
   --background: var(--card);
+  --popover: var(--card);
   --desk: light-dark(#eef1f6, #0a0d14);
   --well: light-dark(#f1f4f9, #0d111a);
   --well-edge: light-dark(#bcc5d4, #3a4459);

@@ -114,3 +114,17 @@ test "a double click deletes one workload" {
   tab.double_click("Delete api")
   expect events(tab) == ["You deleted api."]
 }
+
+test "the page admits it when there's enough room in all, but no plan to gather it" {
+  tab = open_form(2, 9, 7)
+  tab.click("Deploy")
+  wait(10s)
+  tab.click("Add a workload")
+  tab.type("Cores for each copy", "12")
+  tab.type("GiB for each copy", "48")
+  tab.click("Deploy")
+
+  // The seven took 14 cores and 63 GiB, and the last of them evicted a copy that had 2 and 14.
+  expect explanation(tab).starts_with("The cluster has 32 cores and 127 GiB free")
+  expect tab.is_visible("No plan was found")
+}

@@ -6,3 +6,6 @@ footer { display: flex; flex-wrap: wrap; align-items: center; justify-content: e
 .fields { display: grid; align-content: start; gap: 12px }
 .slider-label { display: flex; justify-content: space-between }
 .forecast { flex: 1 1 16rem; font-weight: 600 }
+
+/* On a phone the form scrolls, and its forecast and buttons stay in view. */
+footer { position: sticky; bottom: 0; background: var(--card); box-shadow: 0 30px var(--card) }

@@ -15,6 +15,8 @@ pub view Inspector() {
     <Queue/>
     if console.subject is some(replica) {
       <Subject replica={replica}/>
+    } else if console.cluster.replicas.is_empty() {
+      <p class="muted">"Nothing is running yet."</p>
     } else {
       <p class="muted">
         "Every copy has a machine. Pick one to see where else it could go, or make some trouble."

@@ -60,11 +60,12 @@ fn could_visit(replica: Replica, host: Int) -> Bool {
 
 view Ghost(band: Band, capacity: Resources) {
   live excess = band.top.minus(capacity)
+  live inside = if @excess.cpu > 0 { Band { ..band, top: capacity } } else { band }
 
   <g class="ghost-band" class.fits={band.top.fits_in(capacity)} aria-hidden="true">
     <path d={band.outline()}/>
-    if capacity.cpu - band.bottom.cpu >= 1 and console.subject is some(replica) {
-      <text class="visitor" x="5" y={bands.left_y(band.bottom) - 7.0}>"{replica.name}?"</text>
+    if capacity.cpu - band.bottom.cpu >= 2 and console.subject is some(replica) {
+      <text class="visitor" x="5" y={@inside.left_middle()}>"{replica.name}?"</text>
     }
     if @excess.cpu > 0 {
       <text x="4" y={label_y(bands.left_y(band.top))}>"+{@excess.cpu}"</text>

@@ -2,3 +2,4 @@
 .name { display: inline-flex; align-items: center; gap: 8px; font-weight: 600 }
 .short { color: var(--bad); font-weight: 600 }
 .scaling { display: inline-flex }
+.apart { margin-inline-start: 6px }

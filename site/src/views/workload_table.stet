@@ -49,7 +49,7 @@ pub view WorkloadTable() {
           "workload.priority" => "{row.workload.priority.label}"
           "zones" => {
             "{row.zones} "
-            if row.workload.stays_apart { <span class="badge">"Stays apart"</span> }
+            if row.workload.stays_apart { <span class="badge apart">"Stays apart"</span> }
           }
           "running" => <span class.short={row.running < row.copies}>
             "{row.running} of {row.copies}"
