@@ -17,12 +17,21 @@ test "a band is as thick as its cores on the left, and as its memory on the righ
   // It has 3 cores and 16 GiB, and lies on a copy that has 2 and 6.
   expect tab.attribute(css("[aria-label=ledger-1] path"), "d")
     == "M0 142 H62 C94 142 94 135 126 135 H160 V191 H126 C94 191 94 184 62 184 H0 Z"
+
+  // A2's walls are drawn to the same scale, at 12 cores and 32 GiB.
+  expect tab.attribute(css("[data-machine=A2] .walls"), "d")
+    == "M0 44 H62 C94 44 94 100 126 100 H160 V212 H126 C94 212 94 212 62 212 H0 Z"
 }
 
 test "the summary says that a third is idle while a copy waits" {
   tab = open_page()
   expect headline(tab) == "33% of the cluster is idle, yet analytics-1 has nowhere to go."
   expect tab.texts(css(".meters p")) == ["44 of 132 cores free", "176 of 528 GiB free"]
+
+  // C3 has no cores free, so it has no gap in that meter. The first gap is A1's.
+  expect tab.attribute(css(".meter:first-child .reserved"), "style") == "flex-grow: 88;"
+  expect tab.attribute(css(".meter:first-child .reserved + .gap"), "style") == "flex-grow: 6;"
+  expect tab.count(css(".meter:first-child .gap")) == 11
 }
 
 test "every machine says why it refuses 6 cores and 30 GiB, and draws the overflow" {
@@ -40,6 +49,8 @@ test "picking a running copy asks every machine about that one, until it's picke
   expect verdict_of(tab, "A1") == ["checkout-1 runs here"]
   expect verdict_of(tab, "A2") == ["Put it here"]
   expect verdict_of(tab, "C2") == ["checkout-3 is in this zone", "2 GiB short"]
+  expect tab.texts(css(".machine:has(.ghost-band) h3")) == ["A2", "A3", "A4"]
+  expect tab.texts(css(".machine:has(.ghost-band.fits) h3")) == ["A2", "A4"]
   tab.press_in(band("checkout-1"), "enter")
   expect verdict_of(tab, "A1")[0] == "18 GiB short"
 }

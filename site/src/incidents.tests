@@ -65,6 +65,8 @@ test "a leak grows by a GiB at each step, and fixing it gives the memory back" {
   expect tab.texts(css(".leak p")) == ["cache-1 has leaked 5 GiB"]
   expect on_machine(tab, "A1", ".copy .gib") == ["6", "16", "19"]
   expect on_machine(tab, "A1", ".free b") == ["6", "7"]
+  expect tab.attribute(css(".leaked"), "d")
+    == "M0 128 H62 C94 128 94 68.5 126 68.5 H160 V86 H126 C94 86 94 128 62 128 H0 Z"
 
   tab.click("Fix cache-1")
   expect on_machine(tab, "A1", ".free b") == ["6", "12"] and tab.is_disabled("Step")
