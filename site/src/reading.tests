@@ -23,7 +23,7 @@ pub fn events(tab: BrowserTab) -> List<Text> { tab.texts(css(".activity li")).re
 
 pub fn explanation(tab: BrowserTab) -> Text { tab.texts(css(".explanation")).join("") }
 
-// A copy's flight needs a real layout, so a test that turns motion off runs much faster.
+// Motion is turned off, since a band can't be clicked while it's flying to its machine.
 pub fn open_page() -> BrowserTab {
   tab = open_blank_tab()
   tab.set_reduced_motion(true)
