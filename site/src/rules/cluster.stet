@@ -45,6 +45,12 @@ pub type Cluster {
       }
     }
   }
+  // No copy appears, vanishes, or changes its size, its priority or its mark along the way.
+  claim every method except [add, remove] { has_same_copies(old @replicas, @replicas) }
+  claim every method except [fail_zone, restore_zone] {
+    identical(@failed_zones, old @failed_zones)
+  }
+  claim every method except [drain, reopen] { identical(@draining, old @draining) }
   claim every method { identical(@machines, old @machines) }
   claim every name, replica in @replicas { replica.name == name }
 
@@ -71,6 +77,10 @@ pub spec fn can_go(cluster: Cluster, replica: Replica, host: Int) -> Bool {
         cluster.machines[there].zone != machine.zone
       }
     }
+}
+
+pub spec fn has_same_copies(before: Map<Text, Replica>, after: Map<Text, Replica>) -> Bool {
+  every name: Text { after.get(name)?.workload == before.get(name)?.workload }
 }
 
 spec fn changes_only(was: Cluster, now: Cluster, name: Str) -> Bool {
@@ -143,11 +153,18 @@ pub fn Cluster.accepts(self, replica: Replica, host: Int) -> Bool {
 // Adds a copy that waits to be placed. Its name has to be new.
 pub fn Cluster.add(edit self, name: Str, workload: Workload) {
   require not @replicas.has(name)
+  claim @replicas.get(name) == Replica { name, workload, host: none, leaked: 0 }
+  claim changes_only(old self, self, name)
 
   @replicas[name] = Replica { name, workload }
 }
 
-pub fn Cluster.remove(edit self, name: Str) { @replicas.retain((other, _) => other != name) }
+pub fn Cluster.remove(edit self, name: Str) {
+  claim not @replicas.has(name)
+  claim changes_only(old self, self, name)
+
+  @replicas.retain((other, _) => other != name)
+}
 
 // Starts a waiting copy on a machine, or moves a running one there.
 pub fn Cluster.place(edit self, name: Str, host: Int) {
@@ -178,6 +195,7 @@ pub fn Cluster.stop(edit self, name: Str) {
 // the caller throws away unless the copy then fits.
 fn Cluster.without(self, victims: [Text], evictor: Replica, host: Int) -> Cluster {
   claim if succeeds { identical(result.machines, @machines) }
+  claim if succeeds { has_same_copies(@replicas, result.replicas) }
   claim if succeeds {
     every name, was in @replicas {
       result.replicas.get(name) == was
@@ -233,6 +251,8 @@ fn Cluster.add_memory(edit self, name: Str, host: Int) {
 
 pub fn Cluster.release_leak(edit self, name: Str) {
   require @replicas.has(name)
+  claim @replicas.get(name) == Replica { ..old @replicas[name], leaked: 0 }
+  claim changes_only(old self, self, name)
 
   @replicas[name].leaked = 0
 }

@@ -68,3 +68,11 @@ test "on a full machine, a copy only grows by evicting lesser work" {
   cluster.grow("web", 0, ["crawler"])
   expect cluster.reserved(0) == Resources { cpu: 6, memory: 25 }
 }
+
+test "removing a copy leaves those with like names, in their order" {
+  var cluster = cluster_in([:a])
+  for name in ["web-1", "web-10", "myweb-1", "web-1-1"] { put(edit cluster, name, 1, 1, host: 0) }
+  cluster.remove("web-1")
+  expect cluster.replicas.keys() == ["web-10", "myweb-1", "web-1-1"]
+  expect hosts(cluster) == [0, 0, 0]
+}
