@@ -32,15 +32,16 @@ pub type Cluster {
       }
     }
   }
-  // Nobody loses a machine for nothing. Short of a crash, an outage or a deletion, a copy that
-  // stops has made way for one of strictly higher priority, which now runs on that machine.
-  claim every method except [stop, fail_zone, remove] {
+  // Nobody loses a machine for nothing. Short of a kill, an outage or a deletion, a copy that stops
+  // has made way for one of strictly higher priority, which has just arrived or grown there.
+  claim every pub method except [kill, fail_zone, remove] {
     every name, was in old @replicas {
       if was.host is not none and @replicas.get(name)?.host is none {
         any winner, now in @replicas {
           now.host == was.host
             and now.workload.priority.rank > was.workload.priority.rank
-            and (old @replicas).get(winner) != now
+            and (old @replicas).get(winner) is some(earlier)
+            and (earlier.host != now.host or earlier.leaked < now.leaked)
         }
       }
     }
@@ -76,6 +77,15 @@ pub spec fn can_go(cluster: Cluster, replica: Replica, host: Int) -> Bool {
       if replica.must_avoid(other) and other.host is some(there) {
         cluster.machines[there].zone != machine.zone
       }
+    }
+}
+
+// Whether a copy runs on a machine that has no memory left, and no lesser work to evict.
+pub spec fn is_out_of_memory(cluster: Cluster, replica: Replica) -> Bool {
+  replica.host is some(host)
+    and memory_on(cluster.replicas, host) == cluster.machines[host].memory
+    and every _, other in cluster.replicas {
+      other.host != host or other.workload.priority.rank >= replica.workload.priority.rank
     }
 }
 
@@ -182,8 +192,27 @@ pub fn Cluster.place(edit self, name: Str, host: Int) {
   @replicas[name].host = host
 }
 
+// Stops a copy that has run out of memory, and refuses to stop any other.
+pub fn Cluster.kill(edit self, name: Str) {
+  require @replicas.has(name)
+  claim succeeds == is_out_of_memory(old self, old @replicas[name])
+  claim if fails {
+    identical(self, old self)
+  } else {
+    @replicas[name] == (old @replicas[name]).stopped()
+  }
+
+  claim changes_only(old self, self, name)
+
+  replica = @replicas[name]
+  host = replica.host else fail Refused {}
+  has_lesser_work = @replicas.any((_, other) => other.host == host and replica.outranks(other))
+  if @free(host).memory > 0 or has_lesser_work { fail Refused {} }
+  @stop(name)
+}
+
 // Sends a copy back to wait. It gives up all that it had reserved, including any leak.
-pub fn Cluster.stop(edit self, name: Str) {
+fn Cluster.stop(edit self, name: Str) {
   require @replicas.has(name)
   claim @replicas.get(name) == (old @replicas[name]).stopped()
   claim changes_only(old self, self, name)

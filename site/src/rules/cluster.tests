@@ -76,3 +76,12 @@ test "removing a copy leaves those with like names, in their order" {
   expect cluster.replicas.keys() == ["web-10", "myweb-1", "web-1-1"]
   expect hosts(cluster) == [0, 0, 0]
 }
+
+test "a copy is only killed once it has no memory to take, and nobody to evict" {
+  var cluster = full_machine()
+  expect cluster.kill("web") fails Refused {}
+  cluster.kill("crawler")
+  expect cluster.kill("crawler") fails Refused {}
+  expect cluster.kill("web") fails Refused {}
+  expect hosts(cluster) == [none, 0]
+}

@@ -28,6 +28,8 @@ pub table Priority | label: Str | rank: Int {
   urgent           | "Urgent"   | 3
 }
 
+claim Priority.batch.rank < Priority.standard.rank < Priority.urgent.rank
+
 pub data Machine { name: Text, zone: Zone, cpu: Amount, memory: Amount }
 
 pub fn Machine.capacity(self) -> Resources { Resources { cpu: @cpu, memory: @memory } }
@@ -53,7 +55,13 @@ pub fn Replica.needs(self) -> Resources {
 
 pub fn Replica.is_running(self) -> Bool { @host is not none }
 
-pub fn Replica.stopped(self) -> Replica { Replica { ..self, host: none, leaked: 0 } }
+pub fn Replica.stopped(self) -> Replica {
+  // The Cluster's claims say what a stopped copy is by calling this, so it has a claim of its own.
+  claim result.host is none and result.leaked == 0
+  claim result.name == @name and result.workload == @workload
+
+  Replica { ..self, host: none, leaked: 0 }
+}
 
 pub fn Replica.outranks(self, other: Replica) -> Bool {
   @workload.priority.rank > other.workload.priority.rank

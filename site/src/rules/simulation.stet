@@ -92,7 +92,7 @@ fn Simulation.leak(edit self, replica: Replica) {
     @cluster.grow(replica.name, host, victims) catch _ { panic("the victims didn't make room") }
     for victim in victims { @record(:evicted(victim, host, replica.name)) }
   } else {
-    @cluster.stop(replica.name)
+    @cluster.kill(replica.name) catch _ { panic("the leak could have gone on") }
     @record(:crashed(replica.name, host, replica.needs().memory))
   }
 }
