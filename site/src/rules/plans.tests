@@ -1,4 +1,4 @@
-import ./samples { cluster_in, crowded_cluster, put }
+import ./samples { cluster_in, crowded_cluster, hosts, put }
 import ./scheduler
 
 test "one move joins two gaps" {
@@ -30,6 +30,17 @@ test "a sibling is moved out of the only zone that has room" {
   put(edit cluster, "db-2", 7, 2, stays_apart: true)
   expect propose(cluster, "db-2")
     == [Move { name: "db-1", from: 0, to: 1 }, Move { name: "db-2", from: none, to: 0 }]
+}
+
+test "a step has to say truly where its copy comes from" {
+  var cluster = cluster_in([:a, :a, :a])
+  put(edit cluster, "web", 1, 1, host: 0)
+  first = Move { name: "web", from: 0, to: 1 }
+  expect rehearse(cluster, [first, Move { name: "web", from: 1, to: 2 }]).map(hosts) == [2]
+  expect rehearse(cluster, [first, Move { name: "web", from: 0, to: 2 }]) is none
+  expect rehearse(cluster, [Move { ..first, from: none }]) is none
+  expect rehearse(cluster, [Move { ..first, name: "nobody" }]) is none
+  expect rehearse(cluster, [Move { ..first, to: 3 }]) is none
 }
 
 // Tries every move of every copy, which is slow but plainly right.
