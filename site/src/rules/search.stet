@@ -6,7 +6,7 @@ import ./model { Move, Resources, Zone }
 import ./scheduler { bulk }
 
 // The search gives up after this many steps, so that the page stays quick.
-const max_effort = 60_000
+const max_effort = 25_000
 
 // A copy, cut down to what the search needs. `rivals` are the pieces that it must stay apart from.
 type Piece { name: Text, needs: Resources, host: Int?, rivals: List<Int> }
@@ -15,6 +15,7 @@ type Goal { piece: Int, host: Int }
 type Search {
   pieces: List<Piece>,
   free: List<Resources>,
+  residents: List<List<Int>>,
   zones: List<Zone>,
   open_hosts: List<Int>,
   goals: List<Goal> = [],
@@ -44,6 +45,7 @@ fn Search.new(cluster: Cluster) -> Search {
       Piece { name: replica.name, needs: replica.needs(), host: replica.host, rivals }
     }),
     free: cluster.hosts().map(host => cluster.free(host)),
+    residents: cluster.hosts().map(host => positions.filter(i => replicas[i].host == host)),
     zones: cluster.machines.map(machine => machine.zone),
     open_hosts: cluster.open_hosts(),
   }
@@ -69,9 +71,9 @@ fn Search.pursue(edit self, spare_moves: Int) -> Bool {
   @effort += 1
   if @effort > max_effort { return false }
   if @has_room(goal) and @rival_near(goal) is none { return @meet(goal, spare_moves) }
-  if spare_moves == 0 { return false }
+  if spare_moves == 0 or spare_moves < @moves_owed() { return false }
 
-  for blocker in @blockers(goal, spare_moves) {
+  for blocker in @blockers(goal) {
     if @rehouse(blocker, spare_moves - 1) { return true }
   }
 
@@ -93,8 +95,16 @@ fn Search.meet(edit self, goal: Goal, spare_moves: Int) -> Bool {
 
 fn Search.shift(edit self, piece: Int, destination: Int?) {
   needs = @pieces[piece].needs
-  if @pieces[piece].host is some(from) { @free[from] = @free[from].plus(needs) }
-  if destination is some(to) { @free[to] = @free[to].minus(needs) }
+  if @pieces[piece].host is some(from) {
+    @free[from] = @free[from].plus(needs)
+    @residents[from].retain(other => other != piece)
+  }
+
+  if destination is some(to) {
+    @free[to] = @free[to].minus(needs)
+    @residents[to].push(piece)
+  }
+
   @pieces[piece].host = destination
 }
 
@@ -107,26 +117,40 @@ fn Search.rival_near(self, goal: Goal) -> Int? {
 }
 
 // The pieces whose leaving would help a goal, apart from those that already have somewhere to go.
-fn Search.blockers(self, goal: Goal, spare_moves: Int) -> List<Int> {
-  var found = List<Int>()
-  if not @has_room(goal) {
-    for i, piece in @pieces {
-      if piece.host == goal.host { found.push(i) }
-    }
-
-    if not @could_clear(goal, found, spare_moves) { return [] }
-  }
-
+fn Search.blockers(self, goal: Goal) -> List<Int> {
+  var found = if @has_room(goal) { List<Int>() } else { @residents[goal.host].sorted() }
   if @rival_near(goal) is some(rival) and not found.has(rival) { found.push(rival) }
-  found.filter(piece => not @goals.any(pending => pending.piece == piece))
+  found.filter(piece => not @has_goal(piece))
 }
 
-// Whether there would be room if every spare move freed as much as any move could.
-fn Search.could_clear(self, goal: Goal, residents: [Int], spare_moves: Int) -> Bool {
-  most_freed = Resources {
-    cpu: spare_moves * (residents.map(i => @pieces[i].needs.cpu).max() else 0),
-    memory: spare_moves * (residents.map(i => @pieces[i].needs.memory).max() else 0),
+// The goals can't all be met unless at least this many more pieces are given goals of their own.
+// Two goals on one machine may be helped by the same move, so only the first of them counts.
+fn Search.moves_owed(self) -> Int {
+  var owed = 0
+  for depth, goal in @goals {
+    if @goals.find_where(other => other.host == goal.host) == depth {
+      owed += @departures_owed(goal)
+    }
   }
 
-  @pieces[goal.piece].needs.fits_in(@free[goal.host].plus(most_freed))
+  owed
 }
+
+// How many more pieces would have to leave a goal's machine, if each freed as much as any could.
+fn Search.departures_owed(self, goal: Goal) -> Int {
+  var shortage = @pieces[goal.piece].needs.minus(@free[goal.host])
+  var most_cpu = 1, most_memory = 1
+  for resident in @residents[goal.host] {
+    needs = @pieces[resident].needs
+    if @has_goal(resident) {
+      shortage = shortage.minus(needs)
+    } else {
+      most_cpu = max(most_cpu, needs.cpu)
+      most_memory = max(most_memory, needs.memory)
+    }
+  }
+
+  max(0, max(shortage.cpu.ceil_div(most_cpu), shortage.memory.ceil_div(most_memory)))
+}
+
+fn Search.has_goal(self, piece: Int) -> Bool { @goals.any(pending => pending.piece == piece) }
