@@ -127,4 +127,5 @@ test "the page admits it when there's enough room in all, but no plan to gather 
   // The seven took 14 cores and 63 GiB, and the last of them evicted a copy that had 2 and 14.
   expect explanation(tab).starts_with("The cluster has 32 cores and 127 GiB free")
   expect tab.is_visible("No plan was found")
+  expect tab.has_text(css(".plan p"), "The search stops at 4 moves, and can miss a plan.")
 }

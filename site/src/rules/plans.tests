@@ -1,3 +1,4 @@
+import ./model { Machine }
 import ./samples { cluster_in, crowded_cluster, hosts, put }
 import ./scheduler
 
@@ -43,6 +44,24 @@ test "a step has to say truly where its copy comes from" {
   expect rehearse(cluster, [Move { ..first, to: 3 }]) is none
 }
 
+// "large" needs all of the wide machine, so each small copy has to move to the narrow one.
+fn with_small_copies(count: Int) -> Cluster {
+  var cluster = Cluster([
+    Machine { name: "wide", zone: :a, cpu: 8, memory: 8 },
+    Machine { name: "narrow", zone: :a, cpu: 7, memory: 8 },
+  ])
+  for number in 1..=count { put(edit cluster, "small-{number}", 1, 1, host: 0) }
+  put(edit cluster, "large", 8, 1)
+  cluster
+}
+
+test "a plan may have four moves before the copy's own, but not five" {
+  expect propose(with_small_copies(4), "large").map(moves => moves.map(move => move.name))
+    == ["small-1", "small-2", "small-3", "small-4", "large"]
+  expect can_make_room(with_small_copies(5), "large", 5)
+  expect propose(with_small_copies(5), "large") is none
+}
+
 // Tries every move of every copy, which is slow but plainly right.
 fn can_make_room(cluster: Cluster, name: Str, moves: Int) -> Bool {
   if cluster.hosts().any(host => cluster.accepts(cluster.replicas[name], host)) { return true }
@@ -60,18 +79,18 @@ fn can_make_room(cluster: Cluster, name: Str, moves: Int) -> Bool {
   false
 }
 
-test "up to three moves, a plan is as short as any that trying every move can find" {
+test "on four machines, a plan is as short as any that trying every move can find" {
   set_time_limit(2m)
   var lengths_seen = Set<Int>()
   for seed in 0..1500 {
     cluster = crowded_cluster(seed)
     for replica in scheduler.queue(cluster) {
-      fewest = [0, 1, 2, 3].first_where(moves => can_make_room(cluster, replica.name, moves))
+      fewest = [0, 1, 2, 3, 4].first_where(moves => can_make_room(cluster, replica.name, moves))
       proposed = propose(cluster, replica.name).map(moves => moves.size - 1)
-      expect (seed, proposed else 4) == (seed, fewest else 4)
-      lengths_seen.add(fewest else 4)
+      expect (seed, proposed) == (seed, fewest)
+      lengths_seen.add(fewest else 5)
     }
   }
 
-  expect lengths_seen.size == 5
+  expect lengths_seen.size == 6
 }

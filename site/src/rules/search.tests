@@ -3,6 +3,7 @@ import random
 import ./fleet
 import ./model { Replica, Workload }
 import ./plans
+import ./stories
 
 // The page's twelve machines, with 40 copies or so spread over them, and a large guest waiting.
 fn busy_fleet(seed: Int) -> Cluster {
@@ -15,7 +16,7 @@ fn busy_fleet(seed: Int) -> Cluster {
   }
 
   if rng.chance(0.3) { cluster.drain(rng.below(12)) }
-  cluster.add("guest", Workload {
+  cluster.add("guest-1", Workload {
     name: "guest",
     cpu: 5 + rng.below(8),
     memory: 20 + rng.below(29),
@@ -31,7 +32,7 @@ type Model { cluster: Cluster, guest: Resources, residents: List<List<Replica>> 
 
 fn Model.new(cluster: Cluster) -> Model {
   residents = cluster.hosts().map(host => cluster.residents(host))
-  Model { cluster, guest: cluster.replicas["guest"].needs(), residents }
+  Model { cluster, guest: cluster.replicas["guest-1"].needs(), residents }
 }
 
 // At least this many copies have to leave a machine before the guest fits on it.
@@ -111,7 +112,7 @@ test "on twelve machines, it finds a shortest plan of up to three moves, and mos
   for seed in 0..300 {
     cluster = busy_fleet(seed)
     fewest = fewest_moves(cluster)
-    proposed = plans.propose(cluster, "guest").map(moves => moves.size - 1)
+    proposed = plans.propose(cluster, "guest-1").map(moves => moves.size - 1)
 
     // Only the search for a fourth move may run out of effort.
     if fewest != 4 or proposed is not none { expect (seed, proposed) == (seed, fewest) }
@@ -121,4 +122,10 @@ test "on twelve machines, it finds a shortest plan of up to three moves, and mos
 
   expect needed == [3, 58, 131, 75, 23]
   expect found[4] >= 16
+}
+
+test "no puzzle can be solved under par" {
+  for seed in 0..40 {
+    expect (seed, fewest_moves(stories.begin(:puzzle, seed).cluster)) == (seed, 3)
+  }
 }

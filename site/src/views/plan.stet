@@ -14,7 +14,7 @@ pub view Plan() {
     if console.plan.is_empty() {
       <h3>"No plan was found"</h3>
       <p>
-        "The search stops at {plans.max_moves} moves. Try moving copies by hand, or scaling a workload down."
+        "The search stops at {plans.max_moves} moves, and can miss a plan. Try moving copies by hand, or scaling a workload down."
       </p>
     } else if console.is_plan_hidden {
       <h3>{@offer}</h3>
