@@ -68,11 +68,17 @@ pub spec fn memory_on(replicas: Map<Text, Replica>, host: Int) -> Int {
 pub spec fn can_go(cluster: Cluster, replica: Replica, host: Int) -> Bool {
   machine = cluster.machines[host]
   replica.host != host
-    and not cluster.failed_zones.has(machine.zone)
-    and not cluster.draining.has(host)
+    and is_allowed(cluster, replica, host)
     and cpu_on(cluster.replicas, host) + replica.workload.cpu <= machine.cpu
     and memory_on(cluster.replicas, host) + replica.workload.memory + replica.leaked
       <= machine.memory
+}
+
+// Whether a machine is open, and has no sibling in its zone that the copy must avoid.
+pub spec fn is_allowed(cluster: Cluster, replica: Replica, host: Int) -> Bool {
+  machine = cluster.machines[host]
+  not cluster.failed_zones.has(machine.zone)
+    and not cluster.draining.has(host)
     and every _, other in cluster.replicas {
       if replica.must_avoid(other) and other.host is some(there) {
         cluster.machines[there].zone != machine.zone
@@ -111,6 +117,12 @@ spec fn evicts_only_lesser(before: Cluster, after: Cluster, name: Str, host: Int
         and was.workload.priority.rank < before.replicas[name].workload.priority.rank
         and after.replicas.get(other) == was.stopped()
     }
+  }
+}
+
+spec fn stops_just(before: Cluster, after: Cluster, victims: [Text]) -> Bool {
+  every name, was in before.replicas {
+    victims.has(name) == (was.host is not none and after.replicas.get(name)?.host is none)
   }
 }
 
@@ -225,6 +237,7 @@ fn Cluster.stop(edit self, name: Str) {
 fn Cluster.without(self, victims: [Text], evictor: Replica, host: Int) -> Cluster {
   claim if succeeds { identical(result.machines, @machines) }
   claim if succeeds { has_same_copies(@replicas, result.replicas) }
+  claim if succeeds { stops_just(self, result, victims) }
   claim if succeeds {
     every name, was in @replicas {
       result.replicas.get(name) == was
@@ -235,7 +248,15 @@ fn Cluster.without(self, victims: [Text], evictor: Replica, host: Int) -> Cluste
   }
 
   var trial = copy self
-  for victim_name in victims {
+  for at, victim_name in victims {
+    invariant every name, was in @replicas {
+      if victims[..at].has(name) {
+        was.host == host and trial.replicas.get(name) == was.stopped()
+      } else {
+        trial.replicas.get(name) == was
+      }
+    }
+
     victim = trial.replicas.get(victim_name) else fail Refused {}
     if victim.host != host or not evictor.outranks(victim) { fail Refused {} }
     trial.stop(victim_name)
@@ -250,6 +271,7 @@ pub fn Cluster.preempt(edit self, name: Str, host: Int, victims: [Text]) {
   claim if fails { identical(self, old self) }
   claim if succeeds { @replicas[name] == Replica { ..old @replicas[name], host } }
   claim evicts_only_lesser(old self, self, name, host)
+  claim if succeeds { stops_just(old self, self, victims) }
 
   var trial = @without(victims, @replicas[name], host)
   trial.place(name, host)
@@ -265,6 +287,7 @@ pub fn Cluster.grow(edit self, name: Str, host: Int, victims: [Text]) {
   }
 
   claim evicts_only_lesser(old self, self, name, host)
+  claim if succeeds { stops_just(old self, self, victims) }
 
   var trial = @without(victims, @replicas[name], host)
   trial.add_memory(name, host)

@@ -64,6 +64,12 @@ pub fn Replica.stopped(self) -> Replica {
 }
 
 pub fn Replica.outranks(self, other: Replica) -> Bool {
+  // Several claims call this, so it has a claim of its own, which doesn't go by the ranks.
+  claim result
+    == ((@workload.priority, other.workload.priority) is (:urgent, :standard)
+      | (:urgent, :batch)
+      | (:standard, :batch))
+
   @workload.priority.rank > other.workload.priority.rank
 }
 

@@ -1,4 +1,4 @@
-import ./samples { cluster_in, put }
+import ./samples { cluster_in, crowded_cluster, put }
 
 fn choice(cluster: Cluster, name: Str) -> Placement? { choose(cluster, cluster.replicas[name]) }
 
@@ -50,4 +50,29 @@ test "a copy evicts nobody just to leave a draining machine" {
   put(edit cluster, "job", 8, 2, host: 1, priority: :batch)
   cluster.drain(0)
   expect choice(cluster, "sale") is none
+}
+
+fn is_carried_out(take cluster: Cluster, name: Str, host: Int, victims: [Text]) -> Bool {
+  cluster.preempt(name, host, victims) catch _ { return false }
+  true
+}
+
+// The claims work out what fits by sums of their own. This asks the Cluster.
+test "the Cluster carries out each eviction that's chosen, and none that spares a victim" {
+  var victim_counts = Set<Int>()
+  for seed in 0..3000 {
+    cluster = crowded_cluster(seed)
+    for replica in queue(cluster) {
+      chosen = choose(cluster, replica) else continue
+      expect is_carried_out(cluster, replica.name, chosen.host, chosen.victims)
+      for spared in chosen.victims {
+        others = chosen.victims.filter(victim => victim != spared)
+        expect not is_carried_out(cluster, replica.name, chosen.host, others)
+      }
+
+      victim_counts.add(chosen.victims.size)
+    }
+  }
+
+  expect victim_counts == Set.of([0, 1, 2, 3])
 }

@@ -1,8 +1,8 @@
 // The cluster over time: what happens by itself at each step, and a log of it.
-import ./cluster { Cluster }
+import ./cluster { Cluster, has_same_copies }
 import ./commands { Command }
 import ./model { Move, Replica, Resources }
-import ./scheduler { Placement }
+import ./scheduler { Placement, can_go_by_evicting, is_just_enough }
 
 const max_log_size = 200
 
@@ -34,6 +34,9 @@ pub fn Simulation.record(edit self, event: Event) {
 
 // Whether a step would change anything.
 pub fn Simulation.is_busy(self) -> Bool {
+  // The page's clock only runs while this is true.
+  claim if can_start_one(@cluster) { result }
+
   not @plan.is_empty()
     or @next_placement() is not none
     or @cluster.replicas.any((name, replica) => replica.is_running() and @leaking.has(name))
@@ -41,6 +44,50 @@ pub fn Simulation.is_busy(self) -> Bool {
 
 // A plan has the cluster to itself, or the scheduler or a leak would take the room that it makes.
 pub fn Simulation.step(edit self) {
+  // Time alone never adds or deletes a copy, starts a leak, or opens or closes a machine.
+  claim has_same_copies(old @cluster.replicas, @cluster.replicas)
+  claim has_same_troubles(old self, self)
+
+  // A copy only stops if it leaks, or if a more important one leaks on its machine or arrives
+  // there.
+  claim every name, was in old @cluster.replicas {
+    if was.host is not none and @cluster.replicas.get(name)?.host is none {
+      is_exposed_to_leak(old self, was) or is_displaced(old @cluster, @cluster, was)
+    }
+  }
+
+  // These are about each kill and eviction, even of a copy that starts again in the same step.
+  claim before Cluster.kill(_, name) { (old @leaking).has(name) }
+  claim before Cluster.grow(cluster, name, host, victims) {
+    (old @leaking).has(name)
+      and cluster.replicas.get(name) is some(leaker)
+      and is_just_enough(cluster, leaker, host, Resources { cpu: 0, memory: 1 }, victims)
+  }
+
+  claim before Cluster.preempt(cluster, name, host, victims) {
+    victims.is_empty()
+      or (cluster.replicas.get(name) is some(evictor)
+        and evictor.host is none
+        and is_just_enough(cluster, evictor, host, evictor.needs(), victims))
+  }
+
+  // With no plan and no leak, a step places a copy if any that waits could start, even by evicting.
+  claim if (old @plan).is_empty() and (old @leaking).is_empty() and can_start_one(old @cluster) {
+    any name, was in old @cluster.replicas {
+      scheduler.needs_machine(old @cluster, was)
+        and @cluster.replicas.get(name)?.host is some(host)
+        and was.host != host
+    }
+  }
+
+  // While a plan runs, a step makes its next move, and touches no other copy.
+  claim if (old @plan).get(old @moves_made) is some(move) {
+    every name, was in old @cluster.replicas {
+      @cluster.replicas.get(name)
+        == if name == move.name { Replica { ..was, host: move.to } } else { was }
+    }
+  }
+
   if not @plan.is_empty() { return @follow_plan() }
 
   @spread_leaks()
@@ -63,6 +110,15 @@ pub fn Simulation.end_plan(edit self) {
 
 // A copy that's stuck doesn't hold up those behind it.
 fn Simulation.next_placement(self) -> (Text, Placement)? {
+  claim if result is none { not can_start_one(@cluster) }
+  claim if result is some((name, placement)) {
+    @cluster.replicas.get(name) is some(replica)
+      and scheduler.needs_machine(@cluster, replica)
+      and replica.host != placement.host
+      and (replica.host is none or placement.victims.is_empty())
+      and is_just_enough(@cluster, replica, placement.host, replica.needs(), placement.victims)
+  }
+
   for replica in scheduler.queue(@cluster) {
     if scheduler.choose(@cluster, replica) is some(placement) { return (replica.name, placement) }
   }
@@ -81,11 +137,29 @@ pub fn Simulation.place(edit self, name: Str, placement: Placement) {
 }
 
 fn Simulation.spread_leaks(edit self) {
-  for name in copy @leaking { @leak(copy @cluster.replicas[name]) }
+  claim has_only_leaked(old self, self)
+  claim if (old @leaking).is_empty() { identical(self, old self) }
+
+  for name in copy @leaking {
+    invariant has_only_leaked(old self, self)
+
+    @leak(copy @cluster.replicas[name])
+  }
 }
 
 // A leak has to reserve each GiB before it uses it. When it can't, the copy is killed.
 fn Simulation.leak(edit self, replica: Replica) {
+  proved require @cluster.replicas.get(replica.name) == replica
+  claim has_same_troubles(old self, self)
+    and has_same_copies(old @cluster.replicas, @cluster.replicas)
+  claim every name, was in old @cluster.replicas {
+    now = @cluster.replicas.get(name)?.host
+    now == was.host
+      or (now is none
+        and was.host == replica.host
+        and (name == replica.name or replica.outranks(was)))
+  }
+
   host = replica.host else return
   one_gib = Resources { cpu: 0, memory: 1 }
   if scheduler.victims_for(@cluster, replica, host, one_gib) is some(victims) {
@@ -94,5 +168,40 @@ fn Simulation.leak(edit self, replica: Replica) {
   } else {
     @cluster.kill(replica.name) catch _ { panic("the leak could have gone on") }
     @record(:crashed(replica.name, host, replica.needs().memory))
+  }
+}
+
+spec fn can_start_one(cluster: Cluster) -> Bool {
+  any _, replica in cluster.replicas {
+    any host in 0..cluster.machines.size { can_go_by_evicting(cluster, replica, host) }
+  }
+}
+
+spec fn has_same_troubles(before: Simulation, after: Simulation) -> Bool {
+  identical(after.leaking, before.leaking)
+    and identical(after.cluster.failed_zones, before.cluster.failed_zones)
+    and identical(after.cluster.draining, before.cluster.draining)
+}
+
+spec fn is_exposed_to_leak(simulation: Simulation, replica: Replica) -> Bool {
+  simulation.leaking.has(replica.name) or any name, other in simulation.cluster.replicas {
+    simulation.leaking.has(name) and other.host == replica.host and other.outranks(replica)
+  }
+}
+
+spec fn has_only_leaked(before: Simulation, after: Simulation) -> Bool {
+  has_same_troubles(before, after)
+    and has_same_copies(before.cluster.replicas, after.cluster.replicas)
+    and every name, was in before.cluster.replicas {
+      now = after.cluster.replicas.get(name)?.host
+      now == was.host or (now is none and is_exposed_to_leak(before, was))
+    }
+}
+
+spec fn is_displaced(before: Cluster, after: Cluster, replica: Replica) -> Bool {
+  any name, winner in after.replicas {
+    winner.host == replica.host
+      and winner.outranks(replica)
+      and before.replicas.get(name)?.host != replica.host
   }
 }
