@@ -3,6 +3,10 @@ import widgets/shortcuts { Command }
 import widgets/toasts
 import widgets/tooltips
 import ./console
+import ./rules/cluster { Cluster }
+import ./rules/commands
+import ./rules/puzzles
+import ./rules/simulation { Simulation }
 import ./views/activity { Activity }
 import ./views/board { Board }
 import ./views/carrying { Carried }
@@ -13,6 +17,14 @@ import ./views/legend { Legend }
 import ./views/summary { Summary }
 import ./views/toolbar { Toolbar }
 import ./views/workload_table { WorkloadTable }
+
+// No handler or task can stop or delete a copy except by a step or a command, whose claims say
+// when. Dealing a puzzle only deletes from the new cluster that it's building.
+claim never uses Cluster.kill except [Simulation.step]
+claim never uses Cluster.preempt except [Simulation.step]
+claim never uses Cluster.grow except [Simulation.step]
+claim never uses Cluster.fail_zone except [commands.apply]
+claim never uses Cluster.remove except [commands.apply, puzzles.deal]
 
 type Shortcut = pause | step | undo | deploy | deselect
 

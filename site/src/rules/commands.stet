@@ -1,6 +1,7 @@
 // What a person can do to the simulation.
+import ./cluster { Cluster }
 import ./fleet
-import ./model { Workload, Zone }
+import ./model { Replica, Workload, Zone }
 import ./plans
 import ./simulation { Simulation }
 
@@ -19,6 +20,34 @@ pub type Command =
   | stop_plan
 
 pub fn apply(edit simulation: Simulation, command: Command) {
+  // A command only touches the copies that it's about.
+  claim every name, was in old simulation.cluster.replicas {
+    is_outcome(command, old simulation.cluster, was, simulation.cluster.replicas.get(name))
+  }
+
+  // Scaling down takes one copy at most.
+  claim if command is :scale_down(_) {
+    loses_one_at_most(old simulation.cluster, simulation.cluster)
+  }
+
+  // Only a deployment adds a copy, and a leak only starts where it's asked for.
+  claim every name, now in simulation.cluster.replicas {
+    (old simulation.cluster.replicas).has(name)
+      or (command is :deploy(workload, _) and now == Replica { name, workload })
+  }
+
+  claim every name in simulation.leaking {
+    (old simulation.leaking).has(name) or command == :start_leak(name)
+  }
+
+  // The plan that runs is the one that was offered, and none outlives another command.
+  claim simulation.moves_made == 0
+  claim if command is :make_room(name) {
+    plans.propose(old simulation.cluster, name) == simulation.plan
+  } else {
+    simulation.plan.is_empty()
+  }
+
   simulation.record(:commanded(command))
 
   // A plan was only checked against the cluster as it was, so any command ends it.
@@ -46,6 +75,26 @@ pub fn apply(edit simulation: Simulation, command: Command) {
   }
 }
 
+// Whether a command may turn the copy `was` into `now`, which is none if it has been deleted.
+spec fn is_outcome(command: Command, cluster: Cluster, was: Replica, now: Replica?) -> Bool {
+  match command {
+    :scale_down(workload_name) => now == was or (now is none and was.workload.name == workload_name)
+    :delete(workload_name) if was.workload.name == workload_name => now is none
+    :fail_zone(zone) if cluster.zone_of(was) == zone => now == was.stopped()
+    :fix_leak(name) if was.name == name => now == Replica { ..was, leaked: 0 }
+    :move(name, host) if was.name == name => now == Replica { ..was, host }
+    else => now == was
+  }
+}
+
+spec fn loses_one_at_most(before: Cluster, after: Cluster) -> Bool {
+  every one, _ in before.replicas {
+    every other, _ in before.replicas {
+      one == other or after.replicas.has(one) or after.replicas.has(other)
+    }
+  }
+}
+
 // A copy that's waiting goes before one that's running, and otherwise the newest does.
 fn scale_down(edit simulation: Simulation, workload_name: Str) {
   copies = fleet.copies_of(simulation.cluster, workload_name)
@@ -54,7 +103,17 @@ fn scale_down(edit simulation: Simulation, workload_name: Str) {
 }
 
 fn delete(edit simulation: Simulation, workload_name: Str) {
-  for replica in fleet.copies_of(simulation.cluster, workload_name) {
+  claim every name, was in old simulation.cluster.replicas {
+    simulation.cluster.replicas.get(name)
+      == if was.workload.name == workload_name { none } else { some(was) }
+  }
+
+  copies = fleet.copies_of(simulation.cluster, workload_name)
+  for at, replica in copies {
+    invariant every name, was in old simulation.cluster.replicas {
+      simulation.cluster.replicas.get(name) == if copies[..at].has(was) { none } else { some(was) }
+    }
+
     remove(edit simulation, replica.name)
   }
 }

@@ -1,6 +1,5 @@
 // Long sessions of random commands, checked by sums that don't use the Cluster's own.
 import random { Rng }
-import ./cluster { Cluster }
 import ./model { Priority }
 import ./scheduler
 import ./stories { Story }
@@ -91,4 +90,17 @@ test "the rules hold through any mix of commands, and a finished plan has housed
   }
 
   expect plans_finished >= 20
+}
+
+test "scaling down takes web-1 while it waits, and leaves web-10 running" {
+  var simulation = stories.begin(:blank)
+  apply(edit simulation, :deploy(Workload { name: "web", cpu: 1, memory: 1 }, 11))
+  for number in 2..=11 { apply(edit simulation, :move("web-{number}", 0)) }
+  apply(edit simulation, :start_leak("web-1"))
+  apply(edit simulation, :scale_down("web"))
+  expect simulation.cluster.residents(0).size == 10 and not simulation.cluster.replicas.has("web-1")
+
+  // The next copy gets the name, but not the leak.
+  apply(edit simulation, :deploy(Workload { name: "web", cpu: 1, memory: 1 }, 1))
+  expect simulation.cluster.replicas.has("web-1") and simulation.leaking.is_empty()
 }

@@ -126,7 +126,7 @@ fn Simulation.next_placement(self) -> (Text, Placement)? {
   none
 }
 
-pub fn Simulation.place(edit self, name: Str, placement: Placement) {
+fn Simulation.place(edit self, name: Str, placement: Placement) {
   from = @cluster.replicas[name].host
   @cluster.preempt(name, placement.host, placement.victims)
   for victim in placement.victims { @record(:evicted(victim, placement.host, name)) }
