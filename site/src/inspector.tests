@@ -1,4 +1,4 @@
-import test_tabs { css }
+import test_tabs { css, wait }
 import ./reading { band, explanation, headline, verdict_of, open_page }
 
 with test_tabs
@@ -32,4 +32,13 @@ test "the page still makes sense with every zone down" {
   for zone in ["A", "B", "C"] { tab.click("Fail Zone {zone}") }
   expect headline(tab) == "No machine is open, and 39 copies have nowhere to go."
   expect explanation(tab).starts_with("No machine is taking work.")
+}
+
+test "with too little free, the page only rules out moves alone" {
+  tab = open_page()
+  for zone in ["A", "B"] { tab.click("Fail Zone {zone}") }
+  wait(30s)
+  tab.click("Explain analytics-1")
+  expect explanation(tab).starts_with("The open machines have only")
+  expect explanation(tab).ends_with("so moves alone can’t make room.")
 }

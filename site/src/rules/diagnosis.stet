@@ -2,7 +2,8 @@
 import ./cluster { Cluster }
 import ./model { Replica, Resources }
 
-// Moves can only help if the free room is `scattered`.
+// Moves alone can only help if the free room is `scattered`. With `too_little_free`, a move may
+// still let the copy evict its way in.
 pub type Obstacle = all_closed | too_large | no_zone_left | too_little_free | scattered
 
 // The totals leave out machines that are down or draining, since nothing can go there.

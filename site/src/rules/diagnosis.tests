@@ -29,3 +29,16 @@ test "when the diagnosis says that moves can't help, the search finds none" {
     }
   }
 }
+
+test "with too little free, a move can still lead to an eviction that makes room" {
+  var cluster = cluster_in([:a, :a])
+  put(edit cluster, "web", 2, 2, host: 0)
+  put(edit cluster, "job", 6, 2, host: 0, priority: :batch)
+  put(edit cluster, "api", 6, 2, host: 1)
+  put(edit cluster, "large", 8, 2)
+  large = copy cluster.replicas["large"]
+  expect obstacle(cluster, large) == :too_little_free and scheduler.choose(cluster, large) is none
+
+  cluster.place("web", 1)
+  expect scheduler.choose(cluster, large)?.victims == ["job"]
+}
