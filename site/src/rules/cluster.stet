@@ -32,6 +32,10 @@ pub type Cluster {
       }
     }
   }
+  // A workload's copies are all marked to stay apart, or none is.
+  claim every _, one in @replicas {
+    every _, other in @replicas { one.workload.agrees_with(other.workload) }
+  }
   // Nobody loses a machine for nothing. Short of a kill, an outage or a deletion, a copy that stops
   // has made way for one of strictly higher priority, which has just arrived or grown there.
   claim every pub method except [kill, fail_zone, remove] {
@@ -172,9 +176,10 @@ pub fn Cluster.accepts(self, replica: Replica, host: Int) -> Bool {
   replica.host != host and @allows(replica, host) and replica.needs().fits_in(@free(host))
 }
 
-// Adds a copy that waits to be placed. Its name has to be new.
+// Adds a copy that waits to be placed. Its name has to be new, and its mark that of its siblings.
 pub fn Cluster.add(edit self, name: Str, workload: Workload) {
   require not @replicas.has(name)
+  require @replicas.all((_, other) => workload.agrees_with(other.workload))
   claim @replicas.get(name) == Replica { name, workload, host: none, leaked: 0 }
   claim changes_only(old self, self, name)
 
@@ -199,6 +204,7 @@ pub fn Cluster.place(edit self, name: Str, host: Int) {
   }
 
   claim changes_only(old self, self, name)
+  claim @replicas.keys() == (old @replicas).keys()
 
   if not @accepts(@replicas[name], host) { fail Refused {} }
   @replicas[name].host = host

@@ -1,6 +1,10 @@
 // Looks at the cluster as a whole, to say why a copy fits nowhere.
-import ./cluster { Cluster }
-import ./model { Replica, Resources }
+import ./cluster { Cluster, cpu_on, is_allowed, memory_on }
+import ./model { Replica, Resources, Zone }
+import ./plans { is_rearranged, is_settled, takes_work }
+import ./scheduler { can_go_by_evicting }
+
+part proofs/diagnosis
 
 // Moves alone can only help if the free room is `scattered`. With `too_little_free`, a move may
 // still let the copy evict its way in.
@@ -8,6 +12,8 @@ pub type Obstacle = all_closed | too_large | no_zone_left | too_little_free | sc
 
 // The totals leave out machines that are down or draining, since nothing can go there.
 pub fn total_free(cluster: Cluster) -> Resources {
+  claim result.cpu == free_in(cluster, :cpu) and result.memory == free_in(cluster, :memory)
+
   total(cluster.open_hosts().map(host => cluster.free(host)))
 }
 
@@ -28,10 +34,78 @@ pub fn idle_percent(cluster: Cluster) -> Int {
 }
 
 pub fn obstacle(cluster: Cluster, replica: Replica) -> Obstacle {
+  claim is_true(result, cluster, replica)
+
   open = cluster.open_hosts()
   needs = replica.needs()
   if open.is_empty() { return :all_closed }
   if not open.any(host => needs.fits_in(cluster.machines[host].capacity())) { return :too_large }
   if not open.any(host => cluster.allows(replica, host)) { return :no_zone_left }
   if needs.fits_in(total_free(cluster)) { :scattered } else { :too_little_free }
+}
+
+// Unless the room is scattered, no way of rearranging the copies gets this one onto an open
+// machine. That covers every series of moves, however long.
+pub proof fn moves_cannot_help(before: Cluster, after: Cluster, name: Text) {
+  require before.replicas.has(name) and not is_settled(before, before.replicas[name])
+  require is_rearranged(before, after)
+  claim if obstacle(before, before.replicas[name]) != :scattered {
+    after.replicas.get(name)?.host == before.replicas[name].host
+  }
+
+  // Where the page says flatly that no move can help, the copy can't evict its way in afterward.
+  claim if obstacle(before, before.replicas[name]) is :too_large | :no_zone_left {
+    every host in 0..after.machines.size {
+      not can_go_by_evicting(after, before.replicas[name], host)
+    }
+  }
+
+  if is_true(:no_zone_left, before, before.replicas[name]) {
+    prove every host in 0..after.machines.size {
+      not is_allowed(after, before.replicas[name], host)
+    } by {
+      no_zone_frees_up(before, after, name, host)
+    }
+  }
+
+  if is_settled(after, after.replicas[name]) {
+    needs_free_room(before, after, name, :cpu)
+    needs_free_room(before, after, name, :memory)
+  }
+}
+
+spec fn is_true(reason: Obstacle, cluster: Cluster, replica: Replica) -> Bool {
+  has_enough = need(replica, :cpu) <= free_in(cluster, :cpu)
+    and need(replica, :memory) <= free_in(cluster, :memory)
+  match reason {
+    :all_closed => every host in 0..cluster.machines.size { not takes_work(cluster, host) }
+    :too_large => every host, machine in cluster.machines {
+      not takes_work(cluster, host)
+        or need(replica, :cpu) > machine.cpu
+        or need(replica, :memory) > machine.memory
+    }
+    :no_zone_left => every host in 0..cluster.machines.size {
+      not is_allowed(cluster, replica, host)
+    }
+    :too_little_free => not has_enough
+    :scattered => has_enough
+  }
+}
+
+type Resource = cpu | memory
+
+spec fn need(replica: Replica, resource: Resource) -> Int {
+  if resource == :cpu { replica.workload.cpu } else { replica.workload.memory + replica.leaked }
+}
+
+spec fn free_in(cluster: Cluster, resource: Resource) -> Int {
+  range_list(0, cluster.machines.size).sum(host => free_on(cluster, host, resource))
+}
+
+spec fn free_on(cluster: Cluster, host: Int, resource: Resource) -> Int {
+  if not takes_work(cluster, host) { return 0 }
+  match resource {
+    :cpu => cluster.machines[host].cpu - cpu_on(cluster.replicas, host)
+    :memory => cluster.machines[host].memory - memory_on(cluster.replicas, host)
+  }
 }

@@ -1,6 +1,4 @@
-import ./plans
 import ./samples { cluster_in, crowded_cluster, put }
-import ./scheduler
 
 test "each obstacle is told from the others" {
   var cluster = cluster_in([:a, :b, :c])

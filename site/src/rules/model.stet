@@ -45,6 +45,10 @@ pub data Workload {
 
 pub fn Workload.needs(self) -> Resources { Resources { cpu: @cpu, memory: @memory } }
 
+pub fn Workload.agrees_with(self, other: Workload) -> Bool {
+  @name != other.name or @stays_apart == other.stays_apart
+}
+
 // One copy of a workload. `host` is the position of its machine, and is none while it waits.
 // `leaked` is the memory that it has reserved beyond what its workload asked for.
 pub data Replica { key name: Text, workload: Workload, host: Int? = none, leaked: Size = 0 }

@@ -1,5 +1,5 @@
 // Plans, which make room for a copy by moving others, and evict nobody.
-import ./cluster { Cluster, has_same_copies }
+import ./cluster { Cluster }
 import ./model { Move, Replica }
 import ./search
 
@@ -11,6 +11,7 @@ pub const max_moves = 4
 pub fn rehearse(cluster: Cluster, moves: [Move]) -> Cluster? {
   claim if result is some(after) { stops_nothing(cluster, after) }
   claim if result is some(after) { shows_moves(cluster, moves, after) }
+  claim if result is some(after) { is_rearranged(cluster, after) }
 
   // Each move is from where its copy is by then, to a machine that isn't being emptied.
   claim if result is not none {
@@ -35,17 +36,34 @@ pub spec fn stops_nothing(before: Cluster, after: Cluster) -> Bool {
   }
 }
 
-// Each copy is where its last move put it, and nothing else differs.
-spec fn shows_moves(before: Cluster, moves: [Move], after: Cluster) -> Bool {
+// Whether nothing differs, except that some copies are now on other machines, which are open.
+pub spec fn is_rearranged(before: Cluster, after: Cluster) -> Bool {
   identical(after.machines, before.machines)
     and identical(after.failed_zones, before.failed_zones)
     and identical(after.draining, before.draining)
-    and has_same_copies(before.replicas, after.replicas)
+    and after.replicas.keys() == before.replicas.keys()
     and every name, was in before.replicas {
       after.replicas.get(name) is some(now)
-        and now.host == host_after(was, moves)
+        and now.workload == was.workload
         and now.leaked == was.leaked
+        and (now.host == was.host or is_settled(before, now))
     }
+}
+
+// Whether a copy is on a machine that's taking work.
+pub spec fn is_settled(cluster: Cluster, replica: Replica) -> Bool {
+  replica.host is some(host) and takes_work(cluster, host)
+}
+
+pub spec fn takes_work(cluster: Cluster, host: Int) -> Bool {
+  0 <= host < cluster.machines.size
+    and not cluster.failed_zones.has(cluster.machines[host].zone)
+    and not cluster.draining.has(host)
+}
+
+// Whether each copy is where its last move put it.
+spec fn shows_moves(before: Cluster, moves: [Move], after: Cluster) -> Bool {
+  every name, was in before.replicas { after.replicas.get(name)?.host == host_after(was, moves) }
 }
 
 spec fn host_after(replica: Replica, moves: [Move]) -> Int? {
