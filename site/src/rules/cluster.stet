@@ -316,7 +316,10 @@ pub fn Cluster.release_leak(edit self, name: Str) {
 }
 
 pub fn Cluster.fail_zone(edit self, zone: Zone) {
-  claim @failed_zones.has(zone)
+  claim every other: Zone {
+    @failed_zones.has(other) == (other == zone or (old @failed_zones).has(other))
+  }
+
   claim every name, was in old @replicas {
     @replicas.get(name) == if (old self).zone_of(was) == zone { was.stopped() } else { was }
   }
@@ -336,9 +339,27 @@ pub fn Cluster.fail_zone(edit self, zone: Zone) {
   @failed_zones.add(zone)
 }
 
-pub fn Cluster.restore_zone(edit self, zone: Zone) { @failed_zones.swap_remove(zone) }
+pub fn Cluster.restore_zone(edit self, zone: Zone) {
+  claim every other: Zone {
+    @failed_zones.has(other) == (other != zone and (old @failed_zones).has(other))
+  }
+
+  @failed_zones.swap_remove(zone)
+}
 
 // A machine that's draining takes no new work. What's on it keeps running until it's moved.
-pub fn Cluster.drain(edit self, host: Int) { @draining.add(host) }
+pub fn Cluster.drain(edit self, host: Int) {
+  claim every other: Int {
+    @draining.has(other) == (other == host or (old @draining).has(other))
+  }
 
-pub fn Cluster.reopen(edit self, host: Int) { @draining.swap_remove(host) }
+  @draining.add(host)
+}
+
+pub fn Cluster.reopen(edit self, host: Int) {
+  claim every other: Int {
+    @draining.has(other) == (other != host and (old @draining).has(other))
+  }
+
+  @draining.swap_remove(host)
+}
