@@ -104,3 +104,10 @@ test "scaling down takes web-1 while it waits, and leaves web-10 running" {
   apply(edit simulation, :deploy(Workload { name: "web", cpu: 1, memory: 1 }, 1))
   expect simulation.cluster.replicas.has("web-1") and simulation.leaking.is_empty()
 }
+
+test "if every copy is running, scaling down takes the newest" {
+  var simulation = stories.begin(:third_idle)
+  apply(edit simulation, :scale_down("ledger"))
+  expect fleet.copies_of(simulation.cluster, "ledger").map(replica => replica.name)
+    == ["ledger-1", "ledger-2"]
+}

@@ -36,6 +36,16 @@ test "an eviction takes two batch copies before one standard copy, and spares wh
   expect choice(cluster, "sale") == Placement { host: 1, victims: ["job-2", "job-3"] }
 }
 
+test "among victims of one priority, an eviction takes the fewest, and then spreads the copies" {
+  var cluster = cluster_in([:c, :a, :a, :b])
+  for name in ["job-1", "job-2"] { put(edit cluster, name, 4, 2, host: 0, priority: :batch) }
+  put(edit cluster, "api-1", 8, 2, host: 1)
+  put(edit cluster, "near", 8, 2, host: 2, priority: :batch)
+  put(edit cluster, "far", 8, 2, host: 3, priority: :batch)
+  put(edit cluster, "api-2", 8, 2)
+  expect choice(cluster, "api-2") == Placement { host: 3, victims: ["far"] }
+}
+
 test "a copy is stuck if evicting all lesser work wouldn't be enough" {
   var cluster = cluster_in([:a])
   put(edit cluster, "web", 5, 8, host: 0)

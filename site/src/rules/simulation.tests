@@ -43,6 +43,23 @@ test "a leak takes the free memory, evicts lesser work, and is then killed" {
   expect simulation.cluster.reserved(0).memory == 27
 }
 
+test "a leak in a copy that's stuck doesn't keep the clock running" {
+  var cluster = cluster_in([:a])
+  put(edit cluster, "huge", 9, 9)
+  expect not Simulation { cluster, leaking: Set.of(["huge"]) }.is_busy()
+}
+
+test "two leaks on one machine don't both get its last GiB" {
+  var cluster = cluster_in([:a])
+  put(edit cluster, "cache", 1, 16, host: 0)
+  put(edit cluster, "ledger", 1, 15, host: 0, priority: :urgent)
+  var simulation = Simulation { cluster, leaking: Set.of(["cache", "ledger"]) }
+  expect events_after(edit simulation, 1)
+    == [:evicted("cache", 0, "ledger"), :placed(Move { name: "cache", from: none, to: 0 })]
+  expect events_after(edit simulation, 1)[2..] == [:crashed("cache", 0, 16)]
+  expect hosts(simulation.cluster) == [none, 0] and simulation.cluster.reserved(0).memory == 17
+}
+
 test "left alone, a cluster settles, and nothing waits that has a machine to go to" {
   for seed in 0..300 {
     var simulation = Simulation { cluster: crowded_cluster(seed) }
