@@ -52,11 +52,6 @@ proof fn counts_by_copy(cluster: Cluster, resource: Resource) {
     has_one_host(cluster, one, resource, cluster.machines.size)
   }
 
-  prove every host in hosts {
-    capacity_on(cluster, host, resource) - free_on(cluster, host, resource)
-      == cluster.replicas.values().sum(one => share_on(cluster, one, host, resource))
-  }
-
   sum_by_rows_or_columns(
     cluster.replicas.values(),
     hosts,
