@@ -22,24 +22,32 @@ P pauses, S takes one step, N adds a workload, Ctrl+Z or ⌘Z undoes, and Escape
 Every cluster that the page draws, previews included, is a `Cluster`. Only [cluster.stet](site/src/rules/cluster.stet) can change one, and these are proved of it:
 
 1. **Reservations on a machine never exceed its capacity,** even midway through a series of moves. A copy must have room on its new machine before it leaves the old one.
-2. **A copy evicts only those of strictly lower priority, and only if it then fits.** Otherwise nothing changes. Short of an outage, a deletion or a kill, a copy only stops if a more important one has just arrived or grown on its machine. That only a leaking copy is ever killed is tested.
+2. **A copy evicts only those of strictly lower priority, and only if it then fits.** Otherwise nothing changes. Short of an outage, a deletion or a kill, a copy only stops if a more important one has just arrived or grown on its machine. It can only be killed if its machine has no memory left, and no lesser work.
 3. **Copies that are marked to stay apart never share a zone.**
 
-These are proved too:
+The rest is proved as far as this table says.
 
-- A machine accepts a copy exactly when it's open, has the room, and has no sibling in its zone that the copy must avoid.
-- A machine's list of reasons has all that are true and no others, with the exact shortfalls. It's empty only if the machine would accept.
-- If any machine would accept a copy, the scheduler chooses such a machine and evicts nobody.
-- A series of moves, as it's rehearsed, stops no running copy. A failed zone stops just the copies that were in it.
+| Part | Proved | Only tested |
+|-|-|-|
+| Machines | One accepts a copy exactly when it's open, has the room, and has no sibling in its zone that the copy must avoid. Its reasons for refusing are all that are true and no others, with the exact shortfalls. | |
+| The scheduler | If any machine would accept a copy, it chooses such a machine and evicts nobody. Otherwise it evicts for a waiting copy exactly when that would let it fit. No victim could have been spared, whether it's the scheduler's or a leak's. | Which copy, machine and victims it prefers, that the Cluster never refuses its choice, and that it settles. The victims needn't be the fewest possible. |
+| A step of time | It adds and deletes no copy, and only a leaking copy grows or is killed. During a plan, it makes the next move and touches no other copy. With no plan and no leak, it places a copy if any that waits could start. | How fast a leak grows, that a plan runs to its end, and the log. |
+| Commands | Deleting a workload takes just its copies, and scaling down at most one of them. A failed zone stops just the copies that were in it, and no other command stops any. No plan outlives a later command. | Which copy scaling down takes, how many a deployment adds, and that the commands to restore, empty, reopen and start or end a leak take effect. |
+| Previews | Each copy is where its last move put it, and none has stopped. Each step truly names the machine that it leaves. If a whole series can be rehearsed, so can every step of it. | That a fair series of moves isn't refused. |
+| "No move can help" | The reason that's given is true, and no series of moves, however long, gets the copy onto an open machine or lets it evict its way in. "Moves alone can't make room" is proved in the same way, apart from the evicting. | Which sentence the page shows for each reason. |
 
-The proofs don't rule out a panic. The search for a plan isn't proved, but each plan is checked by rehearsing it before it's offered.
+The compiler also checks that no handler evicts, kills or deletes a copy except through a step or a command. That doesn't cover Undo and the scenarios, which replace the whole cluster. The proofs don't rule out a panic, or code that never ends.
 
-These are only tested:
+These are checked at run time, on every call, and a failure is a panic:
 
-- A plan ends with its copy placed. On 1,500 small clusters, plans of up to three moves are as short as trying every move can find.
-- Which machine and which victims the scheduler prefers, and that it settles.
-- The page's verdict that no move can help, its notes on whether evicting would do, and its forecasts.
-- Leaks, puzzles, and all that the page draws, says and does when it's used.
+- The search for a plan isn't proved. Before a plan is offered, it's checked to have at most four moves and then the stuck copy's own, and it's rehearsed. A plan that passes is proved to leave that copy on an open machine.
+- A new copy has a new name, and is marked to stay apart exactly if its siblings are.
+
+These are only tested too:
+
+- **That the search finds a plan.** On 1,500 clusters of four machines, its plans are as short as trying every move can find. On 300 clusters of the page's twelve machines, that holds up to three moves, and it finds 16 of the 23 plans that need four.
+- That a puzzle needs exactly three moves, and that a forecast comes true if nothing is leaking.
+- All that the page draws, says and does when it's used.
 
 ## What was decided
 
@@ -48,6 +56,7 @@ The brief leaves these open.
 - The most urgent copy is placed first, and then the largest. One that's stuck doesn't hold up the rest. It goes to the zone with the fewest of its siblings, and there to the fullest machine.
 - Evictions happen by themselves when no machine has room, even if moves could have avoided them. Plans wait to be asked for, and never evict.
 - A plan has at most four moves before the stuck copy's own. The search also limits its effort, so "No plan was found" doesn't mean that there's none. The scheduler and leaks wait while a plan runs, and any change by hand ends it.
+- "No move can help" is about the copies that are running now. A zone may still come free if a sibling is killed or evicted. With too little free in all, the page only rules out moves alone, since a move by hand can let the copy evict lesser work. No plan looks for such a move.
 - Emptying a machine evicts nobody. A copy that has nowhere to go keeps running there.
 - A leak reserves one more GiB at each step. On a full machine it evicts lesser work, and when there's none it's killed. It restarts at its usual size, and leaks until it's fixed.
 - The idle share is the smaller of the free cores' and the free memory's, on machines that are taking work.
@@ -55,6 +64,6 @@ The brief leaves these open.
 
 ## The code
 
-site/src/rules has the rules, with no vars or views. site/src/console.stet has the page's state, and site/src/views draws it.
+site/src/rules has the rules, with no vars or views, and its proofs/ has the lemmas behind "no move can help". site/src/console.stet has the page's state, and site/src/views draws it.
 
 The page uses Stet's look, icons, data table, dialog, menus, toasts, tooltips, shortcuts and undo. From extra/sortable it uses only `dragging`, since a sortable board is made of lists whose order people choose, and these bands are SVG shapes that are stacked by priority. It leaves out extra/panes, since the page scrolls as a whole, and its columns stack on a phone.
