@@ -71,3 +71,14 @@ test "left alone, a cluster settles, and nothing waits that has a machine to go 
     }
   }
 }
+
+test "a copy that's killed and restarted at every step doesn't hold up the others" {
+  var cluster = cluster_in([:a, :a, :a])
+  put(edit cluster, "cache", 1, 32, host: 0)
+  put(edit cluster, "leaving", 1, 1, host: 2)
+  put(edit cluster, "waiting", 1, 1)
+  cluster.drain(2)
+  var simulation = Simulation { cluster, leaking: Set.of(["cache"]) }
+  for _ in 0..10 { simulation.step() }
+  expect hosts(simulation.cluster) == [0, 1, 1]
+}
