@@ -1,7 +1,8 @@
 // The cluster over time: what happens by itself at each step, and a log of it.
-import ./cluster { Cluster, has_same_copies }
+import ./cluster { Cluster, can_go, has_same_copies }
 import ./commands { Command }
 import ./model { Move, Replica, Resources }
+import ./plans { is_settled }
 import ./scheduler { Placement, can_go_by_evicting, is_just_enough }
 
 const max_log_size = 200
@@ -78,6 +79,12 @@ pub fn Simulation.step(edit self) {
         and @cluster.replicas.get(name)?.host is some(host)
         and was.host != host
     }
+  }
+
+  // Whatever is leaking, the queue moves. Either a step leaves no copy that could be placed, or it
+  // houses one and disturbs only lesser work, which can't go on for ever.
+  claim if (old @plan).is_empty() and can_place_one(@cluster) {
+    has_advanced(old @cluster, @cluster)
   }
 
   // While a plan runs, a step makes its next move, and touches no other copy.
@@ -174,6 +181,29 @@ fn Simulation.leak(edit self, replica: Replica) {
 spec fn can_start_one(cluster: Cluster) -> Bool {
   any _, replica in cluster.replicas {
     any host in 0..cluster.machines.size { can_go_by_evicting(cluster, replica, host) }
+  }
+}
+
+// Whether a copy that waits could start, or one that has to leave its machine could.
+spec fn can_place_one(cluster: Cluster) -> Bool {
+  any _, replica in cluster.replicas {
+    any host in 0..cluster.machines.size {
+      can_go_by_evicting(cluster, replica, host)
+        or (not is_settled(cluster, replica) and can_go(cluster, replica, host))
+    }
+  }
+}
+
+spec fn has_advanced(before: Cluster, after: Cluster) -> Bool {
+  any name, was in before.replicas {
+    not is_settled(before, was)
+      and after.replicas.get(name) is some(now)
+      and is_settled(after, now)
+      and every other_name, other in before.replicas {
+        other_name == name
+          or after.replicas.get(other_name)?.host == other.host
+          or was.outranks(other)
+      }
   }
 }
 

@@ -1,3 +1,4 @@
+import random
 import ./samples { cluster_in, crowded_cluster, hosts, put }
 
 fn events_after(edit simulation: Simulation, steps: Int) -> List<Event> {
@@ -81,4 +82,26 @@ test "a copy that's killed and restarted at every step doesn't hold up the other
   var simulation = Simulation { cluster, leaking: Set.of(["cache"]) }
   for _ in 0..10 { simulation.step() }
   expect hosts(simulation.cluster) == [0, 1, 1]
+}
+
+test "whatever is leaking, no copy goes on waiting while a machine would take it" {
+  for seed in 0..300 {
+    var rng = random.new(seed), simulation = Simulation { cluster: crowded_cluster(seed) }
+    for name in simulation.cluster.replicas.keys() {
+      if rng.chance(0.4) { simulation.leaking.add(name) }
+    }
+
+    var steps_passed_over = Map<Text, Int>()
+    for _ in 0..100 {
+      simulation.step()
+      cluster = simulation.cluster
+      for name, replica in cluster.replicas {
+        is_passed_over = scheduler.needs_machine(cluster, replica)
+          and cluster.hosts().any(host => cluster.accepts(replica, host))
+        edit steps = steps_passed_over.get_or_insert(name, 0)
+        steps = if is_passed_over { steps + 1 } else { 0 }
+        expect steps <= cluster.replicas.size
+      }
+    }
+  }
 }
