@@ -31,7 +31,7 @@ The rest is proved as far as this table says.
 |-|-|-|
 | Machines | One accepts a copy exactly when it's open, has the room, and has no sibling in its zone that the copy must avoid. Its reasons for refusing are all that are true and no others, with the exact shortfalls. | |
 | The scheduler | If any machine would accept a copy, it chooses such a machine and evicts nobody. Otherwise it evicts for a waiting copy exactly when that would let it fit. No victim could have been spared, whether it's the scheduler's or a leak's. | Which copy, machine and victims it prefers, that the Cluster never refuses its choice, and that it settles. The victims needn't be the fewest possible. |
-| A step of time | It adds and deletes no copy, and only a leaking copy grows or is killed. During a plan, it makes the next move and touches no other copy. With no plan and no leak, it places a copy if any that waits could start. | How fast a leak grows, that a plan runs to its end, and the log. |
+| A step of time | It adds and deletes no copy, and only a leaking copy grows or is killed. During a plan, it makes the next move and touches no other copy. Otherwise a copy only leaves an open machine for its own leak or for more important work. Whatever is leaking, it either leaves no copy that could be placed, or places one and disturbs only lesser work. | How fast a leak grows, that a plan runs to its end, and the log. |
 | Commands | Deleting a workload takes just its copies, and scaling down at most one of them. A failed zone stops just the copies that were in it, and no other command stops any. No plan outlives a later command. | Which copy scaling down takes, how many a deployment adds, and that the commands to restore, empty, reopen and start or end a leak take effect. |
 | Previews | Each copy is where its last move put it, and none has stopped. Each step truly names the machine that it leaves. If a whole series can be rehearsed, so can every step of it. | That a fair series of moves isn't refused. |
 | "No move can help" | The reason that's given is true, and no series of moves, however long, gets the copy onto an open machine or lets it evict its way in. "Moves alone can't make room" is proved in the same way, apart from the evicting. | Which sentence the page shows for each reason. |
@@ -59,6 +59,7 @@ The brief leaves these open.
 - "No move can help" is about the copies that are running now. A zone may still come free if a sibling is killed or evicted. With too little free in all, the page only rules out moves alone, since a move by hand can let the copy evict lesser work. No plan looks for such a move.
 - Emptying a machine evicts nobody. A copy that has nowhere to go keeps running there.
 - A leak reserves one more GiB at each step. On a full machine it evicts lesser work, and when there's none it's killed. It restarts at its usual size, and leaks until it's fixed.
+- A step places one copy. If a leak has just stopped a copy, it places all that it can, so that restarts don't hold up the queue.
 - The idle share is the smaller of the free cores' and the free memory's, on machines that are taking work.
 - Undo goes back to just before your last change. Choosing a scenario clears it.
 

@@ -36,7 +36,7 @@ pub fn Simulation.record(edit self, event: Event) {
 // Whether a step would change anything.
 pub fn Simulation.is_busy(self) -> Bool {
   // The page's clock only runs while this is true.
-  claim if can_start_one(@cluster) { result }
+  claim if can_place_one(@cluster) { result }
 
   not @plan.is_empty()
     or @next_placement() is not none
@@ -49,10 +49,12 @@ pub fn Simulation.step(edit self) {
   claim has_same_copies(old @cluster.replicas, @cluster.replicas)
   claim has_same_troubles(old self, self)
 
-  // A copy only stops if it leaks, or if a more important one leaks on its machine or arrives
+  // A copy only leaves an open machine if it leaks, or if a more important one leaks or arrives
   // there.
   claim every name, was in old @cluster.replicas {
-    if was.host is not none and @cluster.replicas.get(name)?.host is none {
+    if (old @plan).is_empty()
+        and is_settled(old @cluster, was)
+        and @cluster.replicas.get(name)?.host != was.host {
       is_exposed_to_leak(old self, was) or is_displaced(old @cluster, @cluster, was)
     }
   }
@@ -73,7 +75,7 @@ pub fn Simulation.step(edit self) {
   }
 
   // With no plan and no leak, a step places a copy if any that waits could start, even by evicting.
-  claim if (old @plan).is_empty() and (old @leaking).is_empty() and can_start_one(old @cluster) {
+  claim if (old @plan).is_empty() and (old @leaking).is_empty() and can_place_one(old @cluster) {
     any name, was in old @cluster.replicas {
       scheduler.needs_machine(old @cluster, was)
         and @cluster.replicas.get(name)?.host is some(host)
@@ -97,10 +99,48 @@ pub fn Simulation.step(edit self) {
 
   if not @plan.is_empty() { return @follow_plan() }
 
+  earlier = copy @cluster.replicas
   @spread_leaks()
-  if @next_placement() is some((name, placement)) {
-    @place(name, placement) catch _ { panic("the scheduler chose a machine that refuses") }
+
+  // A step usually places one copy, so that it can be watched. But leaks can stop copies as fast as
+  // that, and restarting those would take every turn.
+  has_stopped_one = earlier.any((name, was) => @cluster.replicas[name].host != was.host)
+  spec leaked = @cluster
+  if has_stopped_one {
+    @place_all()
+    prove every name, was in old @cluster.replicas {
+      if is_settled(old @cluster, was) and not is_exposed_to_leak(old self, was) {
+        leaked.replicas.get(name) is some(kept)
+          and kept.host == was.host
+          and kept.workload == was.workload
+          and (@cluster.replicas.get(name)?.host == was.host or is_displaced(leaked, @cluster, was))
+      }
+    }
+  } else {
+    prove every name: Text { leaked.replicas.get(name)?.host == earlier.get(name)?.host }
+    @place_next()
   }
+}
+
+fn Simulation.place_all(edit self) {
+  claim not can_place_one(@cluster)
+  claim has_only_placed(old self, self)
+
+  while @place_next() {
+    invariant has_only_placed(old self, self)
+  }
+}
+
+// Returns false if no copy can be placed.
+fn Simulation.place_next(edit self) -> ignorable Bool {
+  claim has_same_troubles(old self, self)
+  claim has_same_copies(old @cluster.replicas, @cluster.replicas)
+  claim if result { has_advanced(old @cluster, @cluster) }
+  claim if not result { identical(self, old self) and not can_place_one(@cluster) }
+
+  (name, placement) = @next_placement() else return false
+  @place(name, placement) catch _ { panic("the scheduler chose a machine that refuses") }
+  true
 }
 
 fn Simulation.follow_plan(edit self) {
@@ -117,7 +157,7 @@ pub fn Simulation.end_plan(edit self) {
 
 // A copy that's stuck doesn't hold up those behind it.
 fn Simulation.next_placement(self) -> (Text, Placement)? {
-  claim if result is none { not can_start_one(@cluster) }
+  claim if result is none { not can_place_one(@cluster) }
   claim if result is some((name, placement)) {
     @cluster.replicas.get(name) is some(replica)
       and scheduler.needs_machine(@cluster, replica)
@@ -178,12 +218,6 @@ fn Simulation.leak(edit self, replica: Replica) {
   }
 }
 
-spec fn can_start_one(cluster: Cluster) -> Bool {
-  any _, replica in cluster.replicas {
-    any host in 0..cluster.machines.size { can_go_by_evicting(cluster, replica, host) }
-  }
-}
-
 // Whether a copy that waits could start, or one that has to leave its machine could.
 spec fn can_place_one(cluster: Cluster) -> Bool {
   any _, replica in cluster.replicas {
@@ -202,13 +236,14 @@ spec fn has_advanced(before: Cluster, after: Cluster) -> Bool {
       and every other_name, other in before.replicas {
         other_name == name
           or after.replicas.get(other_name)?.host == other.host
-          or was.outranks(other)
+          or (other.host == now.host and was.outranks(other))
       }
   }
 }
 
 spec fn has_same_troubles(before: Simulation, after: Simulation) -> Bool {
   identical(after.leaking, before.leaking)
+    and identical(after.cluster.machines, before.cluster.machines)
     and identical(after.cluster.failed_zones, before.cluster.failed_zones)
     and identical(after.cluster.draining, before.cluster.draining)
 }
@@ -225,6 +260,16 @@ spec fn has_only_leaked(before: Simulation, after: Simulation) -> Bool {
     and every name, was in before.cluster.replicas {
       now = after.cluster.replicas.get(name)?.host
       now == was.host or (now is none and is_exposed_to_leak(before, was))
+    }
+}
+
+spec fn has_only_placed(before: Simulation, after: Simulation) -> Bool {
+  has_same_troubles(before, after)
+    and has_same_copies(before.cluster.replicas, after.cluster.replicas)
+    and every name, was in before.cluster.replicas {
+      not is_settled(before.cluster, was)
+        or after.cluster.replicas.get(name)?.host == was.host
+        or is_displaced(before.cluster, after.cluster, was)
     }
 }
 

@@ -40,8 +40,8 @@ test "a leak takes the free memory, evicts lesser work, and is then killed" {
   expect events_after(edit simulation, 3) == []
   expect events_after(edit simulation, 2) == [:evicted("job", 0, "cache")]
   expect events_after(edit simulation, 1)[1] == :crashed("cache", 0, 15)
-  expect hosts(simulation.cluster) == [0, 0, none]
-  expect simulation.cluster.reserved(0).memory == 27
+  expect hosts(simulation.cluster) == [0, 0, 0]
+  expect simulation.cluster.reserved(0).memory == 29
 }
 
 test "a leak in a copy that's stuck doesn't keep the clock running" {
