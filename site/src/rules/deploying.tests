@@ -1,6 +1,7 @@
 import random
 import ./model { Priority }
 import ./samples { crowded_cluster }
+import ./stories
 
 // The forecast reads the log. This watches the copies themselves.
 test "a forecast counts the copies that then start, and the others that stop" {
@@ -31,4 +32,10 @@ test "a forecast counts the copies that then start, and the others that stop" {
   }
 
   expect most_evicted >= 3
+}
+
+test "a batch workload that can't start isn't blamed for the flash sale's evictions" {
+  huge = Workload { name: "huge", cpu: 14, memory: 12, priority: :batch }
+  expect forecast(stories.begin(:flash_sale).cluster, huge, 3)
+    == Forecast { started: 0, evicted: 0 }
 }
