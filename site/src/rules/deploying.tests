@@ -4,34 +4,55 @@ import ./samples { crowded_cluster }
 import ./stories
 
 // The forecast reads the log. This watches the copies themselves.
-test "a forecast counts the copies that then start, and the others that stop" {
-  var most_evicted = 0
-  for seed in 0..300 {
-    var rng = random.new(seed), simulation = Simulation { cluster: crowded_cluster(seed) }
-    (cpu, memory, copies) = (1 + rng.below(8), 1 + rng.below(32), 1 + rng.below(4))
-    workload = Workload { name: "new", cpu, memory, priority: Priority.all[rng.below(3)] }
-    foretold = forecast(simulation.cluster, workload, copies)
-
-    commands.apply(edit simulation, :deploy(workload, copies))
-    var stopped = Set<Text>()
-    for _ in 0..40 {
-      before = copy simulation.cluster.replicas
-      simulation.step()
-      for name, was in before {
-        if was.is_running() and not simulation.cluster.replicas[name].is_running() {
-          stopped.add(name)
-        }
+fn stopped_while_settling(edit simulation: Simulation) -> Set<Text> {
+  var stopped = Set<Text>()
+  for _ in 0..40 {
+    before = copy simulation.cluster.replicas
+    simulation.step()
+    for name, was in before {
+      if was.is_running() and not simulation.cluster.replicas[name].is_running() {
+        stopped.add(name)
       }
     }
+  }
 
-    started = simulation.cluster.replicas.count(
-      (name, now) => name.starts_with("new-") and now.is_running()
-    )
-    expect (seed, foretold) == (seed, Forecast { started, evicted: stopped.size })
-    most_evicted = max(most_evicted, stopped.size)
+  stopped
+}
+
+fn random_deployment(seed: Int) -> (Workload, Int) {
+  var rng = random.new(seed)
+  (cpu, memory, copies) = (1 + rng.below(8), 1 + rng.below(32), 1 + rng.below(4))
+  (Workload { name: "new", cpu, memory, priority: Priority.all[rng.below(3)] }, copies)
+}
+
+test "a forecast counts the copies that then start, and the others that only stop if it's deployed" {
+  var most_evicted = 0
+  for seed in 0..300 {
+    (workload, copies) = random_deployment(seed)
+    cluster = crowded_cluster(seed)
+    var left_alone = Simulation { cluster }, deployed = Simulation { cluster }
+    commands.apply(edit deployed, :deploy(workload, copies))
+    doomed = stopped_while_settling(edit left_alone)
+    stopped = stopped_while_settling(edit deployed)
+
+    evicted = cluster.replicas.count((name, _) => stopped.has(name) and not doomed.has(name))
+    started =
+      deployed.cluster.replicas.count((name, now) => name.starts_with("new-") and now.is_running())
+    expect (seed, forecast(cluster, workload, copies)) == (seed, Forecast { started, evicted })
+    most_evicted = max(most_evicted, evicted)
   }
 
   expect most_evicted >= 3
+}
+
+test "no eviction is foretold for batch work, or for work that wouldn't start" {
+  for seed in 0..300 {
+    (workload, copies) = random_deployment(seed)
+    foretold = forecast(crowded_cluster(seed), workload, copies)
+    if workload.priority == :batch or foretold.started == 0 {
+      expect (seed, foretold.evicted) == (seed, 0)
+    }
+  }
 }
 
 test "a batch workload that can't start isn't blamed for the flash sale's evictions" {
