@@ -12,7 +12,7 @@ Each machine is a tank that measures cores on the left and memory on the right. 
 
 - **Make room.** Preview any step of the plan, or have the moves made. To move a copy yourself, drag it, or pick it and press *Put it here*.
 - **Make trouble.** Fail a zone, empty a machine or start a memory leak.
-- **Add a workload.** The form charts which sizes would fit, and foretells how many copies would start or be evicted. The table scales and deletes workloads.
+- **Add a workload.** The form charts which sizes would fit, and foretells how many copies would start, and how many others would be evicted that otherwise wouldn't. The table scales and deletes workloads.
 - **Choose a scenario.** One of them deals a new three-move puzzle each time.
 
 P pauses, S takes one step, N adds a workload, Ctrl+Z or ⌘Z undoes, and Escape leaves a preview or a selection.

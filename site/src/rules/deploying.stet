@@ -21,10 +21,24 @@ pub fn name_problem(cluster: Cluster, name: Str) -> Text? {
   none
 }
 
-// Plays a deployment out until the scheduler has nothing left to do. Leaks are left as they are.
+// Plays a deployment out. Leaks are left as they are. The scheduler may have other work in hand,
+// and the evictions that it would make anyway don't count.
 pub fn forecast(cluster: Cluster, workload: Workload, copies: Int) -> Forecast {
-  var trial = Simulation { cluster }
+  var left_alone = Simulation { cluster }, trial = Simulation { cluster }
   commands.apply(edit trial, :deploy(workload, copies))
+  evicted_anyway = play_out(edit left_alone)
+  victims = play_out(edit trial)
+
+  Forecast {
+    started: fleet.copies_of(trial.cluster, workload.name).count(replica => replica.is_running()),
+    evicted: cluster.replicas.count(
+      (name, _) => victims.has(name) and not evicted_anyway.has(name)
+    ),
+  }
+}
+
+// Steps until the scheduler has nothing left to do, and returns the copies that it evicted.
+fn play_out(edit trial: Simulation) -> Set<Text> {
   var evicted = Set<Text>()
   while trial.is_busy() {
     trial.log.clear()
@@ -34,6 +48,5 @@ pub fn forecast(cluster: Cluster, workload: Workload, copies: Int) -> Forecast {
     }
   }
 
-  started = fleet.copies_of(trial.cluster, workload.name).count(replica => replica.is_running())
-  Forecast { started, evicted: evicted.size }
+  evicted
 }
