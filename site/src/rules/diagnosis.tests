@@ -1,3 +1,4 @@
+import ./fleet
 import ./samples { cluster_in, crowded_cluster, put }
 
 test "each obstacle is told from the others" {
@@ -39,4 +40,13 @@ test "with too little free, a move can still lead to an eviction that makes room
 
   cluster.place("web", 1)
   expect scheduler.choose(cluster, large)?.victims == ["job"]
+}
+
+test "a zone whose machines are all too small isn't a zone that's left" {
+  var cluster = fleet.empty_cluster()
+  for host in [8, 11] { cluster.drain(host) }
+  put(edit cluster, "db-1", 10, 40, host: 0, stays_apart: true)
+  put(edit cluster, "db-2", 10, 40, host: 4, stays_apart: true)
+  put(edit cluster, "db-3", 10, 40, stays_apart: true)
+  expect obstacle(cluster, cluster.replicas["db-3"]) == :no_zone_left
 }
