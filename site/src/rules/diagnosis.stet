@@ -1,6 +1,6 @@
 // Looks at the cluster as a whole, to say why a copy fits nowhere.
 import ./cluster { Cluster, cpu_on, is_allowed, memory_on }
-import ./model { Replica, Resources, Zone }
+import ./model { Machine, Replica, Resources, Workload, Zone }
 import ./plans { is_rearranged, is_settled, takes_work }
 import ./scheduler { can_go_by_evicting }
 
@@ -35,6 +35,11 @@ pub fn idle_percent(cluster: Cluster) -> Int {
 
 pub fn obstacle(cluster: Cluster, replica: Replica) -> Obstacle {
   claim is_true(result, cluster, replica)
+
+  // It only blames the free room if some machine would take such a copy once it was cleared.
+  claim if result is :scattered | :too_little_free {
+    any host in 0..cluster.machines.size { could_host(cluster, replica, host) }
+  }
 
   open = cluster.open_hosts()
   needs = replica.needs()
@@ -90,6 +95,14 @@ spec fn is_true(reason: Obstacle, cluster: Cluster, replica: Replica) -> Bool {
     :too_little_free => not has_enough
     :scattered => has_enough
   }
+}
+
+spec fn could_host(cluster: Cluster, replica: Replica, host: Int) -> Bool {
+  is_allowed(cluster, replica, host) and is_large_enough(cluster.machines[host], replica.workload)
+}
+
+spec fn is_large_enough(machine: Machine, workload: Workload) -> Bool {
+  workload.cpu <= machine.cpu and workload.memory <= machine.memory
 }
 
 type Resource = cpu | memory
