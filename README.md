@@ -41,7 +41,7 @@ The compiler also checks that no handler evicts, kills or deletes a copy except 
 These are checked at run time, on every call, and a failure is a panic:
 
 - The search for a plan isn't proved. Before a plan is offered, it's checked to have at most four moves and then the stuck copy's own, and it's rehearsed. A plan that passes is proved to leave that copy on an open machine.
-- A new copy has a new name, and is marked to stay apart exactly if its siblings are.
+- A new copy has a new name, and the same size, priority and mark as its siblings.
 
 These are only tested too:
 

@@ -32,7 +32,7 @@ pub type Cluster {
       }
     }
   }
-  // A workload's copies are all marked to stay apart, or none is.
+  // A workload's copies all have the same size, priority and mark.
   claim every _, one in @replicas {
     every _, other in @replicas { one.workload.agrees_with(other.workload) }
   }
@@ -176,7 +176,7 @@ pub fn Cluster.accepts(self, replica: Replica, host: Int) -> Bool {
   replica.host != host and @allows(replica, host) and replica.needs().fits_in(@free(host))
 }
 
-// Adds a copy that waits to be placed. Its name has to be new, and its mark that of its siblings.
+// Adds a copy that waits to be placed. It has to have a new name, and be just like its siblings.
 pub fn Cluster.add(edit self, name: Str, workload: Workload) {
   require not @replicas.has(name)
   require @replicas.all((_, other) => workload.agrees_with(other.workload))

@@ -45,7 +45,10 @@ pub fn obstacle(cluster: Cluster, replica: Replica) -> Obstacle {
   needs = replica.needs()
   if open.is_empty() { return :all_closed }
   if not open.any(host => needs.fits_in(cluster.machines[host].capacity())) { return :too_large }
-  if not open.any(host => cluster.allows(replica, host)) { return :no_zone_left }
+
+  // This leaves out any leak, since a sibling could give up its zone for a machine of that size.
+  large = open.filter(host => replica.workload.needs().fits_in(cluster.machines[host].capacity()))
+  if not large.any(host => cluster.allows(replica, host)) { return :no_zone_left }
   if needs.fits_in(total_free(cluster)) { :scattered } else { :too_little_free }
 }
 
@@ -67,7 +70,7 @@ pub proof fn moves_cannot_help(before: Cluster, after: Cluster, name: Text) {
 
   if is_true(:no_zone_left, before, before.replicas[name]) {
     prove every host in 0..after.machines.size {
-      not is_allowed(after, before.replicas[name], host)
+      not could_host(after, before.replicas[name], host)
     } by {
       no_zone_frees_up(before, after, name, host)
     }
@@ -90,7 +93,7 @@ spec fn is_true(reason: Obstacle, cluster: Cluster, replica: Replica) -> Bool {
         or need(replica, :memory) > machine.memory
     }
     :no_zone_left => every host in 0..cluster.machines.size {
-      not is_allowed(cluster, replica, host)
+      not could_host(cluster, replica, host)
     }
     :too_little_free => not has_enough
     :scattered => has_enough

@@ -45,9 +45,7 @@ pub data Workload {
 
 pub fn Workload.needs(self) -> Resources { Resources { cpu: @cpu, memory: @memory } }
 
-pub fn Workload.agrees_with(self, other: Workload) -> Bool {
-  @name != other.name or @stays_apart == other.stays_apart
-}
+pub fn Workload.agrees_with(self, other: Workload) -> Bool { @name != other.name or self == other }
 
 // One copy of a workload. `host` is the position of its machine, and is none while it waits.
 // `leaked` is the memory that it has reserved beyond what its workload asked for.

@@ -13,24 +13,26 @@ test "one move joins two gaps" {
 
 test "two copies aren't swapped if neither can go first, though the end would fit" {
   var cluster = cluster_in([:a, :a])
-  put(edit cluster, "left-1", 4, 14, host: 0)
-  put(edit cluster, "left-2", 1, 14, host: 0)
-  put(edit cluster, "right-1", 4, 14, host: 1)
-  put(edit cluster, "right-2", 1, 14, host: 1)
+  put(edit cluster, "wide-1", 4, 14, host: 0)
+  put(edit cluster, "thin-1", 1, 14, host: 0)
+  put(edit cluster, "wide-2", 4, 14, host: 1)
+  put(edit cluster, "thin-2", 1, 14, host: 1)
   put(edit cluster, "large", 6, 1)
   expect propose(cluster, "large") is none
 
-  swap = [Move { name: "left-1", from: 0, to: 1 }, Move { name: "right-2", from: 1, to: 0 }]
+  swap = [Move { name: "wide-1", from: 0, to: 1 }, Move { name: "thin-2", from: 1, to: 0 }]
   expect rehearse(cluster, swap) is none
 }
 
 test "a sibling is moved out of the only zone that has room" {
-  var cluster = cluster_in([:a, :b])
+  var cluster = cluster_in([:a, :b, :c])
   put(edit cluster, "db-1", 2, 2, host: 0, stays_apart: true)
-  put(edit cluster, "web", 5, 2, host: 1)
-  put(edit cluster, "db-2", 7, 2, stays_apart: true)
+  put(edit cluster, "web", 5, 30, host: 1)
+  put(edit cluster, "db-2", 2, 2, host: 2, stays_apart: true)
+  cluster.grow("db-2", 2, [])
+  cluster.drain(2)
   expect propose(cluster, "db-2")
-    == [Move { name: "db-1", from: 0, to: 1 }, Move { name: "db-2", from: none, to: 0 }]
+    == [Move { name: "db-1", from: 0, to: 1 }, Move { name: "db-2", from: 2, to: 0 }]
 }
 
 test "a step has to say truly where its copy comes from" {

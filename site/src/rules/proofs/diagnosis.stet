@@ -90,14 +90,14 @@ spec fn capacity_on(cluster: Cluster, host: Int, resource: Resource) -> Int {
   if resource == :cpu { cluster.machines[host].cpu } else { cluster.machines[host].memory }
 }
 
-// If every open zone had a sibling, the one that left this zone has pushed a second out of its own,
-// and that a third. There are only three zones, so the third has nowhere to be.
+// If every zone that could hold a copy had a sibling, the one that left this zone has pushed a
+// second out of its own, and that a third. There are only three zones, so it has nowhere to be.
 proof fn no_zone_frees_up(before: Cluster, after: Cluster, name: Text, host: Int) {
   require is_rearranged(before, after) and 0 <= host < after.machines.size
   require before.replicas.has(name) and is_true(:no_zone_left, before, before.replicas[name])
-  claim not is_allowed(after, before.replicas[name], host)
+  claim not could_host(after, before.replicas[name], host)
 
-  if is_allowed(after, before.replicas[name], host) {
+  if could_host(after, before.replicas[name], host) {
     first = after.machines[host].zone
     second = new_zone_of_sibling(before, after, name, first)
     third = new_zone_of_sibling(before, after, name, second)
@@ -109,9 +109,10 @@ proof fn no_zone_frees_up(before: Cluster, after: Cluster, name: Text, host: Int
 
 // Where the sibling of `name` that was in `zone` is now.
 spec fn new_zone_of_sibling(before: Cluster, after: Cluster, name: Text, zone: Zone) -> Zone {
-  require is_rearranged(before, after) and is_zone_open(before, zone)
+  require is_rearranged(before, after)
   require before.replicas.has(name) and is_true(:no_zone_left, before, before.replicas[name])
-  claim is_zone_open(before, result)
+  require has_machine_for(before, before.replicas[name].workload, zone)
+  claim has_machine_for(before, before.replicas[name].workload, result)
   claim any other, was in before.replicas {
     before.replicas[name].must_avoid(was)
       and before.zone_of(was) == zone
@@ -125,6 +126,8 @@ spec fn new_zone_of_sibling(before: Cluster, after: Cluster, name: Text, zone: Z
   after.zone_of(after.replicas[sibling.name]) else zone
 }
 
-spec fn is_zone_open(cluster: Cluster, zone: Zone) -> Bool {
-  any host, machine in cluster.machines { takes_work(cluster, host) and machine.zone == zone }
+spec fn has_machine_for(cluster: Cluster, workload: Workload, zone: Zone) -> Bool {
+  any host, machine in cluster.machines {
+    takes_work(cluster, host) and machine.zone == zone and is_large_enough(machine, workload)
+  }
 }
