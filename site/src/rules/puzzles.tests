@@ -19,3 +19,10 @@ test "deleting the guest doesn't solve a puzzle" {
   commands.apply(edit puzzle, :delete("guest"))
   expect score(puzzle) is none
 }
+
+test "putting the guest in by hand doesn't cost a move" {
+  var puzzle = stories.begin(:puzzle, 1)
+  plan = plans.propose(puzzle.cluster, "guest-1") else panic("it has no answer")
+  for move in plan { commands.apply(edit puzzle, :move(move.name, move.to)) }
+  expect score(puzzle) == 3
+}
