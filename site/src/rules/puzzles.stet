@@ -5,10 +5,12 @@ import ./fleet
 import ./model { Workload }
 import ./scheduler { bulk }
 import ./search
-import ./simulation { Simulation }
+import ./simulation { Event, Simulation }
 
 // How many moves the planner needs for a puzzle.
 pub const par = 3
+
+const guest = "guest-1"
 
 pub fn deal(source: Cluster, seed: Int) -> Cluster {
   var rng = random.new(seed)
@@ -21,14 +23,9 @@ pub fn deal(source: Cluster, seed: Int) -> Cluster {
 fn with_guest(cluster: Cluster) -> Cluster? {
   for cpu in 5..=12 {
     var trial = copy cluster
-    name = fleet.add_copy(edit trial, Workload {
-      name: "guest",
-      cpu,
-      memory: cpu * 4 - 2,
-      priority: :batch,
-    })
+    trial.add(guest, Workload { name: "guest", cpu, memory: cpu * 4 - 2, priority: :batch })
 
-    moves = try search.find_moves(trial, name, par)
+    moves = try search.find_moves(trial, guest, par)
     if moves.size == par + 1 { return trial }
   }
 
@@ -51,18 +48,23 @@ fn scatter(source: Cluster, edit rng: Rng) -> Cluster {
   cluster
 }
 
-// How many moves the person made, if every copy is running and moves by hand are all that it took.
+// How many moves the person made before the guest started, if it has just started and moves by
+// hand are all that it took. A game that has outrun the log has no score.
 pub fn score(simulation: Simulation) -> Int? {
-  if simulation.cluster.replicas.any((_, replica) => not replica.is_running()) { return none }
+  last = try simulation.log.last()
+  earlier = simulation.log[..simulation.log.size - 1]
+  is_solved = last.number == simulation.log.size
+    and places_guest(last.event)
+    and earlier.all(
+      entry => entry.event is :commanded(:move(_, _)) and not places_guest(entry.event)
+    )
+  if is_solved { earlier.size } else { none }
+}
 
-  var moves = 0
-  for entry in simulation.log {
-    match entry.event {
-      :commanded(:move(_, _)) => moves += 1
-      :placed(_) => {}
-      else => return none
-    }
+fn places_guest(event: Event) -> Bool {
+  match event {
+    :placed(move) => move.name == guest
+    :commanded(:move(name, _)) => name == guest
+    else => false
   }
-
-  moves
 }
