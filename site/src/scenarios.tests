@@ -52,3 +52,10 @@ test "a puzzle keeps its answer until asked, and counts the moves that solve it"
   wait(1s)
   expect tab.has_text(css(".latest"), "Solved in 3 moves!")
 }
+
+test "P pauses a scenario that has just been chosen" {
+  tab = open_scenario("A flash sale")
+  tab.press("p")
+  wait(5s)
+  expect headline(tab) == "Paused, with 3 copies to place."
+}
