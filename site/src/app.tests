@@ -74,6 +74,20 @@ test "the shortcuts work, but not while a name is being typed" {
   expect tab.is_visible("Resume")
 }
 
+test "a shortcut works wherever Tab can put the focus" {
+  set_time_limit(2m)
+  tab = open_page()
+  var stops = 0
+  while not tab.is_focused("Delete reports") {
+    tab.press("tab")
+    tab.press("p")
+    stops += 1
+    expect (stops, tab.is_visible("Resume")) == (stops, stops % 2 == 1)
+  }
+
+  expect stops > tab.count(css(".copy"))
+}
+
 test "the page fits a phone, a tablet and a laptop" {
   tab = open_page()
   for width in [360, 768, 1024, 1280] {
