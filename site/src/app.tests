@@ -1,4 +1,4 @@
-import test_tabs { css }
+import test_tabs { css, open_tab }
 import ./reading { band, copies_on, headline, on_machine, verdict_of, open_page }
 
 with test_tabs
@@ -76,7 +76,7 @@ test "the shortcuts work, but not while a name is being typed" {
 
 test "a shortcut works wherever Tab can put the focus" {
   set_time_limit(2m)
-  tab = open_page()
+  tab = open_tab("/")
   var stops = 0
   while not tab.is_focused("Delete reports") {
     tab.press("tab")

@@ -1,5 +1,5 @@
 // Ways for the page tests to open the page and read it.
-import test_tabs { BrowserTab, css, open_blank_tab, role }
+import test_tabs { BrowserTab, css, open_blank_tab }
 
 pub fn on_machine(tab: BrowserTab, machine: Str, selector: Str) -> List<Text> {
   tab.texts(css("[data-machine={machine}] {selector}"))
@@ -33,7 +33,11 @@ pub fn open_page() -> BrowserTab {
 
 pub fn open_scenario(title: Str) -> BrowserTab {
   tab = open_page()
-  tab.click("Scenario")
-  tab.click(role(:option, title))
+  choose_scenario(tab, title)
   tab
+}
+
+pub fn choose_scenario(tab: BrowserTab, title: Str) {
+  tab.click(css(".scenario"))
+  tab.click(css("[role=menuitemradio]", text: title))
 }

@@ -1,5 +1,5 @@
 import test_tabs { css, wait }
-import ./reading { band, copies_on, events, explanation, headline, open_scenario }
+import ./reading { band, choose_scenario, copies_on, events, explanation, headline, open_scenario }
 
 with test_tabs
 
@@ -32,8 +32,7 @@ test "a new scenario leaves nothing of the last one" {
   tab.click("Fail Zone C")
   tab.click("Pause")
   expect tab.count(css(".leak")) == 1
-  tab.click("Scenario")
-  tab.click("An empty cluster")
+  choose_scenario(tab, "An empty cluster")
   expect headline(tab) == "100% of the cluster is idle, and nothing is waiting."
   expect tab.count(css(".leak, .down")) == 0 and events(tab) == []
   expect tab.is_disabled("Undo") and tab.is_visible("Pause")

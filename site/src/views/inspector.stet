@@ -99,8 +99,7 @@ fn why_stuck(replica: Replica) -> Text {
   match diagnosis.obstacle(console.cluster, replica) {
     :all_closed => "No machine is taking work. Restore a zone, or reopen a machine."
     :too_large => "It’s too large for any open machine, even an empty one, so no move can help."
-    :no_zone_left =>
-      "Its copies stay apart, and there’s already one in every zone that has a large enough machine open. No move can help."
+    :no_zone_left => "Its copies stay apart, and there’s already one in every zone that has a large enough machine open. No move can help."
     :too_little_free =>
       "The open machines have only {free} free between them, so moves alone can’t make room."
     :scattered => "The cluster has {free} free, but in pieces. A copy has to fit on one machine, and none that may take it has enough of both."

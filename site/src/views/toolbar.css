@@ -11,6 +11,7 @@
 h1 { display: flex; align-items: center; gap: 8px; font-size: 1.0625rem; white-space: nowrap }
 h1 :global(svg) { width: 22px; height: 22px; color: var(--primary-text) }
 .scenario { width: auto; min-width: 15rem; justify-content: start }
+.scenario > :global(svg) { margin-inline-start: auto }
 .controls { display: flex; gap: 6px }
 .clock { margin-inline-start: auto; gap: 0 }
 .pause { min-width: 6.5rem }

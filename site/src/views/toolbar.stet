@@ -19,15 +19,18 @@ pub view Toolbar(on.deploy) {
   </header>
 }
 
+// This isn't a Select, whose button would take the shortcuts' letters while it has the focus.
 view StoryMenu() {
-  <menus.Select aria-label="Scenario" class="scenario">
-    view label() { <span class="muted">"Scenario"</span>{console.story.title} }
-    for story in Story.all {
-      <menus.Option selected={story == console.story} on.click={console.open(story)}>
-        {story.title}
-      </menus.Option>
+  <menus.Menu class="scenario" aria-label="Scenario: {console.story.title}">
+    view label() {
+      <span class="muted">"Scenario"</span>{console.story.title}<Icon name={icons.chevron_down}/>
     }
-  </menus.Select>
+    for story in Story.all {
+      <menus.RadioItem checked={story == console.story} on.click={console.open(story)}>
+        {story.title}
+      </menus.RadioItem>
+    }
+  </menus.Menu>
 }
 
 view ClockControls() {
