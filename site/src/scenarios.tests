@@ -58,3 +58,14 @@ test "P pauses a scenario that has just been chosen" {
   wait(5s)
   expect headline(tab) == "Paused, with 3 copies to place."
 }
+
+test "a cluster that was built by hand isn't lost by picking its scenario again" {
+  tab = open_scenario("An empty cluster")
+  tab.click("Add a workload")
+  tab.click("Deploy")
+  wait(5s)
+  choose_scenario(tab, "An empty cluster")
+  expect tab.count(css(".copy")) == 0
+  tab.press("ctrl+z")
+  expect tab.count(css(".copy")) == 3
+}
