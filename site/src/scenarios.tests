@@ -1,5 +1,9 @@
+import random
 import test_tabs { css, wait }
-import ./reading { band, choose_scenario, copies_on, events, explanation, headline, open_scenario }
+import ./reading {
+  band, choose_scenario, copies_on, events, explanation, headline, open_page, open_scenario,
+}
+import ./rules/stories { Story }
 
 with test_tabs
 
@@ -68,4 +72,28 @@ test "a cluster that was built by hand isn't lost by picking its scenario again"
   expect tab.count(css(".copy")) == 0
   tab.press("ctrl+z")
   expect tab.count(css(".copy")) == 3
+}
+
+test "Undo retraces any mix of commands and scenarios, showing each page as it was left" {
+  set_time_limit(2m)
+  tab = open_page()
+  var rng = random.new(1), pages = List<List<Text>>()
+  var titles = Story.all.flat_map(story => [story.title, story.title])
+  rng.shuffle(edit titles)
+  for title in titles {
+    for machine in rng.sample(["A2", "A3", "C1"], rng.below(3)) {
+      pages.push(tab.texts(css(".page")))
+      tab.click("Empty {machine}")
+    }
+
+    pages.push(tab.texts(css(".page")))
+    choose_scenario(tab, title)
+  }
+
+  for page in pages.reversed() {
+    tab.press("ctrl+z")
+    expect tab.texts(css(".page")) == page
+  }
+
+  expect tab.is_disabled("Undo")
 }
