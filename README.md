@@ -61,7 +61,7 @@ The brief leaves these open.
 - A leak reserves one more GiB at each step. On a full machine it evicts lesser work, and when there's none it's killed. It restarts at its usual size, and leaks until it's fixed.
 - A step places one copy. If a leak has just stopped a copy, it places all that it can, so that restarts don't hold up the queue.
 - The idle share is the smaller of the free cores' and the free memory's, on machines that are taking work.
-- Undo goes back to just before your last change. Choosing a scenario clears it.
+- Undo goes back to just before your last command or choice of scenario, up to 100 times. There's no Redo.
 
 ## The code
 

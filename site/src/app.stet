@@ -47,7 +47,7 @@ fn press(key: KeyEvent) {
   match shortcut {
     :pause => console.toggle_pause()
     :step => if console.is_busy { console.step_by_hand() }
-    :undo => console.undo_command()
+    :undo => console.undo_change()
     :deploy => @is_deploying = true
     :deselect => console.deselect()
   }

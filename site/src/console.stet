@@ -11,12 +11,24 @@ import ./rules/stories { Story }
 
 const step_time = 700ms
 
+// What Undo can bring back.
+type Snapshot {
+  story: Story,
+  simulation: Simulation,
+  is_untouched: Bool,
+  is_paused: Bool,
+  is_plan_hidden: Bool,
+}
+
 pub var story = Story.third_idle
 pub var simulation = stories.begin(:third_idle)
 pub var is_paused = false
 pub var is_plan_hidden = false
 var is_clock_held = false
-var history = undo.History<Simulation>.new(max_steps: 100)
+var history = undo.History<Snapshot>.new(max_steps: 100)
+
+// Whether the person has yet to give a command in this scenario.
+pub var is_untouched = true
 
 // The name of the copy that the person has picked out.
 var selected_name: Text? = none
@@ -93,23 +105,47 @@ pub fn step_by_hand() {
 
 pub fn open(chosen: Story) {
   deselect()
+  @history.record(snapshot())
   @story = chosen
   @simulation = stories.begin(chosen, Random.below(1 << 30))
   @is_plan_hidden = chosen == :puzzle
-  @history.clear()
+  @is_untouched = true
   @is_paused = false
 }
 
 pub fn run(command: Command) {
   deselect()
-  @history.record(@simulation)
+  @history.record(snapshot())
+  @is_untouched = false
   commands.apply(edit @simulation, command)
 }
 
-// This also takes back all that the scheduler has done since that command.
-pub fn undo_command() {
+// This also takes back all that the scheduler has done since that change.
+pub fn undo_change() {
   deselect()
-  @history.undo(edit @simulation)
+  var earlier = snapshot()
+  @history.undo(edit earlier)
+
+  // Within a scenario, Undo leaves the clock alone, and doesn't hide an answer again.
+  is_leaving_scenario = @is_untouched
+  if is_leaving_scenario {
+    @is_paused = earlier.is_paused
+    @is_plan_hidden = earlier.is_plan_hidden
+  }
+
+  @story = earlier.story
+  @is_untouched = earlier.is_untouched
+  @simulation = earlier.simulation
+}
+
+fn snapshot() -> Snapshot {
+  Snapshot {
+    story: @story,
+    simulation: @simulation,
+    is_untouched: @is_untouched,
+    is_paused: @is_paused,
+    is_plan_hidden: @is_plan_hidden,
+  }
 }
 
 pub fn reveal_plan() { @is_plan_hidden = false }

@@ -31,7 +31,7 @@ test "a copy stays on the machine to repair, until a plan gets it off" {
   expect events(tab).last() == "A1 is now empty."
 }
 
-test "a new scenario leaves nothing of the last one" {
+test "a new scenario shows nothing of the last one, until Undo brings that back, still paused" {
   tab = open_scenario("A slow leak")
   tab.click("Fail Zone C")
   tab.click("Pause")
@@ -39,7 +39,12 @@ test "a new scenario leaves nothing of the last one" {
   choose_scenario(tab, "An empty cluster")
   expect headline(tab) == "100% of the cluster is idle, and nothing is waiting."
   expect tab.count(css(".leak, .down")) == 0 and events(tab) == []
-  expect tab.is_disabled("Undo") and tab.is_visible("Pause")
+  expect tab.is_visible("Pause")
+
+  tab.click("Undo")
+  expect tab.count(css(".leak, .down")) == 2 and tab.is_visible("Resume")
+  tab.click("Undo")
+  expect tab.count(css(".down")) == 0 and tab.is_visible("Resume")
 }
 
 test "a puzzle keeps its answer until asked, and counts the moves that solve it" {

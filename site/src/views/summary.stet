@@ -27,7 +27,7 @@ live but = if @idle_percent >= 15 { "yet" } else { "and" }
 live latest: Text = match console.simulation.log.last() {
   _ if console.previewed > 0 => "Nothing has moved yet. Pick that step again to leave the preview."
   _ if console.story == :puzzle and puzzles.score(console.simulation) is some(moves) => "Solved in {words.moves(moves)}! Par is {puzzles.par}. There’s a new puzzle in the Scenario menu."
-  some(entry) if not console.can_undo =>
+  some(entry) if console.is_untouched =>
     "{console.story.hint} Latest: {activity.describe(entry.event)}"
   some(entry) => activity.describe(entry.event)
   none => console.story.hint

@@ -60,7 +60,7 @@ view ClockControls() {
       class="ghost"
       disabled={not console.can_undo}
       data-tip="Go back to before your last change"
-      on.click={console.undo_command()}
+      on.click={console.undo_change()}
     >
       <Icon name={icons.undo_2}/>"Undo"
     </button>
