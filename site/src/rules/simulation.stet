@@ -71,6 +71,7 @@ pub fn Simulation.step(edit self) {
     victims.is_empty()
       or (cluster.replicas.get(name) is some(evictor)
         and evictor.host is none
+        and not has_room_somewhere(cluster, evictor)
         and is_just_enough(cluster, evictor, host, evictor.needs(), victims))
   }
 
@@ -162,7 +163,8 @@ fn Simulation.next_placement(self) -> (Text, Placement)? {
     @cluster.replicas.get(name) is some(replica)
       and scheduler.needs_machine(@cluster, replica)
       and replica.host != placement.host
-      and (replica.host is none or placement.victims.is_empty())
+      and (placement.victims.is_empty()
+        or (replica.host is none and not has_room_somewhere(@cluster, replica)))
       and is_just_enough(@cluster, replica, placement.host, replica.needs(), placement.victims)
   }
 
@@ -228,6 +230,11 @@ spec fn can_place_one(cluster: Cluster) -> Bool {
   }
 }
 
+spec fn has_room_somewhere(cluster: Cluster, replica: Replica) -> Bool {
+  any host in 0..cluster.machines.size { can_go(cluster, replica, host) }
+}
+
+// Whether one copy has got the machine that it needed, and only lesser work there was disturbed.
 spec fn has_advanced(before: Cluster, after: Cluster) -> Bool {
   any name, was in before.replicas {
     not is_settled(before, was)
