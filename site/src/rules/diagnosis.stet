@@ -36,6 +36,10 @@ pub fn idle_percent(cluster: Cluster) -> Int {
 pub fn obstacle(cluster: Cluster, replica: Replica) -> Obstacle {
   claim is_true(result, cluster, replica)
 
+  // No reason is given that's only true for want of machines.
+  claim if result != :all_closed { not is_true(:all_closed, cluster, replica) }
+  claim if result is not :all_closed | :too_large { not is_true(:too_large, cluster, replica) }
+
   // It only blames the free room if some machine would take such a copy once it was cleared.
   claim if result is :scattered | :too_little_free {
     any host in 0..cluster.machines.size { could_host(cluster, replica, host) }
