@@ -5,8 +5,10 @@ import widgets/tooltips
 import ./console
 import ./rules/cluster { Cluster }
 import ./rules/commands
+import ./rules/plans
 import ./rules/puzzles
 import ./rules/simulation { Simulation }
+import ./rules/stories
 import ./views/activity { Activity }
 import ./views/board { Board }
 import ./views/carrying { Carried }
@@ -25,6 +27,16 @@ claim never uses Cluster.preempt except [Simulation.step]
 claim never uses Cluster.grow except [Simulation.step]
 claim never uses Cluster.fail_zone except [commands.apply]
 claim never uses Cluster.remove except [commands.apply, puzzles.deal]
+
+// Nor can one take the room that a plan is making, or close a machine that the plan needs.
+claim never uses Cluster.place except [
+  Simulation.step,
+  commands.apply,
+  plans.rehearse,
+  stories.begin,
+]
+
+claim never uses Cluster.drain except [commands.apply]
 
 type Shortcut = pause | step | undo | deploy | deselect
 

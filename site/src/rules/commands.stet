@@ -30,14 +30,35 @@ pub fn apply(edit simulation: Simulation, command: Command) {
     loses_one_at_most(old simulation.cluster, simulation.cluster)
   }
 
-  // Only a deployment adds a copy, and a leak only starts where it's asked for.
+  // Only a deployment adds a copy.
   claim every name, now in simulation.cluster.replicas {
     (old simulation.cluster.replicas).has(name)
       or (command is :deploy(workload, _) and now == Replica { name, workload })
   }
 
+  // An outage, an emptying or a leak starts and ends when it's asked to, and only then. A leak also
+  // goes with its copy.
+  claim every zone: Zone {
+    simulation.cluster.failed_zones.has(zone)
+      == (command == :fail_zone(zone)
+        or ((old simulation.cluster.failed_zones).has(zone) and command != :restore_zone(zone)))
+  }
+
+  claim every host in 0..simulation.cluster.machines.size {
+    simulation.cluster.draining.has(host)
+      == (command == :drain(host)
+        or ((old simulation.cluster.draining).has(host) and command != :reopen(host)))
+  }
+
+  claim every name, _ in simulation.cluster.replicas {
+    simulation.leaking.has(name)
+      == (command == :start_leak(name)
+        or ((old simulation.leaking).has(name) and command != :fix_leak(name)))
+  }
+
   claim every name in simulation.leaking {
-    (old simulation.leaking).has(name) or command == :start_leak(name)
+    ((old simulation.leaking).has(name) or command == :start_leak(name))
+      and (simulation.cluster.replicas.has(name) or not (old simulation.cluster.replicas).has(name))
   }
 
   // The plan that runs is the one that was offered, and none outlives another command.
