@@ -106,19 +106,12 @@ pub fn Simulation.step(edit self) {
   // A step usually places one copy, so that it can be watched. But leaks can stop copies as fast as
   // that, and restarting those would take every turn.
   has_stopped_one = earlier.any((name, was) => @cluster.replicas[name].host != was.host)
-  spec leaked = @cluster
+  spec leaked = self
   if has_stopped_one {
     @place_all()
-    prove every name, was in old @cluster.replicas {
-      if is_settled(old @cluster, was) and not is_exposed_to_leak(old self, was) {
-        leaked.replicas.get(name) is some(kept)
-          and kept.host == was.host
-          and kept.workload == was.workload
-          and (@cluster.replicas.get(name)?.host == was.host or is_displaced(leaked, @cluster, was))
-      }
-    }
+    proof explains_departures(old self, leaked, self)
   } else {
-    prove every name: Text { leaked.replicas.get(name)?.host == earlier.get(name)?.host }
+    prove every name: Text { @cluster.replicas.get(name)?.host == earlier.get(name)?.host }
     @place_next()
   }
 }
@@ -285,5 +278,30 @@ spec fn is_displaced(before: Cluster, after: Cluster, replica: Replica) -> Bool 
     winner.host == replica.host
       and winner.outranks(replica)
       and before.replicas.get(name)?.host != replica.host
+  }
+}
+
+proof fn explains_departures(before: Simulation, leaked: Simulation, after: Simulation) {
+  require has_only_leaked(before, leaked) and has_only_placed(leaked, after)
+  claim every name, was in before.cluster.replicas {
+    if is_settled(before.cluster, was) and after.cluster.replicas.get(name)?.host != was.host {
+      is_exposed_to_leak(before, was) or is_displaced(before.cluster, after.cluster, was)
+    }
+  }
+
+  // If no leak could stop a copy, none could stop a more important one on its machine.
+  prove every _, was in before.cluster.replicas {
+    every name, winner in before.cluster.replicas {
+      if winner.host == was.host and winner.outranks(was) and not is_exposed_to_leak(before, was) {
+        leaked.cluster.replicas.get(name)?.host == was.host
+      }
+    }
+  }
+
+  prove every name, was in before.cluster.replicas {
+    if is_settled(before.cluster, was) and not is_exposed_to_leak(before, was) {
+      after.cluster.replicas.get(name)?.host == was.host
+        or is_displaced(leaked.cluster, after.cluster, was)
+    }
   }
 }
