@@ -6,6 +6,16 @@ A third of the cluster is idle, and a workload still can't start. This page is a
     stet prove          # proves the claims
     stet test           # runs the tests, which need Node 22.15 or later, and Chromium
 
+## Questions for the owner
+
+The brief doesn't settle these. Each says what the page does today.
+
+1. **Should a copy evict when moves could have made room?** It evicts at once. Waiting for a plan would spare the lesser work, and delay the urgent.
+2. **Should a copy that keeps being killed be held back?** It restarts at once, and may evict lesser work each time round, until its leak is fixed.
+3. **Should the cluster outlast a reload?** It's lost, with no warning. If it were saved, a second visit wouldn't open on the third that's idle.
+4. **Should the search try harder?** On 2,000 drawn clusters it missed no plan of up to three moves, and 73 of the 160 that need four. Four times the effort would miss 15, and ten times 2, but the page is frozen while it searches, which may be at every step.
+5. **Should a plan be allowed to end in an eviction?** None does, though a move by hand can let a stuck copy evict its way in. In drawn sessions, one move would have done that for about 1 in 700 of the copies that had no plan.
+
 ## Using it
 
 Each machine is a tank that measures cores on the left and memory on the right. Each band in it is one copy of a workload. The waiting copy is drawn on top of every machine that's allowed to take it, hatched in red where it overflows, and each machine's reasons for refusing are listed below it.
@@ -31,12 +41,12 @@ The rest is proved as far as this table says.
 |-|-|-|
 | Machines | One accepts a copy exactly when it's open, has the room, and has no sibling in its zone that the copy must avoid. Its reasons for refusing are all that are true and no others, with the exact shortfalls. | |
 | The scheduler | If any machine would accept a copy, it chooses such a machine and evicts nobody. Otherwise it evicts for a waiting copy exactly when that would let it fit. No victim could have been spared, whether it's the scheduler's or a leak's. | Which copy, machine and victims it prefers, that the Cluster never refuses its choice, and that it settles. The victims needn't be the fewest possible. |
-| A step of time | It adds and deletes no copy, and only a leaking copy grows or is killed. During a plan, it makes the next move and touches no other copy. Otherwise a copy only leaves an open machine for its own leak or for more important work. Whatever is leaking, it either leaves no copy that could be placed, or places one and disturbs only lesser work. | How fast a leak grows, that a plan runs to its end, and the log. |
-| Commands | Deleting a workload takes just its copies, and scaling down at most one of them. A failed zone stops just the copies that were in it, and no other command stops any. No plan outlives a later command. | Which copy scaling down takes, how many a deployment adds, and that the commands to restore, empty, reopen and start or end a leak take effect. |
+| A step of time | It adds and deletes no copy, and only a leaking copy grows or is killed. During a plan, it makes the next move and touches no other copy. Otherwise a copy only leaves an open machine for its own leak or for more important work, and nothing is evicted to place a copy that has room somewhere. Whatever is leaking, it either leaves no copy that could be placed, or places one and disturbs only lesser work. | How fast a leak grows, that a plan runs to its end, and the log. |
+| Commands | Deleting a workload takes just its copies, and scaling down at most one of them. A failed zone stops just the copies that were in it, and no other command stops any. An outage, an emptying or a leak starts and ends exactly when it's asked to, and a deleted copy's leak goes with it. No plan outlives a later command. | That scaling down takes a copy, and which. How many a deployment adds. |
 | Previews | Each copy is where its last move put it, and none has stopped. Each step truly names the machine that it leaves. If a whole series can be rehearsed, so can every step of it. | That a fair series of moves isn't refused. |
-| "No move can help" | The reason that's given is true, and no series of moves, however long, gets the copy onto an open machine or lets it evict its way in. "Moves alone can't make room" is proved in the same way, apart from the evicting. | Which sentence the page shows for each reason. |
+| "No move can help" | The reason that's given is true, and no series of moves, however long, gets the copy onto an open machine or lets it evict its way in. "Moves alone can't make room" is proved in the same way, apart from the evicting. The free room is only blamed if some machine would take the copy, at its usual size, once it was cleared. | Which sentence the page shows for each reason. |
 
-The compiler also checks that no handler evicts, kills or deletes a copy except through a step or a command. That doesn't cover Undo and the scenarios, which replace the whole cluster. The proofs don't rule out a panic, or code that never ends.
+The compiler also checks that no handler moves, evicts, kills or deletes a copy, or closes a machine, except through a step or a command. That doesn't cover Undo, the scenarios and previews, which each bring a whole cluster. The proofs don't rule out a panic, or code that never ends.
 
 These are checked at run time, on every call, and a failure is a panic:
 
@@ -67,4 +77,4 @@ The brief leaves these open.
 
 site/src/rules has the rules, with no vars or views, and its proofs/ has the lemmas behind "no move can help". site/src/console.stet has the page's state, and site/src/views draws it.
 
-The page uses Stet's look, icons, data table, dialog, menus, toasts, tooltips, shortcuts and undo. From extra/sortable it uses only `dragging`, since a sortable board is made of lists whose order people choose, and these bands are SVG shapes that are stacked by priority. It leaves out extra/panes, since the page scrolls as a whole, and its columns stack on a phone.
+The page uses Stet's look, icons, data table, dialog, menus, toasts, tooltips, shortcuts and undo. From extra/sortable it uses only `dragging`, since a sortable board is made of lists whose order people choose, and these bands are SVG shapes that are stacked by priority. The scenarios are in a menu and not a select, whose button would take the shortcuts' letters. The page leaves out extra/panes, since the page scrolls as a whole, and its columns stack on a phone.
