@@ -6,16 +6,6 @@ A third of the cluster is idle, and a workload still can't start. This page is a
     stet prove          # proves the claims
     stet test           # runs the tests, which need Node 22.15 or later, and Chromium
 
-## Questions for the owner
-
-The brief doesn't settle these. Each says what the page does today.
-
-1. **Should a copy evict when moves could have made room?** It evicts at once. Waiting for a plan would spare the lesser work, and delay the urgent.
-2. **Should a copy that keeps being killed be held back?** It restarts at once, and may evict lesser work each time round, until its leak is fixed.
-3. **Should the cluster outlast a reload?** It's lost, with no warning. If it were saved, a second visit wouldn't open on the third that's idle.
-4. **Should the search try harder?** On 2,000 drawn clusters it missed no plan of up to three moves, and 73 of the 160 that need four. Four times the effort would miss 15, and ten times 2, but the page is frozen while it searches, which may be at every step.
-5. **Should a plan be allowed to end in an eviction?** None does, though a move by hand can let a stuck copy evict its way in. In drawn sessions, one move would have done that for about 1 in 700 of the copies that had no plan.
-
 ## Using it
 
 Each machine is a tank that measures cores on the left and memory on the right. Each band in it is one copy of a workload. The waiting copy is drawn on top of every machine that's allowed to take it, hatched in red where it overflows, and each machine's reasons for refusing are listed below it.
@@ -26,6 +16,22 @@ Each machine is a tank that measures cores on the left and memory on the right. 
 - **Choose a scenario.** One of them deals a new three-move puzzle each time.
 
 P pauses, S takes one step, N adds a workload, Ctrl+Z or ⌘Z undoes, and Escape leaves a preview or a selection.
+
+## Machines and quotes
+
+| Size | Cores | GiB | A month |
+|-|-|-|-|
+| Small | 4 | 16 | $120 |
+| Memory | 8 | 48 | $280 |
+| Compute | 12 | 32 | $320 |
+| Large | 12 | 48 | $360 |
+
+Every scenario starts with the same twelve machines, and the bill counts all that are on the board, open or not. The puzzle has no adding, retiring or quotes.
+
+- **Adding.** A zone takes a machine if it's up and has fewer than six. The machine gets the zone's next number, and never a retired one's.
+- **Retiring.** The machine is emptied, and leaves the board and the bill as soon as it holds no copy, for whatever reason. Until then, reopening it cancels that. Each zone keeps one machine that isn't retiring.
+- **The quote** appears when copies are stuck and no plan is running. It takes them in queue order, at their present sizes, and covers each one that could go on at most three new machines with those already covered, up to twelve. Nothing else moves, and nothing is evicted. It has the cheapest such machines, and then the fewest.
+- **Accepting** adds the machines, and places those copies as a plan does. A change by hand ends that, and leaves the machines.
 
 ## The rules, and what's proved
 
@@ -61,10 +67,18 @@ These are only tested too:
 
 ## What was decided
 
-The brief leaves these open.
+The owner has settled these.
+
+- **Evictions don't wait for moves.** They happen by themselves when no machine has room, even if moves could have avoided them.
+- **A killed copy restarts at once,** and may evict lesser work each time round, until its leak is fixed.
+- **A reload starts over,** with no warning.
+- **The search keeps its effort.** On 2,000 drawn clusters of twelve machines it missed no plan of up to three moves, and 73 of the 160 that need four.
+- **No plan ends in an eviction,** though a move by hand can let a stuck copy evict its way in.
+
+The brief and the tickets leave these open.
 
 - The most urgent copy is placed first, and then the largest. One that's stuck doesn't hold up the rest. It goes to the zone with the fewest of its siblings, and there to the fullest machine.
-- Evictions happen by themselves when no machine has room, even if moves could have avoided them. Plans wait to be asked for, and never evict.
+- Plans wait to be asked for, and never evict.
 - A plan has at most four moves before the stuck copy's own. The search also limits its effort, so "No plan was found" doesn't mean that there's none. The scheduler and leaks wait while a plan runs, and any change by hand ends it.
 - "No move can help" is about the copies that are running now. A zone may still come free if a sibling is killed or evicted. With too little free in all, the page only rules out moves alone, since a move by hand can let the copy evict lesser work. No plan looks for such a move.
 - Emptying a machine evicts nobody. A copy that has nowhere to go keeps running there.
@@ -72,6 +86,9 @@ The brief leaves these open.
 - A step places one copy. If a leak has just stopped a copy, it places all that it can, so that restarts don't hold up the queue.
 - The idle share is the smaller of the free cores' and the free memory's, on machines that are taking work.
 - Undo goes back to just before your last command or choice of scenario, up to 100 times. There's no Redo.
+- A retiring machine counts toward its zone's six until it leaves. One in a zone that's down can be retired, and leaves at once. Undoing an addition frees its number.
+- Among quotes with the same price and number of machines, the copies are packed largest first, each on the first machine that still allows such a quote. Then each machine in turn goes to the zone with the fewest machines, of those that would do, and to A before B before C.
+- A quote moves each copy once, in queue order. One that stays apart may take the zone that a covered sibling leaves, and then goes after it. Two never swap zones, since they'd share one midway.
 
 ## The code
 
