@@ -1,5 +1,5 @@
 import test_tabs { css, wait }
-import ./reading { band, explanation, headline, verdict_of, open_page }
+import ./reading { band, deploy, explanation, headline, verdict_of, open_page, open_scenario }
 
 with test_tabs
 
@@ -39,6 +39,36 @@ test "with too little free, the page only rules out moves alone" {
   for zone in ["A", "B"] { tab.click("Fail Zone {zone}") }
   wait(30s)
   tab.click("Explain analytics-1")
-  expect explanation(tab).starts_with("The open machines have only")
+  expect explanation(tab).starts_with("The open machines are short of")
   expect explanation(tab).ends_with("so moves alone can’t make room.")
+}
+
+test "with too little free, the page says whether cores, memory or both are short" {
+  tab = open_scenario("An empty cluster")
+  for zone in ["B", "C"] { tab.click("Fail Zone {zone}") }
+  for machine in ["A2", "A3", "A4"] { tab.click("Empty {machine}") }
+  deploy(tab, 1, 10, 40)
+  for (cores, gib, shortage) in [
+    (3, 8, "cores. It needs 3 cores, and they have 2 cores"),
+    (2, 9, "memory. It needs 9 GiB, and they have 8 GiB"),
+    (3, 9, "both cores and memory. It needs 3 cores and 9 GiB, and they have 2 cores and 8 GiB"),
+  ] {
+    deploy(tab, 1, cores, gib)
+    expect explanation(tab)
+      == "The open machines are short of {shortage} free between them, so moves alone can’t make room."
+    tab.click("Undo")
+  }
+}
+
+test "a copy that stays apart is told how much is free in the zones that it may enter" {
+  tab = open_scenario("A machine to repair")
+  wait(5s)
+
+  // Its siblings are in B and C. A2 to A4 had 9 cores and 40 GiB free, and then took checkout-1.
+  expect explanation(tab).contains(
+    "has 35 cores and 144 GiB free, but in pieces. The zones that it may enter have 7 cores and 34 GiB of that."
+  )
+
+  tab.click("Undo")
+  expect explanation(tab).contains("but in pieces. A copy has to fit")
 }

@@ -1,5 +1,5 @@
 // Ways for the page tests to open the page and read it.
-import test_tabs { BrowserTab, css, open_blank_tab }
+import test_tabs { BrowserTab, css, open_blank_tab, wait }
 
 pub fn on_machine(tab: BrowserTab, machine: Str, selector: Str) -> List<Text> {
   tab.texts(css("[data-machine={machine}] {selector}"))
@@ -29,6 +29,25 @@ pub fn open_page() -> BrowserTab {
   tab.set_reduced_motion(true)
   tab.visit("/")
   tab
+}
+
+// Deploys a workload, and lets the scheduler finish.
+pub fn deploy(
+  tab: BrowserTab,
+  copies: Int,
+  cores: Int,
+  gib: Int,
+  priority: Str = "Standard",
+  stays_apart: Bool = false,
+) {
+  tab.click("Add a workload")
+  tab.type("Cores for each copy", "{cores}")
+  tab.type("GiB for each copy", "{gib}")
+  tab.type(css("dialog [aria-label=Copies]"), "{copies}")
+  tab.type(css("dialog select"), priority)
+  if stays_apart { tab.click("Keep its copies in separate zones") }
+  tab.click("Deploy")
+  wait(10s)
 }
 
 pub fn open_scenario(title: Str) -> BrowserTab {

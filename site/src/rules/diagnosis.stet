@@ -17,6 +17,16 @@ pub fn total_free(cluster: Cluster) -> Resources {
   total(cluster.open_hosts().map(host => cluster.free(host)))
 }
 
+// What's free on the open machines of the zones where a copy has no sibling to avoid.
+pub fn free_for(cluster: Cluster, replica: Replica) -> Resources {
+  claim result.cpu == free_where_allowed(cluster, replica, :cpu)
+  claim result.memory == free_where_allowed(cluster, replica, :memory)
+
+  total(cluster.hosts().map(
+    host => if cluster.allows(replica, host) { cluster.free(host) } else { Resources {} }
+  ))
+}
+
 pub fn total_capacity(cluster: Cluster) -> Resources {
   total(cluster.open_hosts().map(host => cluster.machines[host].capacity()))
 }
@@ -120,6 +130,12 @@ spec fn need(replica: Replica, resource: Resource) -> Int {
 
 spec fn free_in(cluster: Cluster, resource: Resource) -> Int {
   range_list(0, cluster.machines.size).sum(host => free_on(cluster, host, resource))
+}
+
+spec fn free_where_allowed(cluster: Cluster, replica: Replica, resource: Resource) -> Int {
+  range_list(0, cluster.machines.size).sum(
+    host => if is_allowed(cluster, replica, host) { free_on(cluster, host, resource) } else { 0 }
+  )
 }
 
 spec fn free_on(cluster: Cluster, host: Int, resource: Resource) -> Int {

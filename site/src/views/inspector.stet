@@ -2,7 +2,7 @@
 import icons { Icon }
 import ../console
 import ../rules/diagnosis
-import ../rules/model { Replica }
+import ../rules/model { Replica, Resources }
 import ../rules/scheduler
 import ./carrying
 import ./colors { Swatch }
@@ -95,13 +95,30 @@ fn outlook(replica: Replica) -> Text {
 }
 
 fn why_stuck(replica: Replica) -> Text {
-  free = words.amounts(diagnosis.total_free(console.cluster))
   match diagnosis.obstacle(console.cluster, replica) {
     :all_closed => "No machine is taking work. Restore a zone, or reopen a machine."
     :too_large => "It’s too large for any open machine, even an empty one, so no move can help."
     :no_zone_left => "Its copies stay apart, and there’s already one in every zone that has a large enough machine open. No move can help."
-    :too_little_free =>
-      "The open machines have only {free} free between them, so moves alone can’t make room."
-    :scattered => "The cluster has {free} free, but in pieces. A copy has to fit on one machine, and none that may take it has enough of both."
+    :too_little_free => "{shortage(replica.needs())}, so moves alone can’t make room."
+    :scattered => "{pieces(replica)} A copy has to fit on one machine, and none that may take it has enough of both."
   }
+}
+
+fn shortage(needs: Resources) -> Text {
+  free = diagnosis.total_free(console.cluster)
+  (resource, needed, left) = if needs.memory <= free.memory {
+    ("cores", words.cores(needs.cpu), words.cores(free.cpu))
+  } else if needs.cpu <= free.cpu {
+    ("memory", "{needs.memory} GiB", "{free.memory} GiB")
+  } else {
+    ("both cores and memory", words.amounts(needs), words.amounts(free))
+  }
+
+  "The open machines are short of {resource}. It needs {needed}, and they have {left} free between them"
+}
+
+fn pieces(replica: Replica) -> Text {
+  in_all = "The cluster has {words.amounts(diagnosis.total_free(console.cluster))} free, but in pieces."
+  if not replica.workload.stays_apart { return in_all }
+  "{in_all} The zones that it may enter have {words.amounts(diagnosis.free_for(console.cluster, replica))} of that."
 }
