@@ -26,6 +26,14 @@ test "the moves that are proposed are the moves that are made" {
   expect headline(tab) == "27% of the cluster is idle, and nothing is waiting."
 }
 
+test "the stuck copy's own step is set apart from the moves that make room" {
+  tab = open_page()
+  expect tab.is_visible("2 moves would make room")
+    and tab.count(css(".plan li:not(.own-step)")) == 2
+  expect tab.texts(css(".own-step p, .own-step .step-text"))
+    == ["Then analytics-1 has room:", "Start analytics-1 on A1"]
+}
+
 test "a preview shows the cluster midway, and changes nothing" {
   tab = open_page()
   tab.click(step(1))

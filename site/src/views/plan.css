@@ -23,3 +23,6 @@ li { margin: 0 }
   font-size: 0.75rem;
   font-weight: 700;
 }
+
+.own-step { display: grid; gap: 4px; margin-top: 4px; padding-top: 6px; border-top: 1px dashed var(--well-edge) }
+.own-step p { color: var(--foreground); font-weight: 600 }

@@ -39,7 +39,11 @@ view Moves(goal: Str) {
   </header>
   <ol>
     for index, move in console.plan key index {
-      <li><Step number={index + 1} move={move} can_preview={not @is_under_way}/></li>
+      is_own_step = index == console.plan.size - 1
+      <li class.own-step={is_own_step}>
+        if is_own_step { <p>"Then {goal} has room:"</p> }
+        <Step number={index + 1} move={move} can_preview={not @is_under_way}/>
+      </li>
     }
   </ol>
   <p>
