@@ -5,6 +5,7 @@ import widgets/tooltips
 import ./console
 import ./rules/cluster { Cluster }
 import ./rules/commands
+import ./rules/fleet
 import ./rules/plans
 import ./rules/puzzles
 import ./rules/simulation { Simulation }
@@ -37,6 +38,9 @@ claim never uses Cluster.place except [
 ]
 
 claim never uses Cluster.drain except [commands.apply]
+
+// Nor can one put a machine on the bill.
+claim never uses Cluster.add_machine except [commands.apply, fleet.empty_cluster]
 
 type Shortcut = pause | step | undo | deploy | deselect
 

@@ -45,6 +45,7 @@ pub live cluster = plans.rehearse(@simulation.cluster, @proposal[..@previewed])
 
 pub live is_busy = @simulation.is_busy()
 pub live can_undo = @history.can_undo()
+pub live has_fixed_machines = @story == :puzzle
 pub live queue = scheduler.queue(@simulation.cluster)
 pub live stuck = @queue.filter(replica => scheduler.choose(@simulation.cluster, replica) is none)
 

@@ -23,6 +23,18 @@ pub fn events(tab: BrowserTab) -> List<Text> { tab.texts(css(".activity li")).re
 
 pub fn explanation(tab: BrowserTab) -> Text { tab.texts(css(".explanation")).join("") }
 
+pub fn cost(tab: BrowserTab) -> Text { tab.texts(css(".bill b")).join("") }
+
+pub fn machines_in(tab: BrowserTab, zone: Str) -> List<Text> {
+  tab.texts(css("[aria-label='Zone {zone}'] .machine h3"))
+}
+
+pub fn add_machine(tab: BrowserTab, size: Str, zone: Str) {
+  tab.click("Add a machine to Zone {zone}")
+  position = ["Small", "Memory", "Compute", "Large"].find(size) else panic("there's no such size")
+  tab.click(css("[role=menuitem]:nth-of-type({position + 1})"))
+}
+
 // Motion is turned off, since a band can't be clicked while it's flying to its machine.
 pub fn open_page() -> BrowserTab {
   tab = open_blank_tab()

@@ -1,6 +1,8 @@
 // Which copy runs on which machine. Only this file can change a Cluster, and it's proved to keep
 // the claims below, so no scheduler, plan or handler can produce one that breaks them.
-import ./model { Machine, Replica, Resources, Workload, Zone }
+import ./model { Machine, Order, Replica, Resources, Workload, Zone }
+
+pub const max_zone_size = 6
 
 pub data Refused {}
 
@@ -56,7 +58,8 @@ pub type Cluster {
     identical(@failed_zones, old @failed_zones)
   }
   claim every method except [drain, reopen] { identical(@draining, old @draining) }
-  claim every method { identical(@machines, old @machines) }
+  claim every method except [add_machine] { identical(@machines, old @machines) }
+  claim every host in @draining { 0 <= host < @machines.size }
   claim every name, replica in @replicas { replica.name == name }
 
 pub spec fn cpu_on(replicas: Map<Text, Replica>, host: Int) -> Int {
@@ -103,6 +106,34 @@ pub spec fn has_same_copies(before: Map<Text, Replica>, after: Map<Text, Replica
   every name: Text { after.get(name)?.workload == before.get(name)?.workload }
 }
 
+pub spec fn may_add_to(cluster: Cluster, zone: Zone) -> Bool {
+  not cluster.failed_zones.has(zone) and size_of(cluster, zone) < 6
+}
+
+pub spec fn size_of(cluster: Cluster, zone: Zone) -> Int {
+  range_list(0, cluster.machines.size).count(host => cluster.machines[host].zone == zone)
+}
+
+pub spec fn bill(cluster: Cluster) -> Int {
+  range_list(0, cluster.machines.size).sum(host => cluster.machines[host].price)
+}
+
+// Whether the machines are the old ones, in their old positions, and then just those ordered.
+pub spec fn has_added(before: Cluster, orders: [Order], after: Cluster) -> Bool {
+  after.machines.size == before.machines.size + orders.size
+    and (every host, machine in before.machines { after.machines[host] == machine })
+    and every i, order in orders {
+      is_as_ordered(after.machines[before.machines.size + i], order)
+    }
+}
+
+spec fn is_as_ordered(machine: Machine, order: Order) -> Bool {
+  machine.zone == order.zone
+    and machine.cpu == order.size.cpu
+    and machine.memory == order.size.memory
+    and machine.price == order.size.price
+}
+
 spec fn changes_only(was: Cluster, now: Cluster, name: Str) -> Bool {
   identical(now.machines, was.machines)
     and identical(now.failed_zones, was.failed_zones)
@@ -133,6 +164,18 @@ spec fn stops_just(before: Cluster, after: Cluster, victims: [Text]) -> Bool {
 pub fn Cluster.new(take machines: List<Machine>) -> Cluster { Cluster { machines } }
 
 pub fn Cluster.hosts(self) -> List<Int> { List.filled_by(@machines.size, host => host) }
+
+pub fn Cluster.zone_size(self, zone: Zone) -> Int {
+  claim result == size_of(self, zone)
+
+  @hosts().count(host => @machines[host].zone == zone)
+}
+
+pub fn Cluster.monthly_cost(self) -> Int {
+  claim result == bill(self)
+
+  @hosts().sum(host => @machines[host].price)
+}
 
 pub fn Cluster.reserved(self, host: Int) -> Resources {
   claim result.cpu == cpu_on(@replicas, host) and result.memory == memory_on(@replicas, host)
@@ -349,6 +392,7 @@ pub fn Cluster.restore_zone(edit self, zone: Zone) {
 
 // A machine that's draining takes no new work. What's on it keeps running until it's moved.
 pub fn Cluster.drain(edit self, host: Int) {
+  require 0 <= host < @machines.size
   claim every other: Int {
     @draining.has(other) == (other == host or (old @draining).has(other))
   }
@@ -362,4 +406,23 @@ pub fn Cluster.reopen(edit self, host: Int) {
   }
 
   @draining.swap_remove(host)
+}
+
+// How many more machines a zone would take.
+pub fn Cluster.vacancies(self, zone: Zone) -> Int {
+  claim (result > 0) == may_add_to(self, zone)
+
+  if @failed_zones.has(zone) { 0 } else { max_zone_size - @zone_size(zone) }
+}
+
+pub fn Cluster.add_machine(edit self, order: Order) {
+  claim succeeds == may_add_to(old self, order.zone)
+  claim if fails { identical(self, old self) } else { has_added(old self, [order], self) }
+  claim if succeeds { bill(self) == bill(old self) + order.size.price }
+  claim identical(@replicas, old @replicas)
+
+  Order { size, zone } = order
+  if @vacancies(zone) <= 0 { fail Refused {} }
+  name = "{zone.name.upper_ascii()}{@machines.count(machine => machine.zone == zone) + 1}"
+  @machines.push(Machine { name, zone, cpu: size.cpu, memory: size.memory, price: size.price })
 }

@@ -39,6 +39,17 @@ test "a machine that's draining keeps its copies, and takes no more" {
   expect hosts(cluster) == [0, 0]
 }
 
+test "a zone takes machines while it's up and has fewer than six" {
+  var cluster = cluster_in([:a, :a, :a, :a, :b])
+  for _ in 0..2 { cluster.add_machine(Order { size: :small, zone: :a }) }
+  expect cluster.add_machine(Order { size: :small, zone: :a }) fails Refused {}
+  cluster.add_machine(Order { size: :compute, zone: :b })
+  cluster.fail_zone(:b)
+  expect cluster.add_machine(Order { size: :small, zone: :b }) fails Refused {}
+  expect cluster.machines[5..].map(machine => machine.name) == ["A5", "A6", "B2"]
+  expect cluster.monthly_cost() == 5 * 240 + 2 * 120 + 320
+}
+
 fn full_machine() -> Cluster {
   var cluster = cluster_in([:a])
   put(edit cluster, "crawler", 2, 8, host: 0, priority: :batch)

@@ -1,7 +1,7 @@
 // What a person can do to the simulation.
-import ./cluster { Cluster }
+import ./cluster { Cluster, has_added }
 import ./fleet
-import ./model { Replica, Workload, Zone }
+import ./model { Order, Replica, Workload, Zone }
 import ./plans
 import ./simulation { Simulation }
 
@@ -13,6 +13,7 @@ pub type Command =
   | restore_zone(Zone)
   | drain(host: Int)
   | reopen(host: Int)
+  | add_machine(Order)
   | start_leak(name: Text)
   | fix_leak(name: Text)
   | move(name: Text, host: Int)
@@ -34,6 +35,12 @@ pub fn apply(edit simulation: Simulation, command: Command) {
   claim every name, now in simulation.cluster.replicas {
     (old simulation.cluster.replicas).has(name)
       or (command is :deploy(workload, _) and now == Replica { name, workload })
+  }
+
+  // She gets just the machines that she asks for.
+  claim match command {
+    :add_machine(order) => has_added(old simulation.cluster, [order], simulation.cluster)
+    else => identical(simulation.cluster.machines, old simulation.cluster.machines)
   }
 
   // An outage, an emptying or a leak starts and ends when it's asked to, and only then. A leak also
@@ -85,6 +92,9 @@ pub fn apply(edit simulation: Simulation, command: Command) {
     :restore_zone(zone) => simulation.cluster.restore_zone(zone)
     :drain(host) => simulation.cluster.drain(host)
     :reopen(host) => simulation.cluster.reopen(host)
+    :add_machine(order) => simulation.cluster.add_machine(order) catch _ {
+      panic("the page offered a zone that takes no machine")
+    }
     :start_leak(name) => simulation.leaking.add(name)
     :fix_leak(name) => fix_leak(edit simulation, name)
     :move(name, host) => simulation.cluster.place(name, host) catch _ {

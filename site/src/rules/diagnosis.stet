@@ -22,9 +22,8 @@ pub fn free_for(cluster: Cluster, replica: Replica) -> Resources {
   claim result.cpu == free_where_allowed(cluster, replica, :cpu)
   claim result.memory == free_where_allowed(cluster, replica, :memory)
 
-  total(cluster.hosts().map(
-    host => if cluster.allows(replica, host) { cluster.free(host) } else { Resources {} }
-  ))
+  total(cluster.hosts()
+    .map(host => if cluster.allows(replica, host) { cluster.free(host) } else { Resources {} }))
 }
 
 pub fn total_capacity(cluster: Cluster) -> Resources {
@@ -133,9 +132,11 @@ spec fn free_in(cluster: Cluster, resource: Resource) -> Int {
 }
 
 spec fn free_where_allowed(cluster: Cluster, replica: Replica, resource: Resource) -> Int {
-  range_list(0, cluster.machines.size).sum(
-    host => if is_allowed(cluster, replica, host) { free_on(cluster, host, resource) } else { 0 }
-  )
+  range_list(0, cluster.machines.size).sum(host => if is_allowed(cluster, replica, host) {
+    free_on(cluster, host, resource)
+  } else {
+    0
+  })
 }
 
 spec fn free_on(cluster: Cluster, host: Int, resource: Resource) -> Int {

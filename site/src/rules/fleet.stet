@@ -1,9 +1,9 @@
 // The customer's machines and her usual workloads.
 import ./cluster { Cluster }
-import ./model { Machine, Replica, Workload, Zone }
+import ./model { MachineSize, Order, Replica, Workload, Zone }
 
-// Each zone has two standard machines, one with less memory and one with fewer cores.
-const shapes = [(12, 48), (12, 32), (8, 48), (12, 48)]
+// The machines that each zone starts with.
+const first_sizes: List<MachineSize> = [:large, :compute, :high_memory, :large]
 
 pub const catalog = [
   Workload { name: "checkout", cpu: 2, memory: 6, priority: :urgent, stays_apart: true },
@@ -20,14 +20,14 @@ pub const catalog = [
 ]
 
 pub fn empty_cluster() -> Cluster {
-  var machines = List<Machine>()
+  var cluster = Cluster([])
   for zone in Zone.all {
-    for i, (cpu, memory) in shapes {
-      machines.push(Machine { name: "{zone.name.upper_ascii()}{i + 1}", zone, cpu, memory })
+    for size in first_sizes {
+      cluster.add_machine(Order { size, zone }) catch _ { panic("a zone has room for four") }
     }
   }
 
-  Cluster(machines)
+  cluster
 }
 
 // `layout` has a line for each machine, with the names of the workloads that have a copy on it.

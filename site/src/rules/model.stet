@@ -30,7 +30,20 @@ pub table Priority | label: Str | rank: Int {
 
 claim Priority.batch.rank < Priority.standard.rank < Priority.urgent.rank
 
-pub data Machine { name: Text, zone: Zone, cpu: Amount, memory: Amount }
+// The machines that can be bought, from the cheapest up. A price is in dollars a month.
+pub table MachineSize | label: Str | cpu: Amount | memory: Amount | price: Int {
+  small               | "Small"    | 4           | 16             | 120
+  high_memory         | "Memory"   | 8           | 48             | 280
+  compute             | "Compute"  | 12          | 32             | 320
+  large               | "Large"    | 12          | 48             | 360
+}
+
+pub fn MachineSize.capacity(self) -> Resources { Resources { cpu: @cpu, memory: @memory } }
+
+// A machine to be added.
+pub data Order { size: MachineSize, zone: Zone }
+
+pub data Machine { name: Text, zone: Zone, cpu: Amount, memory: Amount, price: Int }
 
 pub fn Machine.capacity(self) -> Resources { Resources { cpu: @cpu, memory: @memory } }
 

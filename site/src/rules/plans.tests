@@ -49,8 +49,8 @@ test "a step has to say truly where its copy comes from" {
 // "large" needs all of the wide machine, so each small copy has to move to the narrow one.
 fn with_small_copies(count: Int) -> Cluster {
   var cluster = Cluster([
-    Machine { name: "wide", zone: :a, cpu: 8, memory: 8 },
-    Machine { name: "narrow", zone: :a, cpu: 7, memory: 8 },
+    Machine { name: "wide", zone: :a, cpu: 8, memory: 8, price: 160 },
+    Machine { name: "narrow", zone: :a, cpu: 7, memory: 8, price: 140 },
   ])
   for number in 1..=count { put(edit cluster, "small-{number}", 1, 1, host: 0) }
   put(edit cluster, "large", 8, 1)

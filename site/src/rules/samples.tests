@@ -10,6 +10,7 @@ pub fn cluster_in(zones: [Zone]) -> Cluster {
     zone: zones[i],
     cpu: 8,
     memory: 32,
+    price: 240,
   }))
 }
 

@@ -54,6 +54,7 @@ fn deed(command: Command) -> Text {
     :restore_zone(zone) => "restored {zone.label}"
     :drain(host) => "began emptying {console.name_of(host)}"
     :reopen(host) => "reopened {console.name_of(host)}"
+    :add_machine(order) => "added a {order.size.label} machine to {order.zone.label}"
     :start_leak(name) => "started a memory leak in {name}"
     :fix_leak(name) => "fixed the leak in {name}"
     :move(name, host) => "put {name} on {console.name_of(host)}"

@@ -2,6 +2,7 @@
 import icons { Icon }
 import ../console
 import ../rules/model { Zone }
+import ./adding { AddMachine }
 import ./carrying
 import ./tank { Hatching, Tank }
 import ./verdict { Verdict }
@@ -32,6 +33,7 @@ view ZoneCard(zone: Zone) {
     for host, machine in console.cluster.machines key host {
       if machine.zone == zone { <MachineCard host={host}/> }
     }
+    <AddMachine zone={zone}/>
   </section>
 }
 

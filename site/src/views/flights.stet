@@ -10,14 +10,17 @@ pub fn arrival(name: Str, host: Int, middle: F64) -> Flight? {
   was = try console.last_drawn.replicas.get(name)
   if was.host == host or Window.matches_media("(prefers-reduced-motion: reduce)") { return none }
 
-  here = try tank_box(host)
+  here = try tank_box(console.name_of(host))
   from = was.host else return offset(try page.rect(".queue-title"), here, -middle)
   layer =
     try bands.stack(console.last_drawn.residents(from)).first_where(one => one.replica.name == name)
-  offset(try tank_box(from), here, layer.band.left_middle() - middle)
+
+  // An Undo may have taken that machine away.
+  there = try tank_box(console.last_drawn.machines[from].name)
+  offset(there, here, layer.band.left_middle() - middle)
 }
 
-fn tank_box(host: Int) -> Rect? { page.rect("[data-machine={console.name_of(host)}] .tank") }
+fn tank_box(machine: Str) -> Rect? { page.rect("[data-machine={machine}] .tank") }
 
 fn offset(there: Rect, here: Rect, drop: F64) -> Flight {
   scale = F64(bands.width) / here.width

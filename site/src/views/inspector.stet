@@ -118,7 +118,8 @@ fn shortage(needs: Resources) -> Text {
 }
 
 fn pieces(replica: Replica) -> Text {
-  in_all = "The cluster has {words.amounts(diagnosis.total_free(console.cluster))} free, but in pieces."
+  in_all =
+    "The cluster has {words.amounts(diagnosis.total_free(console.cluster))} free, but in pieces."
   if not replica.workload.stays_apart { return in_all }
   "{in_all} The zones that it may enter have {words.amounts(diagnosis.free_for(console.cluster, replica))} of that."
 }

@@ -42,6 +42,10 @@ pub view Summary() {
       <h2 class="headline">{@headline}</h2>
       <p class="latest" role="status">{@latest}</p>
     </div>
+    <p class="bill">
+      <b>{words.dollars(console.cluster.monthly_cost())}</b>" a month "
+      <small>"for {words.machines(console.cluster.hosts().size)}"</small>
+    </p>
     <div class="meters">
       <Meter
         unit="cores"
