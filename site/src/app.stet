@@ -39,7 +39,8 @@ claim never uses Cluster.place except [
 
 claim never uses Cluster.drain except [commands.apply]
 
-// Nor can one put a machine on the bill.
+// Nor can one add or retire a machine.
+claim never uses Cluster.retire except [commands.apply]
 claim never uses Cluster.add_machine except [commands.apply, fleet.empty_cluster]
 
 type Shortcut = pause | step | undo | deploy | deselect

@@ -1,6 +1,6 @@
 import test_tabs { BrowserTab, css, open_tab, wait }
 import ./reading {
-  add_machine, band, choose_scenario, copies_on, cost, events, machines_in, open_page,
+  add_machine, band, choose_scenario, copies_on, cost, events, machines_in, on_machine, open_page,
   open_scenario, verdict_of,
 }
 
@@ -52,4 +52,71 @@ test "an Undo or a new scenario takes a machine away, even from under a copy" {
 
   for _ in 0..2 { tab.click("Undo") }
   expect cost(tab) == "$3,960" and copies_on(tab, "A1").has("ledger-1")
+}
+
+test "an empty machine retires at once, and its number isn't used again" {
+  tab = open_page()
+  for size in ["Small", "Compute"] { add_machine(tab, size, "B") }
+  wait(5s)
+  tab.click("Retire B5")
+  expect cost(tab) == "$4,280" and events(tab).last() == "B5 is now retired, and off the bill."
+  add_machine(tab, "Large", "B")
+  expect machines_in(tab, "B") == ["B1", "B2", "B3", "B4", "B6", "B7"]
+  tab.click("Retire B7")
+  add_machine(tab, "Large", "B")
+  expect machines_in(tab, "B").last() == "B8"
+}
+
+fn with_a3_retiring() -> BrowserTab {
+  tab = open_page()
+  tab.click("Delete analytics")
+  tab.click("Retire A3")
+  wait(5s)
+  tab
+}
+
+test "a retiring machine stays on the bill while a copy runs there, and an outage finishes it" {
+  tab = with_a3_retiring()
+  expect events(tab)[2..] == ["web-2 moved from A3 to A4.", "crawler-1 moved from A3 to A2."]
+  expect copies_on(tab, "A3") == ["search-1"] and cost(tab) == "$3,960"
+  expect on_machine(tab, "A3", ".drain-state") == ["Retiring"]
+
+  tab.click("Fail Zone A")
+  expect tab.texts(css(".bill")) == ["$3,680 a month for 11 machines"]
+  tab.click("Restore Zone A")
+  wait(30s)
+  expect machines_in(tab, "A") == ["A1", "A2", "A4"] and cost(tab) == "$3,680"
+  expect events(tab)[2] == "web-2 moved from A3 to A4."
+}
+
+test "reopening a machine cancels its retirement" {
+  tab = with_a3_retiring()
+  tab.click("Reopen A3")
+  expect on_machine(tab, "A3", ".drain-state") == []
+  tab.click("Fail Zone A")
+  expect machines_in(tab, "A").has("A3") and cost(tab) == "$3,960"
+}
+
+test "a double click retires one machine, and one Undo brings it back" {
+  tab = open_scenario("An empty cluster")
+  start = tab.texts(css("main"))
+  tab.double_click("Retire A1")
+  expect machines_in(tab, "A") == ["A2", "A3", "A4"]
+  tab.click("Undo")
+  expect tab.texts(css("main")) == start
+}
+
+test "a zone's last machine can be emptied but not retired, and a puzzle has the usual twelve" {
+  tab = open_scenario("An empty cluster")
+  for machine in ["A1", "A2", "A3"] { tab.click("Retire {machine}") }
+  expect cost(tab) == "$3,000" and tab.is_disabled("Retire A4")
+  expect tab.texts(css(".machine:has(.kept) :is(h3, .kept)"))
+    == ["A4", "It can’t be retired, since each zone keeps one machine that isn’t retiring."]
+  tab.click("Empty A4")
+  expect on_machine(tab, "A4", ".drain-state") == ["Emptied"] and cost(tab) == "$3,000"
+  expect tab.count(css(".retire, .adding button")) == 9 + 3
+
+  choose_scenario(tab, "A new puzzle")
+  expect tab.count(css(".machine")) == 12 and tab.count(css(".retire, .adding button")) == 0
+  expect zone_notes(tab)[0] == "A puzzle’s machines can’t be added to or retired."
 }

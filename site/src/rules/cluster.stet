@@ -7,10 +7,13 @@ pub const max_zone_size = 6
 pub data Refused {}
 
 pub type Cluster {
+  // A machine that has left stays in this list, so its position and its name are never reused.
   pub readonly machines: List<Machine>,
   pub readonly replicas: Map<Text, Replica> = Map(),
   pub readonly failed_zones: Set<Zone> = Set(),
   pub readonly draining: Set<Int> = Set(),
+  // Those of these that hold no copy have left.
+  pub readonly retiring: Set<Int> = Set(),
 }
   // A copy only runs on a machine that exists, in a zone that's up.
   claim every _, replica in @replicas {
@@ -52,12 +55,22 @@ pub type Cluster {
       }
     }
   }
+  // A retiring machine takes no work, and its zone keeps one that isn't retiring.
+  claim every host in @retiring { @draining.has(host) }
+  claim every host in @retiring { has_successor(@machines, @retiring, host) }
+  // A machine that has left never comes back, and no copy is ever on it.
+  claim every pub method {
+    every host in old @retiring {
+      if is_vacant(old @replicas, host) { @retiring.has(host) and is_vacant(@replicas, host) }
+    }
+  }
   // No copy appears, vanishes, or changes its size, its priority or its mark along the way.
   claim every method except [add, remove] { has_same_copies(old @replicas, @replicas) }
   claim every method except [fail_zone, restore_zone] {
     identical(@failed_zones, old @failed_zones)
   }
-  claim every method except [drain, reopen] { identical(@draining, old @draining) }
+  claim every method except [drain, retire, reopen] { identical(@draining, old @draining) }
+  claim every method except [retire, reopen] { identical(@retiring, old @retiring) }
   claim every method except [add_machine] { identical(@machines, old @machines) }
   claim every host in @draining { 0 <= host < @machines.size }
   claim every name, replica in @replicas { replica.name == name }
@@ -106,16 +119,33 @@ pub spec fn has_same_copies(before: Map<Text, Replica>, after: Map<Text, Replica
   every name: Text { after.get(name)?.workload == before.get(name)?.workload }
 }
 
+pub spec fn is_vacant(replicas: Map<Text, Replica>, host: Int) -> Bool {
+  every _, replica in replicas { replica.host != host }
+}
+
+pub spec fn is_gone(cluster: Cluster, host: Int) -> Bool {
+  cluster.retiring.has(host) and is_vacant(cluster.replicas, host)
+}
+
+// Whether a machine's zone has another that isn't retiring.
+spec fn has_successor(machines: [Machine], retiring: Set<Int>, host: Int) -> Bool {
+  any other, machine in machines {
+    other != host and machine.zone == machines[host].zone and not retiring.has(other)
+  }
+}
+
 pub spec fn may_add_to(cluster: Cluster, zone: Zone) -> Bool {
   not cluster.failed_zones.has(zone) and size_of(cluster, zone) < 6
 }
 
 pub spec fn size_of(cluster: Cluster, zone: Zone) -> Int {
-  range_list(0, cluster.machines.size).count(host => cluster.machines[host].zone == zone)
+  range_list(0, cluster.machines.size)
+    .count(host => cluster.machines[host].zone == zone and not is_gone(cluster, host))
 }
 
 pub spec fn bill(cluster: Cluster) -> Int {
-  range_list(0, cluster.machines.size).sum(host => cluster.machines[host].price)
+  range_list(0, cluster.machines.size)
+    .sum(host => if is_gone(cluster, host) { 0 } else { cluster.machines[host].price })
 }
 
 // Whether the machines are the old ones, in their old positions, and then just those ordered.
@@ -138,6 +168,7 @@ spec fn changes_only(was: Cluster, now: Cluster, name: Str) -> Bool {
   identical(now.machines, was.machines)
     and identical(now.failed_zones, was.failed_zones)
     and identical(now.draining, was.draining)
+    and identical(now.retiring, was.retiring)
     and every other: Text {
       other == name or now.replicas.get(other) == was.replicas.get(other)
     }
@@ -163,18 +194,28 @@ spec fn stops_just(before: Cluster, after: Cluster, victims: [Text]) -> Bool {
 
 pub fn Cluster.new(take machines: List<Machine>) -> Cluster { Cluster { machines } }
 
+// This includes the machines that have left, which are closed and empty.
 pub fn Cluster.hosts(self) -> List<Int> { List.filled_by(@machines.size, host => host) }
+
+pub fn Cluster.has_left(self, host: Int) -> Bool {
+  claim result == is_gone(self, host)
+
+  @retiring.has(host) and @replicas.all((_, replica) => replica.host != host)
+}
+
+// The machines that are on the board and the bill.
+pub fn Cluster.owned_hosts(self) -> List<Int> { @hosts().filter(host => not @has_left(host)) }
 
 pub fn Cluster.zone_size(self, zone: Zone) -> Int {
   claim result == size_of(self, zone)
 
-  @hosts().count(host => @machines[host].zone == zone)
+  @owned_hosts().count(host => @machines[host].zone == zone)
 }
 
 pub fn Cluster.monthly_cost(self) -> Int {
   claim result == bill(self)
 
-  @hosts().sum(host => @machines[host].price)
+  @owned_hosts().sum(host => @machines[host].price)
 }
 
 pub fn Cluster.reserved(self, host: Int) -> Resources {
@@ -400,11 +441,47 @@ pub fn Cluster.drain(edit self, host: Int) {
   @draining.add(host)
 }
 
+pub fn Cluster.can_retire(self, host: Int) -> Bool {
+  require 0 <= host < @machines.size
+  claim result == has_successor(@machines, @retiring, host)
+
+  zone = @machines[host].zone
+  @hosts()
+    .any(other => other != host and @machines[other].zone == zone and not @retiring.has(other))
+}
+
+// The machine drains, and has left once it's empty.
+pub fn Cluster.retire(edit self, host: Int) {
+  require 0 <= host < @machines.size
+  claim succeeds == has_successor(old @machines, old @retiring, host)
+  claim if fails { identical(self, old self) }
+  claim if succeeds {
+    every other: Int {
+      @retiring.has(other) == (other == host or (old @retiring).has(other))
+        and @draining.has(other) == (other == host or (old @draining).has(other))
+    }
+  }
+
+  // Retiring never stops a copy.
+  claim identical(@replicas, old @replicas)
+
+  if not @can_retire(host) { fail Refused {} }
+  @draining.add(host)
+  @retiring.add(host)
+}
+
+// This also cancels a retirement, unless it's too late.
 pub fn Cluster.reopen(edit self, host: Int) {
+  require not @has_left(host)
+  claim every other: Int {
+    @retiring.has(other) == (other != host and (old @retiring).has(other))
+  }
+
   claim every other: Int {
     @draining.has(other) == (other != host and (old @draining).has(other))
   }
 
+  @retiring.swap_remove(host)
   @draining.swap_remove(host)
 }
 

@@ -50,6 +50,26 @@ test "a zone takes machines while it's up and has fewer than six" {
   expect cluster.monthly_cost() == 5 * 240 + 2 * 120 + 320
 }
 
+test "a retiring machine counts toward its zone's six until it leaves, and then takes nothing" {
+  var cluster = cluster_in([:a, :a, :a, :a, :a, :a])
+  put(edit cluster, "web", 1, 1, host: 0)
+  cluster.retire(0)
+  expect cluster.vacancies(:a) == 0 and cluster.monthly_cost() == 6 * 240
+  cluster.place("web", 1)
+  expect cluster.vacancies(:a) == 1 and cluster.monthly_cost() == 5 * 240
+  expect cluster.place("web", 0) fails Refused {}
+}
+
+test "a zone's last machine can't retire, even while the others still hold copies" {
+  var cluster = cluster_in([:a, :a, :b])
+  put(edit cluster, "web", 1, 1, host: 0)
+  cluster.retire(0)
+  expect cluster.retire(1) fails Refused {}
+  cluster.reopen(0)
+  cluster.retire(1)
+  expect cluster.owned_hosts() == [0, 2]
+}
+
 fn full_machine() -> Cluster {
   var cluster = cluster_in([:a])
   put(edit cluster, "crawler", 2, 8, host: 0, priority: :batch)

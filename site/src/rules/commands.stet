@@ -12,6 +12,7 @@ pub type Command =
   | fail_zone(Zone)
   | restore_zone(Zone)
   | drain(host: Int)
+  | retire(host: Int)
   | reopen(host: Int)
   | add_machine(Order)
   | start_leak(name: Text)
@@ -43,8 +44,8 @@ pub fn apply(edit simulation: Simulation, command: Command) {
     else => identical(simulation.cluster.machines, old simulation.cluster.machines)
   }
 
-  // An outage, an emptying or a leak starts and ends when it's asked to, and only then. A leak also
-  // goes with its copy.
+  // An outage, an emptying, a retirement or a leak starts and ends when it's asked to, and only
+  // then. A leak also goes with its copy.
   claim every zone: Zone {
     simulation.cluster.failed_zones.has(zone)
       == (command == :fail_zone(zone)
@@ -54,7 +55,14 @@ pub fn apply(edit simulation: Simulation, command: Command) {
   claim every host in 0..simulation.cluster.machines.size {
     simulation.cluster.draining.has(host)
       == (command == :drain(host)
+        or command == :retire(host)
         or ((old simulation.cluster.draining).has(host) and command != :reopen(host)))
+  }
+
+  claim every host in 0..simulation.cluster.machines.size {
+    simulation.cluster.retiring.has(host)
+      == (command == :retire(host)
+        or ((old simulation.cluster.retiring).has(host) and command != :reopen(host)))
   }
 
   claim every name, _ in simulation.cluster.replicas {
@@ -82,6 +90,7 @@ pub fn apply(edit simulation: Simulation, command: Command) {
   if not simulation.plan.is_empty() and command != :stop_plan { simulation.record(:plan_dropped) }
   simulation.end_plan()
 
+  owned = simulation.cluster.owned_hosts()
   match command {
     :deploy(workload, copies) => for _ in 0..copies {
       fleet.add_copy(edit simulation.cluster, workload)
@@ -91,6 +100,9 @@ pub fn apply(edit simulation: Simulation, command: Command) {
     :fail_zone(zone) => simulation.cluster.fail_zone(zone)
     :restore_zone(zone) => simulation.cluster.restore_zone(zone)
     :drain(host) => simulation.cluster.drain(host)
+    :retire(host) => simulation.cluster.retire(host) catch _ {
+      panic("the page offered to retire a zone's last machine")
+    }
     :reopen(host) => simulation.cluster.reopen(host)
     :add_machine(order) => simulation.cluster.add_machine(order) catch _ {
       panic("the page offered a zone that takes no machine")
@@ -104,6 +116,8 @@ pub fn apply(edit simulation: Simulation, command: Command) {
       simulation.plan = plans.propose(simulation.cluster, name) else panic("no plan was on offer")
     :stop_plan => {}
   }
+
+  simulation.record_departures(owned)
 }
 
 // Whether a command may turn the copy `was` into `now`, which is none if it has been deleted.

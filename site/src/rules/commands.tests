@@ -1,12 +1,13 @@
 // Long sessions of random commands, checked by sums that don't use the Cluster's own.
 import random { Rng }
-import ./model { Priority }
+import ./model { MachineSize, Priority }
 import ./scheduler
 import ./stories { Story }
 
 // Returns a command that the page could offer, or none if the one that was drawn doesn't apply.
 fn random_command(cluster: Cluster, edit rng: Rng, new_name: Str) -> Command? {
-  (host, zone, kind) = (rng.below(12), Zone.all[rng.below(3)], rng.below(14))
+  host = try rng.choice(cluster.owned_hosts())
+  (zone, kind) = (Zone.all[rng.below(3)], rng.below(18))
   if kind == 0 {
     return :deploy(random_workload(edit rng, new_name), 1 + rng.below(4))
   }
@@ -23,6 +24,9 @@ fn random_command(cluster: Cluster, edit rng: Rng, new_name: Str) -> Command? {
     9 => :delete(replica.workload.name)
     10 => :deploy(replica.workload, 1)
     11 if cluster.accepts(replica, host) => :move(replica.name, host)
+    12 if cluster.can_retire(host) => :retire(host)
+    13 if cluster.vacancies(zone) > 0 =>
+      :add_machine(Order { size: MachineSize.all[rng.below(4)], zone })
     else => {
       waiting = try rng.choice(scheduler.queue(cluster))
       if plans.propose(cluster, waiting.name) is none { none } else { :make_room(waiting.name) }
@@ -63,6 +67,27 @@ fn expect_stops_explained(before: Simulation, after: Simulation) {
   }
 }
 
+// A machine leaves just when it's retiring and empty, once and for good, and the log says so.
+fn expect_machines_accounted_for(before: Simulation, after: Simulation) {
+  (cluster, owned) = (after.cluster, after.cluster.owned_hosts())
+  news = after.log.filter(entry => entry.number > before.last_entry_number())
+  for host in cluster.hosts() {
+    was_owned = host >= before.cluster.machines.size or not before.cluster.has_left(host)
+    is_used = cluster.replicas.any((_, replica) => replica.host == host)
+    expect owned.has(host) == (is_used or not cluster.retiring.has(host))
+    expect was_owned or not owned.has(host)
+    expect news.count(entry => entry.event == :retired(host))
+      == if was_owned and not owned.has(host) { 1 } else { 0 }
+  }
+
+  for zone in Zone.all {
+    here = owned.filter(host => cluster.machines[host].zone == zone)
+    expect here.size <= 6 and here.any(host => not cluster.retiring.has(host))
+  }
+
+  expect Set.of(cluster.machines.map(machine => machine.name)).size == cluster.machines.size
+}
+
 test "the rules hold through any mix of commands, and a finished plan has housed its copy" {
   set_time_limit(2m)
   var plans_finished = 0
@@ -72,13 +97,16 @@ test "the rules hold through any mix of commands, and a finished plan has housed
     for turn in 0..150 {
       if rng.chance(0.3)
           and random_command(simulation.cluster, edit rng, "w{turn}") is some(command) {
+        earlier = copy simulation
         apply(edit simulation, command)
+        expect_machines_accounted_for(earlier, simulation)
       }
 
       before = copy simulation
       simulation.step()
       expect_rules_kept(simulation.cluster)
       expect_stops_explained(before, simulation)
+      expect_machines_accounted_for(before, simulation)
       if simulation.plan.is_empty() and before.plan.last() is some(goal) {
         expect not scheduler.needs_machine(
           simulation.cluster,

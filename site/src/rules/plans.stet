@@ -41,6 +41,7 @@ pub spec fn is_rearranged(before: Cluster, after: Cluster) -> Bool {
   identical(after.machines, before.machines)
     and identical(after.failed_zones, before.failed_zones)
     and identical(after.draining, before.draining)
+    and identical(after.retiring, before.retiring)
     and after.replicas.keys() == before.replicas.keys()
     and every name, was in before.replicas {
       after.replicas.get(name) is some(now)

@@ -13,6 +13,7 @@ pub type Event =
   | evicted(name: Text, host: Int, evictor: Text)
   | crashed(name: Text, host: Int, gib: Int)
   | emptied(host: Int)
+  | retired(host: Int)
   | plan_dropped
 
 pub data Entry { key number: Int, event: Event }
@@ -31,6 +32,15 @@ pub fn Simulation.last_entry_number(self) -> Int { @log.last()?.number else 0 }
 pub fn Simulation.record(edit self, event: Event) {
   @log.push(Entry { number: @last_entry_number() + 1, event })
   if @log.size > max_log_size { @log.remove(0) }
+}
+
+// Logs those of these machines that have now left.
+pub fn Simulation.record_departures(edit self, hosts: [Int]) {
+  claim identical(self, Simulation { ..old self, log: @log })
+
+  for host in hosts {
+    if @cluster.has_left(host) { @record(:retired(host)) }
+  }
 }
 
 // Whether a step would change anything.
@@ -174,7 +184,7 @@ fn Simulation.place(edit self, name: Str, placement: Placement) {
   for victim in placement.victims { @record(:evicted(victim, placement.host, name)) }
   @record(:placed(Move { name, from, to: placement.host }))
   if from is some(host) and @cluster.draining.has(host) and @cluster.residents(host).is_empty() {
-    @record(:emptied(host))
+    @record(if @cluster.retiring.has(host) { :retired(host) } else { :emptied(host) })
   }
 }
 
@@ -210,6 +220,7 @@ fn Simulation.leak(edit self, replica: Replica) {
   } else {
     @cluster.kill(replica.name) catch _ { panic("the leak could have gone on") }
     @record(:crashed(replica.name, host, replica.needs().memory))
+    @record_departures([host])
   }
 }
 
@@ -246,6 +257,7 @@ spec fn has_same_troubles(before: Simulation, after: Simulation) -> Bool {
     and identical(after.cluster.machines, before.cluster.machines)
     and identical(after.cluster.failed_zones, before.cluster.failed_zones)
     and identical(after.cluster.draining, before.cluster.draining)
+    and identical(after.cluster.retiring, before.cluster.retiring)
 }
 
 spec fn is_exposed_to_leak(simulation: Simulation, replica: Replica) -> Bool {

@@ -30,6 +30,16 @@ test "a draining machine loses one copy at each step, until it's empty" {
   expect events_after(edit simulation, 1).last() == :emptied(0)
 }
 
+test "a retiring machine leaves when its last copy is killed, and the copy doesn't restart there" {
+  var cluster = cluster_in([:a, :a])
+  put(edit cluster, "cache", 1, 32, host: 0)
+  put(edit cluster, "web", 1, 1, host: 1)
+  cluster.retire(0)
+  var simulation = Simulation { cluster, leaking: Set.of(["cache"]) }
+  expect events_after(edit simulation, 3) == [:crashed("cache", 0, 32), :retired(0)]
+  expect hosts(simulation.cluster) == [none, 1] and simulation.cluster.owned_hosts() == [1]
+}
+
 test "a leak takes the free memory, evicts lesser work, and is then killed" {
   var cluster = cluster_in([:a])
   put(edit cluster, "cache", 1, 10, host: 0)

@@ -23,7 +23,7 @@ pub view Activity() {
 fn tone(event: Event) -> Literal {
   match event {
     :commanded(_) => "yours"
-    :placed(_) | :emptied(_) => "good"
+    :placed(_) | :emptied(_) | :retired(_) => "good"
     :evicted(_, _, _) | :plan_dropped => "caution"
     :crashed(_, _, _) => "bad"
   }
@@ -41,6 +41,7 @@ pub fn describe(event: Event) -> Text {
     :crashed(name, host, gib) =>
       "{name} ran out of memory on {console.name_of(host)} at {gib} GiB, and was killed."
     :emptied(host) => "{console.name_of(host)} is now empty."
+    :retired(host) => "{console.name_of(host)} is now retired, and off the bill."
     :plan_dropped => "The rest of the plan was dropped, since the cluster changed."
   }
 }
@@ -53,6 +54,7 @@ fn deed(command: Command) -> Text {
     :fail_zone(zone) => "failed {zone.label}"
     :restore_zone(zone) => "restored {zone.label}"
     :drain(host) => "began emptying {console.name_of(host)}"
+    :retire(host) => "began retiring {console.name_of(host)}"
     :reopen(host) => "reopened {console.name_of(host)}"
     :add_machine(order) => "added a {order.size.label} machine to {order.zone.label}"
     :start_leak(name) => "started a memory leak in {name}"

@@ -9,7 +9,9 @@ header button { gap: 4px; margin-inline-start: auto; min-height: 24px; padding: 
 .zone.down { border-color: var(--bad); --stripe: var(--bad) }
 .zone.down .free { visibility: hidden }
 .machine.draining { --stripe: var(--caution) }
-.drain-state { color: var(--caution); font-size: 0.6875rem; font-weight: 600 }
+
+/* This hangs over the top of the picture, where a closed machine has nothing drawn. */
+.drain-state { position: absolute; top: 100%; color: var(--caution); font-size: 0.75rem; font-weight: 600 }
 
 .zone.down, .machine.draining {
   background-image: repeating-linear-gradient(135deg, color-mix(in srgb, var(--stripe) 8%, transparent) 0 8px, transparent 8px 16px);
@@ -17,6 +19,9 @@ header button { gap: 4px; margin-inline-start: auto; min-height: 24px; padding: 
 
 .machine { display: flex; flex-direction: column; padding: 6px 8px 4px; border-radius: 8px; outline: none }
 .machine.target { box-shadow: 0 0 0 2px var(--primary) }
+.machine header { position: relative; gap: 3px }
+.machine .retire { margin-inline-start: 0; padding-inline: 5px }
+.kept { margin-top: 4px; color: var(--muted-foreground); font-size: 0.6875rem; line-height: 1.3 }
 .machine h3 { font-size: 0.875rem }
 
 .free { display: flex; justify-content: space-between; margin-top: 5px; color: var(--muted-foreground) }

@@ -31,7 +31,7 @@ view ZoneCard(zone: Zone) {
       </button>
     </header>
     for host, machine in console.cluster.machines key host {
-      if machine.zone == zone { <MachineCard host={host}/> }
+      if machine.zone == zone and not console.cluster.has_left(host) { <MachineCard host={host}/> }
     }
     <AddMachine zone={zone}/>
   </section>
@@ -52,6 +52,7 @@ view MachineCard(host: Int) {
     <header>
       <h3>{@machine.name}</h3>
       <DrainControl host={host}/>
+      if not console.has_fixed_machines { <RetireControl host={host}/> }
     </header>
     <Tank host={host}/>
     <div class="free">
@@ -61,6 +62,11 @@ view MachineCard(host: Int) {
     <div class="verdict">
       if console.subject is some(replica) { <Verdict replica={replica} host={host}/> }
     </div>
+    if not console.cluster.can_retire(host) {
+      <p class="kept">
+        "It can’t be retired, since each zone keeps one machine that isn’t retiring."
+      </p>
+    }
   </article>
 }
 
@@ -70,7 +76,13 @@ view DrainControl(host: Int) {
 
   if @is_draining {
     <span class="drain-state">
-      if console.cluster.residents(host).is_empty() { "Emptied" } else { "Emptying" }
+      if console.cluster.retiring.has(host) {
+        "Retiring"
+      } else if console.cluster.residents(host).is_empty() {
+        "Emptied"
+      } else {
+        "Emptying"
+      }
     </span>
   }
   <button
@@ -80,5 +92,17 @@ view DrainControl(host: Int) {
     on.click={console.run(if @is_draining { :reopen(host) } else { :drain(host) })}
   >
     if @is_draining { "Reopen" } else { <Icon name={icons.log_out}/>"Empty" }
+  </button>
+}
+
+view RetireControl(host: Int) {
+  <button
+    class="small retire"
+    aria-label="Retire {console.name_of(host)}"
+    data-tip="Retire: empty it, and take it off the bill"
+    disabled={console.cluster.retiring.has(host) or not console.cluster.can_retire(host)}
+    on.click={console.run(:retire(host))}
+  >
+    <Icon name={icons.trash_2}/>
   </button>
 }

@@ -32,7 +32,7 @@ fn lift(name: Str) {
 
 fn aim() {
   (x, y) = (@drag.pointer.x, @drag.pointer.y)
-  @target = console.cluster.hosts().first_where(
+  @target = console.cluster.owned_hosts().first_where(
     host => machine_box(host) is some(box)
       and box.x <= x < box.x + box.width
       and box.y <= y < box.y + box.height

@@ -44,7 +44,7 @@ pub view Summary() {
     </div>
     <p class="bill">
       <b>{words.dollars(console.cluster.monthly_cost())}</b>" a month "
-      <small>"for {words.machines(console.cluster.hosts().size)}"</small>
+      <small>"for {words.machines(console.cluster.owned_hosts().size)}"</small>
     </p>
     <div class="meters">
       <Meter
