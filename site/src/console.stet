@@ -47,7 +47,7 @@ pub live is_busy = @simulation.is_busy()
 pub live can_undo = @history.can_undo()
 pub live has_fixed_machines = @story == :puzzle
 pub live queue = scheduler.queue(@simulation.cluster)
-pub live stuck = @queue.filter(replica => scheduler.choose(@simulation.cluster, replica) is none)
+pub live stuck = scheduler.stuck(@simulation.cluster)
 
 live is_selected_waiting = @queue.any(replica => replica.name == @selected_name)
 

@@ -102,3 +102,9 @@ pub fn Replica.must_avoid(self, other: Replica) -> Bool {
 
 // `from` is none for a copy that was waiting.
 pub data Move { name: Text, from: Int?, to: Int }
+
+// Machines to add, and the moves that put stuck copies on them. The moves name each machine by the
+// position that it will have once they've been added, in this order.
+pub data Quote { orders: List<Order>, moves: List<Move> }
+
+pub fn Quote.price(self) -> Int { @orders.sum(order => order.size.price) }

@@ -24,6 +24,11 @@ pub fn queue(cluster: Cluster) -> List<Replica> {
   found
 }
 
+// Those of the queue that no machine would take, even by evicting.
+pub fn stuck(cluster: Cluster) -> List<Replica> {
+  queue(cluster).filter(replica => choose(cluster, replica) is none)
+}
+
 // Sizes up processor and memory together. A standard machine has 4 GiB for each core.
 pub fn bulk(resources: Resources) -> Int { resources.cpu * 4 + resources.memory }
 
