@@ -8,6 +8,7 @@ import ./rules/commands
 import ./rules/fleet
 import ./rules/plans
 import ./rules/puzzles
+import ./rules/quotes
 import ./rules/simulation { Simulation }
 import ./rules/stories
 import ./views/activity { Activity }
@@ -41,7 +42,7 @@ claim never uses Cluster.drain except [commands.apply]
 
 // Nor can one add or retire a machine.
 claim never uses Cluster.retire except [commands.apply]
-claim never uses Cluster.add_machine except [commands.apply, fleet.empty_cluster]
+claim never uses Cluster.add_machine except [commands.apply, fleet.empty_cluster, quotes.preview]
 
 type Shortcut = pause | step | undo | deploy | deselect
 

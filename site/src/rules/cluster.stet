@@ -248,9 +248,12 @@ pub fn Cluster.zone_of(self, replica: Replica) -> Zone? { @machines[try replica.
 
 // Whether a machine would take this copy, if it had the room.
 pub fn Cluster.allows(self, replica: Replica, host: Int) -> Bool {
-  zone = @machines[host].zone
-  @is_open(host)
-    and not @replicas.any((_, other) => replica.must_avoid(other) and @zone_of(other) == zone)
+  @is_open(host) and not @bars(replica, @machines[host].zone)
+}
+
+// Whether a zone has a sibling that this copy must avoid.
+pub fn Cluster.bars(self, replica: Replica, zone: Zone) -> Bool {
+  @replicas.any((_, other) => replica.must_avoid(other) and @zone_of(other) == zone)
 }
 
 pub fn Cluster.accepts(self, replica: Replica, host: Int) -> Bool {

@@ -1,8 +1,9 @@
 // What a person can do to the simulation.
 import ./cluster { Cluster, has_added }
 import ./fleet
-import ./model { Order, Replica, Workload, Zone }
+import ./model { Order, Quote, Replica, Workload, Zone }
 import ./plans
+import ./quotes
 import ./simulation { Simulation }
 
 pub type Command =
@@ -19,6 +20,7 @@ pub type Command =
   | fix_leak(name: Text)
   | move(name: Text, host: Int)
   | make_room(name: Text)
+  | accept(Quote)
   | stop_plan
 
 pub fn apply(edit simulation: Simulation, command: Command) {
@@ -41,6 +43,7 @@ pub fn apply(edit simulation: Simulation, command: Command) {
   // She gets just the machines that she asks for.
   claim match command {
     :add_machine(order) => has_added(old simulation.cluster, [order], simulation.cluster)
+    :accept(quote) => has_added(old simulation.cluster, quote.orders, simulation.cluster)
     else => identical(simulation.cluster.machines, old simulation.cluster.machines)
   }
 
@@ -78,10 +81,16 @@ pub fn apply(edit simulation: Simulation, command: Command) {
 
   // The plan that runs is the one that was offered, and none outlives another command.
   claim simulation.moves_made == 0
-  claim if command is :make_room(name) {
-    plans.propose(old simulation.cluster, name) == simulation.plan
-  } else {
-    simulation.plan.is_empty()
+  claim match command {
+    :make_room(name) => plans.propose(old simulation.cluster, name) == simulation.plan
+    :accept(quote) => quote.moves == simulation.plan
+    else => simulation.plan.is_empty()
+  }
+
+  // Once an accepted quote's moves have been made, it has come true.
+  claim if command is :accept(quote) {
+    plans.rehearse(simulation.cluster, quote.moves) is some(after)
+      and quotes.has_come_true(old simulation.cluster, quote, after)
   }
 
   simulation.record(:commanded(command))
@@ -114,6 +123,7 @@ pub fn apply(edit simulation: Simulation, command: Command) {
     }
     :make_room(name) =>
       simulation.plan = plans.propose(simulation.cluster, name) else panic("no plan was on offer")
+    :accept(quote) => accept(edit simulation, quote)
     :stop_plan => {}
   }
 
@@ -138,6 +148,14 @@ spec fn loses_one_at_most(before: Cluster, after: Cluster) -> Bool {
       one == other or after.replicas.has(one) or after.replicas.has(other)
     }
   }
+}
+
+fn accept(edit simulation: Simulation, quote: Quote) {
+  if quotes.preview(simulation.cluster, quote) is none { panic("the quote is out of date") }
+  simulation.cluster =
+    quotes.with_machines(simulation.cluster, quote.orders) else panic("it had a preview")
+  simulation.plan = quote.moves
+  simulation.is_plan_quoted = true
 }
 
 // A copy that's waiting goes before one that's running, and otherwise the newest does.

@@ -7,7 +7,7 @@ import ./stories { Story }
 // Returns a command that the page could offer, or none if the one that was drawn doesn't apply.
 fn random_command(cluster: Cluster, edit rng: Rng, new_name: Str) -> Command? {
   host = try rng.choice(cluster.owned_hosts())
-  (zone, kind) = (Zone.all[rng.below(3)], rng.below(18))
+  (zone, kind) = (Zone.all[rng.below(3)], rng.below(19))
   if kind == 0 {
     return :deploy(random_workload(edit rng, new_name), 1 + rng.below(4))
   }
@@ -27,6 +27,7 @@ fn random_command(cluster: Cluster, edit rng: Rng, new_name: Str) -> Command? {
     12 if cluster.can_retire(host) => :retire(host)
     13 if cluster.vacancies(zone) > 0 =>
       :add_machine(Order { size: MachineSize.all[rng.below(4)], zone })
+    14 => :accept(try quotes.offer(cluster, scheduler.stuck(cluster)))
     else => {
       waiting = try rng.choice(scheduler.queue(cluster))
       if plans.propose(cluster, waiting.name) is none { none } else { :make_room(waiting.name) }
@@ -112,12 +113,63 @@ test "the rules hold through any mix of commands, and a finished plan has housed
           simulation.cluster,
           simulation.cluster.replicas[goal.name],
         )
-        plans_finished += 1
+        if not before.is_plan_quoted { plans_finished += 1 }
       }
     }
   }
 
   expect plans_finished >= 20
+}
+
+// Accepts a quote and steps to its end. Returns what was saved by machines that finished retiring.
+fn expect_comes_true(before: Simulation, quote: Quote) -> Int {
+  var simulation = copy before
+  apply(edit simulation, :accept(quote))
+  for _ in quote.moves {
+    simulation.step()
+    expect_rules_kept(simulation.cluster)
+  }
+
+  after = simulation.cluster
+  expect simulation.plan.is_empty() and quotes.preview(before.cluster, quote) == after
+  for name, was in before.cluster.replicas {
+    host = quote.moves.first_where(move => move.name == name)?.to else was.host
+    expect after.replicas[name] == Replica { ..was, host }
+  }
+
+  retired = before.cluster.owned_hosts().filter(host => after.has_left(host))
+  saved = retired.sum(host => after.machines[host].price)
+  expect after.monthly_cost() == before.cluster.monthly_cost() + quote.price() - saved
+  saved
+}
+
+test "at any point in a session, a quote would come true, or each stuck copy is told why there's none" {
+  set_time_limit(2m)
+  var accepted = 0, with_leaks = 0, with_savings = 0, unquoted = 0
+  for seed in 0..16 {
+    var rng = random.new(seed)
+    var simulation = stories.begin(Story.all[seed % Story.all.size], seed)
+    for turn in 0..60 {
+      if random_command(simulation.cluster, edit rng, "w{turn}") is some(command) {
+        apply(edit simulation, command)
+      }
+
+      for _ in 0..rng.below(4) { simulation.step() }
+      stuck = scheduler.stuck(simulation.cluster)
+      offered = quotes.offer(simulation.cluster, stuck)
+      expect (offered is none)
+        == stuck.all(replica => quotes.hindrance(simulation.cluster, replica) is not none)
+      if offered is some(quote) {
+        accepted += 1
+        if expect_comes_true(simulation, quote) > 0 { with_savings += 1 }
+        if not simulation.leaking.is_empty() { with_leaks += 1 }
+      } else if not stuck.is_empty() {
+        unquoted += 1
+      }
+    }
+  }
+
+  expect accepted >= 200 and with_leaks >= 50 and with_savings >= 10 and unquoted >= 10
 }
 
 test "scaling down takes web-1 while it waits, and leaves web-10 running" {

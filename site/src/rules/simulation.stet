@@ -24,6 +24,8 @@ pub data Simulation {
   // The plan that's being carried out, if any, and how many of its moves have been made.
   plan: List<Move> = [],
   moves_made: Size = 0,
+  // Whether that plan is an accepted quote's.
+  is_plan_quoted: Bool = false,
   log: List<Entry> = [],
 }
 
@@ -157,6 +159,7 @@ fn Simulation.follow_plan(edit self) {
 pub fn Simulation.end_plan(edit self) {
   @plan.clear()
   @moves_made = 0
+  @is_plan_quoted = false
 }
 
 // A copy that's stuck doesn't hold up those behind it.

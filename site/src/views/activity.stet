@@ -61,6 +61,7 @@ fn deed(command: Command) -> Text {
     :fix_leak(name) => "fixed the leak in {name}"
     :move(name, host) => "put {name} on {console.name_of(host)}"
     :make_room(name) => "began making room for {name}"
+    :accept(quote) => "accepted a quote for {words.machines(quote.orders.size)}, at {words.dollars(quote.price())} a month"
     :stop_plan => "stopped the plan"
   }
 }

@@ -1,0 +1,122 @@
+// Quotes, which make room for stuck copies on new machines, and disturb nothing else.
+import ./cluster { Cluster, bill, has_added, is_gone, may_add_to, size_of }
+import ./model { MachineSize, Order, Quote, Replica, Zone }
+import ./packing { max_covered, max_machines }
+import ./plans
+
+// Why no new machine can take a copy. With `siblings_or_full`, some zones have each problem.
+pub type Hindrance = too_large | all_down | siblings | all_full | siblings_or_full
+
+// The cluster with these machines added, or none if a zone wouldn't take one.
+pub fn with_machines(cluster: Cluster, orders: [Order]) -> Cluster? {
+  claim if result is some(grown) { has_only_added(cluster, orders, grown) }
+
+  last = orders.last() else return copy cluster
+  var grown = try with_machines(cluster, orders[..orders.size - 1])
+  grown.add_machine(last) catch _ { return none }
+  grown
+}
+
+spec fn has_only_added(before: Cluster, orders: [Order], after: Cluster) -> Bool {
+  has_added(before, orders, after)
+    and bill(after) == bill(before) + orders.sum(order => order.size.price)
+    and identical(after.replicas, before.replicas)
+    and identical(after.failed_zones, before.failed_zones)
+    and identical(after.draining, before.draining)
+    and identical(after.retiring, before.retiring)
+}
+
+// The cluster as it would be once a quote was carried out, or none if it can't be.
+pub fn preview(cluster: Cluster, quote: Quote) -> Cluster? {
+  claim if result is some(after) { has_come_true(cluster, quote, after) }
+
+  for i, move in quote.moves {
+    is_repeat = quote.moves[..i].any(earlier => earlier.name == move.name)
+    if is_repeat or move.to < cluster.machines.size { return none }
+  }
+
+  grown = try with_machines(cluster, quote.orders)
+  plans.rehearse(grown, quote.moves)
+}
+
+// Whether every covered copy runs on the new machine that was shown, no other copy is disturbed,
+// and the bill has risen by the quoted price, less the machines that have finished retiring.
+pub spec fn has_come_true(before: Cluster, quote: Quote, after: Cluster) -> Bool {
+  has_added(before, quote.orders, after)
+    and (every move in quote.moves {
+      move.to >= before.machines.size and after.replicas.get(move.name)?.host == move.to
+    })
+    and (every name, was in before.replicas {
+      after.replicas.get(name) == was or any move in quote.moves { move.name == name }
+    })
+    and bill(after)
+      == bill(before) + quote.orders.sum(order => order.size.price) - savings(before, after)
+}
+
+spec fn savings(before: Cluster, after: Cluster) -> Int {
+  range_list(0, before.machines.size)
+    .sum(host => if is_gone(after, host) and not is_gone(before, host) {
+      before.machines[host].price
+    } else {
+      0
+    })
+}
+
+// The packing isn't trusted, so the claims here hold because its answer is checked on every call.
+pub fn offer(cluster: Cluster, stuck: [Replica]) -> Quote? {
+  claim if result is some(quote) {
+    quote.orders.size <= 3 and 1 <= quote.moves.size <= 12 and preview(cluster, quote) is not none
+  }
+
+  quote = try packing.find_quote(cluster, stuck)
+  if quote.orders.size > max_machines or not (1 <= quote.moves.size <= max_covered) {
+    panic("the quote is the wrong size")
+  }
+
+  if preview(cluster, quote) is none { panic("the quote can't be carried out") }
+  quote
+}
+
+// Returns none if a new machine could take this copy by itself.
+pub fn hindrance(cluster: Cluster, replica: Replica) -> Hindrance? {
+  claim (result is none)
+    == (fits_largest(replica) and any zone: Zone {
+      may_add_to(cluster, zone) and not has_sibling(cluster, replica, zone)
+    })
+
+  claim if result is some(reason) { is_true(reason, cluster, replica) }
+
+  if not replica.needs().fits_in(MachineSize.large.capacity()) { return :too_large }
+
+  up = Zone.all.filter(zone => not cluster.failed_zones.has(zone))
+  if up.is_empty() { return :all_down }
+
+  allowed = up.filter(zone => not cluster.bars(replica, zone))
+  if allowed.is_empty() { return :siblings }
+  if allowed.any(zone => cluster.vacancies(zone) > 0) { return none }
+  if up.any(zone => cluster.vacancies(zone) > 0) { :siblings_or_full } else { :all_full }
+}
+
+spec fn is_true(reason: Hindrance, cluster: Cluster, replica: Replica) -> Bool {
+  match reason {
+    :too_large => not fits_largest(replica)
+    :all_down => every zone: Zone { cluster.failed_zones.has(zone) }
+    :siblings => every zone: Zone {
+      cluster.failed_zones.has(zone) or has_sibling(cluster, replica, zone)
+    }
+    :all_full => every zone: Zone {
+      cluster.failed_zones.has(zone) or size_of(cluster, zone) >= 6
+    }
+    :siblings_or_full => every zone: Zone {
+      not may_add_to(cluster, zone) or has_sibling(cluster, replica, zone)
+    }
+  }
+}
+
+spec fn fits_largest(replica: Replica) -> Bool {
+  replica.workload.cpu <= 12 and replica.workload.memory + replica.leaked <= 48
+}
+
+spec fn has_sibling(cluster: Cluster, replica: Replica, zone: Zone) -> Bool {
+  any _, other in cluster.replicas { replica.must_avoid(other) and cluster.zone_of(other) == zone }
+}

@@ -1,0 +1,36 @@
+import ./model { Move }
+import ./samples { cluster_in, hosts, put }
+
+test "a quote has no preview unless she may add its machines, and each copy goes once to a new one" {
+  var cluster = cluster_in([:a, :a, :a, :a, :a])
+  put(edit cluster, "web", 5, 5)
+  (in_a, in_b) = (Order { size: :large, zone: :a }, Order { size: :large, zone: :b })
+  start = Move { name: "web", from: none, to: 5 }
+  expect preview(cluster, Quote { orders: [in_a], moves: [start] }).map(hosts) == [5]
+  for quote in [
+    Quote { orders: [in_a, in_a], moves: [start] },
+    Quote { orders: [Order { ..in_a, size: :small }], moves: [start] },
+    Quote { orders: [in_a], moves: [Move { ..start, to: 4 }] },
+    Quote { orders: [in_a, in_b], moves: [start, Move { name: "web", from: 5, to: 6 }] },
+  ] {
+    expect preview(cluster, quote) is none
+  }
+}
+
+test "each hindrance is told from the others" {
+  var cluster = cluster_in([:a, :a, :a, :a, :a, :a, :b, :c])
+  put(edit cluster, "db-1", 1, 1, host: 6, stays_apart: true)
+  put(edit cluster, "db-2", 1, 1, stays_apart: true)
+  put(edit cluster, "huge", 12, 49)
+  waiting = copy cluster.replicas["db-2"]
+  expect hindrance(cluster, cluster.replicas["huge"]) == :too_large
+  expect hindrance(cluster, waiting) is none
+  cluster.fail_zone(:c)
+  expect hindrance(cluster, waiting) == :siblings_or_full
+  cluster.fail_zone(:a)
+  expect hindrance(cluster, waiting) == :siblings
+  cluster.fail_zone(:b)
+  expect hindrance(cluster, waiting) == :all_down
+  cluster.restore_zone(:a)
+  expect hindrance(cluster, waiting) == :all_full
+}
