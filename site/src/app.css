@@ -22,7 +22,7 @@ main {
 
 /* The zones are stacked here, so the inspector stays in view as they scroll by. */
 @media (max-width: 1220px) {
-  .details { position: sticky; top: 12px }
+  .details { position: sticky; top: 12px; max-height: calc(100dvh - 24px); overflow-y: auto }
 }
 
 @media (max-width: 900px) {

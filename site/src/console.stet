@@ -1,15 +1,20 @@
 // What the page knows. The views read it, and change it only through the functions here.
 import extra/undo
+import ./rules/cluster { Cluster }
 import ./rules/commands { Command }
 import ./rules/diagnosis
 import ./rules/fleet
-import ./rules/model { Move, Replica }
+import ./rules/model { Move, Quote, Replica }
 import ./rules/plans
+import ./rules/quotes
 import ./rules/scheduler
 import ./rules/simulation { Simulation }
 import ./rules/stories { Story }
 
 const step_time = 700ms
+
+// The page shows the cluster as it is, after some of the proposed moves, or with the quote.
+pub type Preview = off | moves(count: Int) | quote
 
 // What Undo can bring back.
 type Snapshot {
@@ -33,15 +38,19 @@ pub var is_untouched = true
 // The name of the copy that the person has picked out.
 var selected_name: Text? = none
 
-// How many of the proposed moves the page is previewing, or 0 if it shows the cluster as it is.
-pub var previewed = 0
+pub var previewed = Preview.off
+pub live is_previewing = @previewed != :off
 
 // The cluster that was drawn before the latest change, so that copies can fly from where they were.
 pub var last_drawn = fleet.empty_cluster()
 
 // The cluster that's drawn.
-pub live cluster = plans.rehearse(@simulation.cluster, @proposal[..@previewed])
-  else panic("a proposal has already been rehearsed")
+pub live cluster: Cluster = match @previewed {
+  :off => @simulation.cluster
+  :moves(count) => plans.rehearse(@simulation.cluster, @proposal[..count])
+    else panic("a proposal has already been rehearsed")
+  :quote => @quoted_cluster else panic("there's no quote to preview")
+}
 
 pub live is_busy = @simulation.is_busy()
 pub live can_undo = @history.can_undo()
@@ -74,10 +83,21 @@ live proposal: List<Move> = match @plannable {
 
 // The moves that are under way, or else those that are proposed.
 pub live plan = if @simulation.plan.is_empty() { @proposal } else { @simulation.plan }
-pub live moves_shown = @simulation.moves_made + @previewed
+pub live moves_shown: Int = if @previewed is :moves(count) { count } else { @simulation.moves_made }
+
+pub live is_quoting =
+  not @stuck.is_empty() and @simulation.plan.is_empty() and not @has_fixed_machines
+
+pub live quote: Quote? = if @is_quoting { quotes.offer(@simulation.cluster, @stuck) } else { none }
+
+pub live quoted_cluster: Cluster? = if @quote is some(offered) {
+  quotes.preview(@simulation.cluster, offered)
+} else {
+  none
+}
 
 task keep_time {
-  run while @is_busy and not @is_paused and not @is_clock_held and @previewed == 0
+  run while @is_busy and not @is_paused and not @is_clock_held and not @is_previewing
 
   loop {
     await sleep(step_time)
@@ -87,7 +107,7 @@ task keep_time {
 
 fn step() {
   was_waiting = @is_selected_waiting
-  preview(0)
+  preview(:off)
   @simulation.step()
 
   // Once the copy that was picked has its machine, the page turns to the next one that needs help.
@@ -119,6 +139,11 @@ pub fn run(command: Command) {
   @history.record(snapshot())
   @is_untouched = false
   commands.apply(edit @simulation, command)
+}
+
+// The clock may have stepped since `shown` was drawn, and she only buys what she saw.
+pub fn accept(shown: Quote) {
+  if @quote == shown { run(:accept(shown)) }
 }
 
 // This also takes back all that the scheduler has done since that change.
@@ -154,18 +179,18 @@ pub fn reveal_plan() { @is_plan_hidden = false }
 pub fn name_of(host: Int) -> Text { @cluster.machines[host].name }
 
 pub fn select(name: Str?) {
-  preview(0)
+  preview(:off)
   @selected_name = name
 }
 
 pub fn deselect() { select(none) }
 
-pub fn toggle_preview(moves: Int) {
-  preview(if @previewed == moves { 0 } else { moves })
+pub fn toggle_preview(wanted: Preview) {
+  preview(if @previewed == wanted { :off } else { wanted })
 }
 
 // Every change to what's drawn begins here.
-fn preview(moves: Int) {
+fn preview(wanted: Preview) {
   @last_drawn = @cluster
-  @previewed = moves
+  @previewed = wanted
 }

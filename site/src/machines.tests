@@ -1,7 +1,7 @@
 import test_tabs { BrowserTab, css, open_tab, wait }
 import ./reading {
-  add_machine, band, choose_scenario, copies_on, cost, events, machines_in, on_machine, open_page,
-  open_scenario, verdict_of,
+  add_machine, band, choose_scenario, copies_on, cost, deploy, events, machines_in, on_machine,
+  open_page, open_scenario, verdict_of,
 }
 
 with test_tabs
@@ -119,4 +119,34 @@ test "a zone's last machine can be emptied but not retired, and a puzzle has the
   choose_scenario(tab, "A new puzzle")
   expect tab.count(css(".machine")) == 12 and tab.count(css(".retire, .adding button")) == 0
   expect zone_notes(tab)[0] == "A puzzle’s machines can’t be added to or retired."
+}
+
+fn expect_readable(tab: BrowserTab, machines: Int) {
+  expect tab.count(css(".machine")) == machines
+  for width in [360, 768, 1024, 1221, 1440] {
+    tab.resize(width, 800)
+    expect not tab.overflows_horizontally(css("html"))
+    for name in machines_in(tab, "A") {
+      expect not tab.overflows_horizontally(css("[data-machine={name}] header"))
+    }
+  }
+}
+
+test "the board fits a phone, a tablet and a laptop with 3 machines, and with 18" {
+  set_time_limit(2m)
+  tab = open_scenario("An empty cluster")
+  for zone in ["A", "B", "C"] {
+    for number in 1..=3 { tab.click("Retire {zone}{number}") }
+  }
+
+  expect_readable(tab, 3)
+  for zone in ["A", "B", "C"] {
+    for size in ["Small", "Memory", "Compute", "Large", "Small"] { add_machine(tab, size, zone) }
+  }
+
+  tab.click("Retire A9")
+  add_machine(tab, "Small", "A")
+  tab.click("Empty A4")
+  deploy(tab, 9, 12, 48)
+  expect_readable(tab, 18)
 }

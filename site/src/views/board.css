@@ -1,6 +1,6 @@
 .board { display: grid; grid-template-columns: repeat(3, minmax(0, 1fr)); gap: 12px }
 
-.zone { display: grid; grid-template-columns: repeat(2, minmax(0, 1fr)); align-content: start; gap: 4px 0; padding: 6px 5px }
+.zone { display: grid; grid-template-columns: repeat(2, minmax(0, 1fr)); align-content: start; gap: 4px 0; padding: 6px 5px; outline: none }
 .zone > header { grid-column: 1 / -1; margin: 0 8px; padding: 2px 0 6px; border-bottom: 1px solid var(--border) }
 header { display: flex; align-items: center; gap: 6px }
 header button { gap: 4px; margin-inline-start: auto; min-height: 24px; padding: 0 7px; box-shadow: none; color: var(--muted-foreground); font-size: 0.75rem }
@@ -18,6 +18,8 @@ header button { gap: 4px; margin-inline-start: auto; min-height: 24px; padding: 
 }
 
 .machine { display: flex; flex-direction: column; padding: 6px 8px 4px; border-radius: 8px; outline: none }
+.machine.quoted { background: color-mix(in srgb, var(--good) 14%, transparent) }
+.machine.quoted header { justify-content: space-between; min-height: 24px }
 .machine.target { box-shadow: 0 0 0 2px var(--primary) }
 .machine header { position: relative; gap: 3px }
 .machine .retire { margin-inline-start: 0; padding-inline: 5px }

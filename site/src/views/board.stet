@@ -8,7 +8,7 @@ import ./tank { Hatching, Tank }
 import ./verdict { Verdict }
 
 pub view Board() {
-  <div class="board" class.preview={console.previewed > 0}>
+  <div class="board" class.preview={console.is_previewing}>
     <Hatching/>
     for zone in Zone.all { <ZoneCard zone={zone}/> }
   </div>
@@ -18,7 +18,7 @@ view ZoneCard(zone: Zone) {
   live is_down = console.cluster.failed_zones.has(zone)
   live verb = if @is_down { "Restore" } else { "Fail" }
 
-  <section class="zone panel" class.down={@is_down} aria-label={zone.label}>
+  <section class="zone panel" class.down={@is_down} aria-label={zone.label} tabindex="-1">
     <header>
       <h2>{zone.label}</h2>
       if @is_down { <span class="badge danger">"Down"</span> }
@@ -41,18 +41,27 @@ view MachineCard(host: Int) {
   live machine = console.cluster.machines[host]
   live free = console.cluster.free(host)
 
+  // A command acts on the real cluster, which doesn't have the machines in a quote's preview.
+  live is_quoted = host >= console.simulation.cluster.machines.size
+  live is_kept = not @is_quoted and not console.simulation.cluster.can_retire(host)
+
   <article
     class="machine"
     tabindex="-1"
     class.target={carrying.target == host}
     class.draining={console.cluster.draining.has(host)}
+    class.quoted={@is_quoted}
     data-machine={@machine.name}
     aria-label="Machine {@machine.name}"
   >
     <header>
       <h3>{@machine.name}</h3>
-      <DrainControl host={host}/>
-      if not console.has_fixed_machines { <RetireControl host={host}/> }
+      if @is_quoted {
+        <span class="badge">"Quoted"</span>
+      } else {
+        <DrainControl host={host}/>
+        if not console.has_fixed_machines { <RetireControl host={host} is_kept={@is_kept}/> }
+      }
     </header>
     <Tank host={host}/>
     <div class="free">
@@ -62,7 +71,7 @@ view MachineCard(host: Int) {
     <div class="verdict">
       if console.subject is some(replica) { <Verdict replica={replica} host={host}/> }
     </div>
-    if not console.cluster.can_retire(host) {
+    if @is_kept {
       <p class="kept">
         "It can’t be retired, since each zone keeps one machine that isn’t retiring."
       </p>
@@ -95,12 +104,12 @@ view DrainControl(host: Int) {
   </button>
 }
 
-view RetireControl(host: Int) {
+view RetireControl(host: Int, is_kept: Bool) {
   <button
     class="small retire"
     aria-label="Retire {console.name_of(host)}"
     data-tip="Retire: empty it, and take it off the bill"
-    disabled={console.cluster.retiring.has(host) or not console.cluster.can_retire(host)}
+    disabled={console.cluster.retiring.has(host) or is_kept}
     on.click={console.run(:retire(host))}
   >
     <Icon name={icons.trash_2}/>

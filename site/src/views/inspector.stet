@@ -8,6 +8,7 @@ import ./carrying
 import ./colors { Swatch }
 import ./leaks { LeakButton }
 import ./plan { Plan }
+import ./quote { QuoteCard }
 import ./words
 
 pub view Inspector() {
@@ -23,6 +24,7 @@ pub view Inspector() {
       </p>
     }
     <Plan/>
+    <QuoteCard/>
   </section>
 }
 
@@ -61,14 +63,27 @@ view Subject(replica: Replica) {
     if replica.workload.stays_apart { <span class="badge">"Stays apart"</span> }
   </p>
   <p class="explanation">{explain(replica)}</p>
-  if console.previewed == 0 and not scheduler.needs_machine(console.cluster, replica) {
+  if not console.is_previewing and not scheduler.needs_machine(console.cluster, replica) {
     <LeakButton name={replica.name}/>
   }
 }
 
 fn explain(replica: Replica) -> Text {
-  if console.previewed > 0 {
-    return "The board shows how things would stand after step {console.previewed}. Every machine stays within its capacity at each step along the way."
+  if console.previewed == :quote {
+    return "The board shows how things would stand with the quoted machines. No other copy is disturbed."
+  }
+
+  if console.previewed is :moves(count) {
+    return "The board shows how things would stand after step {count}. Every machine stays within its capacity at each step along the way."
+  }
+
+  // The scheduler would have its own use for the new machines, but it has no say until they're
+  // filled.
+  if console.simulation.is_plan_quoted and scheduler.needs_machine(console.cluster, replica) {
+    return match console.plan.first_where(move => move.name == replica.name) {
+      some(move) => "It will go to {console.name_of(move.to)}, as quoted."
+      none => "It isn’t in the quote, so its turn comes once the quoted copies have been placed."
+    }
   }
 
   if console.simulation.plan.last()?.name == replica.name {

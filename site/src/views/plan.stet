@@ -31,7 +31,13 @@ view Moves(goal: Str) {
 
   <header>
     if @is_under_way {
-      <h3>"Room for {goal}"</h3>
+      <h3>
+        if console.simulation.is_plan_quoted {
+          "Placing the quoted copies"
+        } else {
+          "Room for {goal}"
+        }
+      </h3>
       <button class="link" on.click={console.run(:stop_plan)}>"Stop moving"</button>
     } else {
       <h3>{@offer}</h3>
@@ -39,7 +45,7 @@ view Moves(goal: Str) {
   </header>
   <ol>
     for index, move in console.plan key index {
-      is_own_step = index == console.plan.size - 1
+      is_own_step = index == console.plan.size - 1 and not console.simulation.is_plan_quoted
       <li class.own-step={is_own_step}>
         if is_own_step { <p>"Then {goal} has room:"</p> }
         <Step number={index + 1} move={move} can_preview={not @is_under_way}/>
@@ -71,8 +77,8 @@ view Step(number: Int, move: Move, can_preview: Bool) {
     class="plain step"
     class.done={@is_done}
     disabled={not can_preview}
-    aria-pressed={console.previewed == number}
-    on.click={console.toggle_preview(number)}
+    aria-pressed={console.previewed == :moves(number)}
+    on.click={console.toggle_preview(:moves(number))}
   >
     <span class="step-number">
       if @is_done { <Icon name={icons.check}/> } else { "{number}" }

@@ -6,7 +6,8 @@ import ./activity
 import ./words
 
 live headline = match console.stuck {
-  _ if console.previewed > 0 => "Preview: after step {console.previewed} of {console.plan.size}"
+  _ if console.previewed is :moves(count) => "Preview: after step {count} of {console.plan.size}"
+  _ if console.previewed == :quote => "Preview: with the quote accepted"
   [] if console.queue.is_empty() => "{@idle}, and nothing is waiting."
   [] if console.is_paused => "Paused, with {words.copies(console.queue.size)} to place."
   [] => "Finding room for {words.copies(console.queue.size)}…"
@@ -25,7 +26,9 @@ live idle = if console.cluster.open_hosts().is_empty() {
 live but = if @idle_percent >= 15 { "yet" } else { "and" }
 
 live latest: Text = match console.simulation.log.last() {
-  _ if console.previewed > 0 => "Nothing has moved yet. Pick that step again to leave the preview."
+  _ if console.previewed == :quote =>
+    "Nothing has been bought yet. Press Preview again to leave it."
+  _ if console.is_previewing => "Nothing has moved yet. Pick that step again to leave the preview."
   _ if console.story == :puzzle and puzzles.score(console.simulation) is some(moves) => "Solved in {words.moves(moves)}! Par is {puzzles.par}. There’s a new puzzle in the Scenario menu."
   some(entry) if console.is_untouched =>
     "{console.story.hint} Latest: {activity.describe(entry.event)}"

@@ -124,7 +124,7 @@ view CopyBand(layer: Layer, host: Int) {
 
 // Marks a copy that the plan has yet to move, with the number of its step and where it goes.
 view MoveTag(layer: Layer) {
-  if console.is_plan_hidden { return }
+  if console.is_plan_hidden or console.previewed == :quote { return }
 
   ahead = console.plan[console.moves_shown..]
   index = ahead.find_where(move => move.name == layer.replica.name) else return

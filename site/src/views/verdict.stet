@@ -11,7 +11,7 @@ pub view Verdict(replica: Replica, host: Int) {
   } else {
     reasons = refusals.refusals(console.cluster, replica, host)
     for reason in reasons key reason { <p class="refusal">{describe(reason)}</p> }
-    if reasons.is_empty() and console.previewed > 0 {
+    if reasons.is_empty() and console.is_previewing {
       <p class="welcome">"Would have room"</p>
     } else if reasons.is_empty() {
       <button

@@ -1,0 +1,99 @@
+// The new machines that would take the stuck copies, or why none would.
+import ../console
+import ../rules/cluster { Cluster, max_zone_size }
+import ../rules/model { Move, Quote }
+import ../rules/packing { max_covered, max_machines }
+import ../rules/quotes { Hindrance }
+import ./words
+
+pub view QuoteCard() {
+  if not console.is_quoting { return }
+
+  <section class="quote" aria-label="Quote">
+    if console.quote is some(quote) and console.quoted_cluster is some(after) {
+      <Offer quote={quote} after={after}/>
+    } else {
+      <h3>"No quote can be made"</h3>
+      <LeftOut covered={[]}/>
+    }
+  </section>
+}
+
+view Offer(quote: Quote, after: Cluster) {
+  <h3>
+    "{quote.orders.size.with_noun("new machine", "new machines")}, at {words.dollars(quote.price())} more a month"
+  </h3>
+  <ul>
+    for index, order in quote.orders key index {
+      host = after.machines.size - quote.orders.size + index
+      <li>
+        <span class="order">
+          <b>{after.machines[host].name}</b>": {order.size.label}, in {order.zone.label}"
+        </span>
+        <span class="price">{words.dollars(order.size.price)}</span>
+        <p class="covered">
+          "For {words.list(after.residents(host).map(replica => replica.name))}"
+        </p>
+      </li>
+    }
+  </ul>
+  <p>"Nothing else moves, and nothing is evicted."</p>
+  if quote.moves.size < console.stuck.size {
+    <h4>"Left out"</h4>
+    <LeftOut covered={quote.moves}/>
+  }
+  <footer>
+    <button aria-pressed={console.previewed == :quote} on.click={console.toggle_preview(:quote)}>
+      "Preview"
+    </button>
+    <button class="primary" on.click={console.accept(quote)}>"Accept the quote"</button>
+  </footer>
+}
+
+type Omission = hindered(Hindrance) | crowded_out | past_limit
+
+view LeftOut(covered: [Move]) {
+  <div class="left-out" tabindex="0" role="group" aria-label="Copies left out">
+    for omission, names in omissions(covered) key omission {
+      <p>{describe(omission, words.list(names))}</p>
+    }
+  </div>
+}
+
+fn omissions(covered: [Move]) -> Map<Omission, List<Text>> {
+  var found = Map<Omission, List<Text>>(), covered_so_far = 0
+  for replica in console.stuck {
+    if covered.any(move => move.name == replica.name) {
+      covered_so_far += 1
+      continue
+    }
+
+    omission: Omission = match quotes.hindrance(console.simulation.cluster, replica) {
+      some(hindrance) => :hindered(hindrance)
+      none if covered_so_far == max_covered => :past_limit
+      none => :crowded_out
+    }
+
+    found.get_or_insert(omission, []).push(replica.name)
+  }
+
+  found
+}
+
+fn describe(omission: Omission, names: Str) -> Text {
+  match omission {
+    :hindered(hindrance) => "No new machine can help {names}, since {because(hindrance)}."
+    :crowded_out => "{names} can’t be covered too. A quote has at most {max_machines} machines, and a zone {max_zone_size}."
+    :past_limit => "A quote stops at {max_covered} copies, which leaves {names}."
+  }
+}
+
+fn because(hindrance: Hindrance) -> Text {
+  match hindrance {
+    :too_large => "even a Large one is too small"
+    :all_down => "every zone is down"
+    :siblings => "each zone that’s up has a sibling"
+    :all_full => "each zone that’s up has {max_zone_size} machines"
+    :siblings_or_full => "each zone that’s up has a sibling or {max_zone_size} machines"
+  }
+}
