@@ -57,7 +57,9 @@ pub type Cluster {
   }
   // A retiring machine takes no work, and its zone keeps one that isn't retiring.
   claim every host in @retiring { @draining.has(host) }
-  claim every host in @retiring { has_successor(@machines, @retiring, host) }
+  claim every host in @retiring {
+    0 <= host < @machines.size and has_successor(@machines, @retiring, host)
+  }
   // A machine that has left never comes back, and no copy is ever on it.
   claim every pub method {
     every host in old @retiring {
@@ -144,8 +146,12 @@ pub spec fn size_of(cluster: Cluster, zone: Zone) -> Int {
 }
 
 pub spec fn bill(cluster: Cluster) -> Int {
-  range_list(0, cluster.machines.size)
-    .sum(host => if is_gone(cluster, host) { 0 } else { cluster.machines[host].price })
+  range_list(0, cluster.machines.size).sum(host => charge(cluster, host))
+}
+
+pub spec fn charge(cluster: Cluster, host: Int) -> Int {
+  machine = cluster.machines.get(host) else return 0
+  if is_gone(cluster, host) { 0 } else { machine.price }
 }
 
 // Whether the machines are the old ones, in their old positions, and then just those ordered.
@@ -164,7 +170,7 @@ spec fn is_as_ordered(machine: Machine, order: Order) -> Bool {
     and machine.price == order.size.price
 }
 
-spec fn changes_only(was: Cluster, now: Cluster, name: Str) -> Bool {
+pub spec fn changes_only(was: Cluster, now: Cluster, name: Str) -> Bool {
   identical(now.machines, was.machines)
     and identical(now.failed_zones, was.failed_zones)
     and identical(now.draining, was.draining)
@@ -248,6 +254,9 @@ pub fn Cluster.zone_of(self, replica: Replica) -> Zone? { @machines[try replica.
 
 // Whether a machine would take this copy, if it had the room.
 pub fn Cluster.allows(self, replica: Replica, host: Int) -> Bool {
+  require 0 <= host < @machines.size
+  claim result == is_allowed(self, replica, host)
+
   @is_open(host) and not @bars(replica, @machines[host].zone)
 }
 

@@ -87,10 +87,9 @@ pub fn apply(edit simulation: Simulation, command: Command) {
     else => simulation.plan.is_empty()
   }
 
-  // Once an accepted quote's moves have been made, it has come true.
+  // An accepted quote's moves can all be made, and lead to the cluster that its preview showed.
   claim if command is :accept(quote) {
-    plans.rehearse(simulation.cluster, quote.moves) is some(after)
-      and quotes.has_come_true(old simulation.cluster, quote, after)
+    leads_to_preview(old simulation.cluster, quote, simulation.cluster)
   }
 
   simulation.record(:commanded(command))
@@ -142,6 +141,13 @@ spec fn is_outcome(command: Command, cluster: Cluster, was: Replica, now: Replic
   }
 }
 
+spec fn leads_to_preview(before: Cluster, quote: Quote, now: Cluster) -> Bool {
+  opaque
+  quotes.preview(before, quote) is some(shown)
+    and plans.rehearse(now, quote.moves) is some(after)
+    and identical(after, shown)
+}
+
 spec fn loses_one_at_most(before: Cluster, after: Cluster) -> Bool {
   every one, _ in before.replicas {
     every other, _ in before.replicas {
@@ -151,6 +157,11 @@ spec fn loses_one_at_most(before: Cluster, after: Cluster) -> Bool {
 }
 
 fn accept(edit simulation: Simulation, quote: Quote) {
+  claim leads_to_preview(old simulation.cluster, quote, simulation.cluster)
+  claim quotes.has_only_added(old simulation.cluster, quote.orders, simulation.cluster)
+  claim simulation.plan == quote.moves and simulation.moves_made == old simulation.moves_made
+  claim identical(simulation.leaking, old simulation.leaking)
+
   if quotes.preview(simulation.cluster, quote) is none { panic("the quote is out of date") }
   simulation.cluster =
     quotes.with_machines(simulation.cluster, quote.orders) else panic("it had a preview")
@@ -171,13 +182,25 @@ fn delete(edit simulation: Simulation, workload_name: Str) {
       == if was.workload.name == workload_name { none } else { some(was) }
   }
 
+  claim has_only_removed(old simulation, simulation)
+
   copies = fleet.copies_of(simulation.cluster, workload_name)
   for at, replica in copies {
+    invariant has_only_removed(old simulation, simulation)
     invariant every name, was in old simulation.cluster.replicas {
       simulation.cluster.replicas.get(name) == if copies[..at].has(was) { none } else { some(was) }
     }
 
     remove(edit simulation, replica.name)
+  }
+}
+
+// Whether no copy has been added, and just the leaks of those that have gone have ended.
+spec fn has_only_removed(before: Simulation, after: Simulation) -> Bool {
+  every name: Text {
+    (was_there, is_there) = (before.cluster.replicas.has(name), after.cluster.replicas.has(name))
+    (was_there or not is_there)
+      and after.leaking.has(name) == (before.leaking.has(name) and was_there == is_there)
   }
 }
 

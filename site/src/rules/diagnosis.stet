@@ -70,7 +70,7 @@ pub fn obstacle(cluster: Cluster, replica: Replica) -> Obstacle {
 pub proof fn moves_cannot_help(before: Cluster, after: Cluster, name: Text) {
   require before.replicas.has(name) and not is_settled(before, before.replicas[name])
   require is_rearranged(before, after)
-  claim if obstacle(before, before.replicas[name]) != :scattered {
+  claim if obstacle(before, before.replicas[name]) returns reason and reason != :scattered {
     after.replicas.get(name)?.host == before.replicas[name].host
   }
 

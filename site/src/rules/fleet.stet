@@ -1,5 +1,5 @@
 // The customer's machines and her usual workloads.
-import ./cluster { Cluster }
+import ./cluster { Cluster, changes_only }
 import ./model { MachineSize, Order, Replica, Workload, Zone }
 
 // The machines that each zone starts with.
@@ -46,6 +46,9 @@ pub fn cluster_with(layout: [Str]) -> Cluster {
 
 // Adds a waiting copy, and returns its name, which has the first number that's free.
 pub fn add_copy(edit cluster: Cluster, workload: Workload) -> ignorable Text {
+  claim not (old cluster.replicas).has(result) and changes_only(old cluster, cluster, result)
+  claim cluster.replicas.get(result) == Replica { name: result, workload }
+
   var number = 1
   while cluster.replicas.has("{workload.name}-{number}") { number += 1 }
   name = "{workload.name}-{number}"

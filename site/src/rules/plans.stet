@@ -13,6 +13,17 @@ pub fn rehearse(cluster: Cluster, moves: [Move]) -> Cluster? {
   claim if result is some(after) { shows_moves(cluster, moves, after) }
   claim if result is some(after) { is_rearranged(cluster, after) }
 
+  // A copy that isn't named is untouched, and one that's only moved once is where that put it.
+  claim if result is some(after) {
+    every name, was in cluster.replicas {
+      after.replicas.get(name) == was or any move in moves { move.name == name }
+    }
+  }
+
+  claim if result is some(after) and moves_each_once(moves) {
+    every move in moves { after.replicas.get(move.name)?.host == move.to }
+  }
+
   // Each move is from where its copy is by then, to a machine that isn't being emptied.
   claim if result is not none {
     every i, move in moves {
@@ -28,6 +39,12 @@ pub fn rehearse(cluster: Cluster, moves: [Move]) -> Cluster? {
   if replica.host != last.from or cluster.machines.get(last.to) is none { return none }
   trial.place(last.name, last.to) catch _ { return none }
   trial
+}
+
+pub spec fn moves_each_once(moves: [Move]) -> Bool {
+  every later in 0..moves.size {
+    every earlier in 0..later { moves[earlier].name != moves[later].name }
+  }
 }
 
 pub spec fn stops_nothing(before: Cluster, after: Cluster) -> Bool {

@@ -1,8 +1,10 @@
 // Quotes, which make room for stuck copies on new machines, and disturb nothing else.
-import ./cluster { Cluster, bill, has_added, is_gone, may_add_to, size_of }
+import ./cluster { Cluster, bill, charge, has_added, is_gone, may_add_to, size_of }
 import ./model { MachineSize, Order, Quote, Replica, Zone }
 import ./packing { max_covered, max_machines }
-import ./plans
+import ./plans { is_rearranged, moves_each_once }
+
+part proofs/quotes
 
 // Why no new machine can take a copy. With `siblings_or_full`, some zones have each problem.
 pub type Hindrance = too_large | all_down | siblings | all_full | siblings_or_full
@@ -17,7 +19,7 @@ pub fn with_machines(cluster: Cluster, orders: [Order]) -> Cluster? {
   grown
 }
 
-spec fn has_only_added(before: Cluster, orders: [Order], after: Cluster) -> Bool {
+pub spec fn has_only_added(before: Cluster, orders: [Order], after: Cluster) -> Bool {
   has_added(before, orders, after)
     and bill(after) == bill(before) + orders.sum(order => order.size.price)
     and identical(after.replicas, before.replicas)
@@ -31,12 +33,18 @@ pub fn preview(cluster: Cluster, quote: Quote) -> Cluster? {
   claim if result is some(after) { has_come_true(cluster, quote, after) }
 
   for i, move in quote.moves {
+    invariant moves_each_once(quote.moves[..i])
+    invariant every earlier in 0..i { quote.moves[earlier].to >= cluster.machines.size }
+
     is_repeat = quote.moves[..i].any(earlier => earlier.name == move.name)
     if is_repeat or move.to < cluster.machines.size { return none }
   }
 
   grown = try with_machines(cluster, quote.orders)
-  plans.rehearse(grown, quote.moves)
+  after = try plans.rehearse(grown, quote.moves)
+  prove moves_each_once(quote.moves)
+  proof bill_falls_by_savings(cluster, quote.orders, grown, after)
+  after
 }
 
 // Whether every covered copy runs on the new machine that was shown, no other copy is disturbed,
@@ -54,12 +62,11 @@ pub spec fn has_come_true(before: Cluster, quote: Quote, after: Cluster) -> Bool
 }
 
 spec fn savings(before: Cluster, after: Cluster) -> Int {
-  range_list(0, before.machines.size)
-    .sum(host => if is_gone(after, host) and not is_gone(before, host) {
-      before.machines[host].price
-    } else {
-      0
-    })
+  range_list(0, before.machines.size).sum(host => saving(before, after, host))
+}
+
+spec fn saving(before: Cluster, after: Cluster, host: Int) -> Int {
+  if is_gone(after, host) { charge(before, host) } else { 0 }
 }
 
 // The packing isn't trusted, so the claims here hold because its answer is checked on every call.

@@ -45,11 +45,7 @@ pub fn choose(cluster: Cluster, replica: Replica) -> Placement? {
   }
 
   // It fits once the victims have gone, and wouldn't if any one of them were spared.
-  claim if result is some(chosen) {
-    0 <= chosen.host < cluster.machines.size
-      and is_allowed(cluster, replica, chosen.host)
-      and is_just_enough(cluster, replica, chosen.host, replica.needs(), chosen.victims)
-  }
+  claim if result is some(chosen) { is_workable(cluster, replica, chosen) }
 
   claim if replica.host is not none and result is some(chosen) { chosen.victims.is_empty() }
 
@@ -72,8 +68,20 @@ fn siblings_near(cluster: Cluster, replica: Replica, host: Int) -> Int {
 
 // Prefers the least important victims, then the fewest, and then the zone with the fewest copies.
 fn gentlest_eviction(cluster: Cluster, replica: Replica) -> Placement? {
+  claim (result is not none) == any host in 0..cluster.machines.size {
+    is_allowed(cluster, replica, host) and fits_by_evicting(cluster, replica, host, replica.needs())
+  }
+
+  claim if result is some(chosen) { is_workable(cluster, replica, chosen) }
+
   var options = List<Placement>()
-  for host in cluster.hosts() {
+  for host in 0..cluster.machines.size {
+    invariant every option in options { is_workable(cluster, replica, option) }
+    invariant options.is_empty() == every earlier in 0..host {
+      not (is_allowed(cluster, replica, earlier)
+        and fits_by_evicting(cluster, replica, earlier, replica.needs()))
+    }
+
     if cluster.allows(replica, host)
         and victims_for(cluster, replica, host, replica.needs()) is some(victims) {
       options.push(Placement { host, victims })
@@ -84,6 +92,12 @@ fn gentlest_eviction(cluster: Cluster, replica: Replica) -> Placement? {
     ranks = option.victims.map(name => cluster.replicas[name].workload.priority.rank)
     (ranks.max() else 0, ranks.size, siblings_near(cluster, replica, option.host))
   })
+}
+
+spec fn is_workable(cluster: Cluster, replica: Replica, placement: Placement) -> Bool {
+  0 <= placement.host < cluster.machines.size
+    and is_allowed(cluster, replica, placement.host)
+    and is_just_enough(cluster, replica, placement.host, replica.needs(), placement.victims)
 }
 
 // Returns the lesser copies to evict from a machine so that `wanted` is free there, or none if even

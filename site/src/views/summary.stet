@@ -25,7 +25,7 @@ live idle = if console.cluster.open_hosts().is_empty() {
 
 live but = if @idle_percent >= 15 { "yet" } else { "and" }
 
-live latest: Text = match console.simulation.log.last() {
+live latest: Text = match copy console.simulation.log.last() {
   _ if console.previewed == :quote =>
     "Nothing has been bought yet. Press Preview again to leave it."
   _ if console.is_previewing => "Nothing has moved yet. Pick that step again to leave the preview."
