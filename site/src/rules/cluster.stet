@@ -41,6 +41,8 @@ pub type Cluster {
   claim every _, one in @replicas {
     every _, other in @replicas { one.workload.agrees_with(other.workload) }
   }
+  // A copy that waits has its usual size.
+  claim every _, replica in @replicas { replica.host is not none or replica.leaked == 0 }
   // Nobody loses a machine for nothing. Short of a kill, an outage or a deletion, a copy that stops
   // has made way for one of strictly higher priority, which has just arrived or grown there.
   claim every pub method except [kill, fail_zone, remove] {
@@ -330,6 +332,7 @@ fn Cluster.stop(edit self, name: Str) {
   require @replicas.has(name)
   claim @replicas.get(name) == (old @replicas[name]).stopped()
   claim changes_only(old self, self, name)
+  claim @replicas.keys() == (old @replicas).keys()
 
   @replicas[name] = @replicas[name].stopped()
 }
@@ -339,6 +342,7 @@ fn Cluster.stop(edit self, name: Str) {
 fn Cluster.without(self, victims: [Text], evictor: Replica, host: Int) -> Cluster {
   claim if succeeds { identical(result.machines, @machines) }
   claim if succeeds { has_same_copies(@replicas, result.replicas) }
+  claim if succeeds { result.replicas.keys() == @replicas.keys() }
   claim if succeeds { stops_just(self, result, victims) }
   claim if succeeds {
     every name, was in @replicas {
@@ -374,6 +378,7 @@ pub fn Cluster.preempt(edit self, name: Str, host: Int, victims: [Text]) {
   claim if succeeds { @replicas[name] == Replica { ..old @replicas[name], host } }
   claim evicts_only_lesser(old self, self, name, host)
   claim if succeeds { stops_just(old self, self, victims) }
+  claim @replicas.keys() == (old @replicas).keys()
 
   var trial = @without(victims, @replicas[name], host)
   trial.place(name, host)

@@ -18,6 +18,9 @@ pub fn queue(cluster: Cluster) -> List<Replica> {
   }
 
   claim every replica in result { cluster.replicas.get(replica.name) == replica }
+  claim every later in 0..result.size {
+    every earlier in 0..later { not result[later].outranks(result[earlier]) }
+  }
 
   var found = cluster.replicas.values().filter(replica => needs_machine(cluster, replica))
   found.sort_by(replica => (-replica.workload.priority.rank, -bulk(replica.needs())))
@@ -202,7 +205,7 @@ pub spec fn fits_by_evicting(
     and memory_kept(cluster, evictor, host) + wanted.memory <= cluster.machines[host].memory
 }
 
-spec fn cpu_kept(cluster: Cluster, evictor: Replica, host: Int) -> Int {
+pub spec fn cpu_kept(cluster: Cluster, evictor: Replica, host: Int) -> Int {
   cluster.replicas.values().sum(other => if other.host == host and not evictor.outranks(other) {
     other.workload.cpu
   } else {
@@ -210,7 +213,7 @@ spec fn cpu_kept(cluster: Cluster, evictor: Replica, host: Int) -> Int {
   })
 }
 
-spec fn memory_kept(cluster: Cluster, evictor: Replica, host: Int) -> Int {
+pub spec fn memory_kept(cluster: Cluster, evictor: Replica, host: Int) -> Int {
   cluster.replicas.values().sum(other => if other.host == host and not evictor.outranks(other) {
     other.workload.memory + other.leaked
   } else {

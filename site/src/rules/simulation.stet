@@ -1,9 +1,11 @@
 // The cluster over time: what happens by itself at each step, and a log of it.
-import ./cluster { Cluster, can_go, has_same_copies }
+import ./cluster { Cluster, can_go, cpu_on, has_same_copies, is_allowed, memory_on }
 import ./commands { Command }
-import ./model { Move, Replica, Resources }
+import ./model { Move, Priority, Replica, Resources }
 import ./plans { is_settled }
-import ./scheduler { Placement, can_go_by_evicting, is_just_enough }
+import ./scheduler { Placement, can_go_by_evicting, cpu_kept, is_just_enough, memory_kept }
+
+part proofs/simulation
 
 const max_log_size = 200
 
@@ -60,6 +62,21 @@ pub fn Simulation.step(edit self) {
   // Time alone never adds or deletes a copy, starts a leak, or opens or closes a machine.
   claim has_same_copies(old @cluster.replicas, @cluster.replicas)
   claim has_same_troubles(old self, self)
+
+  // On any machine, a copy only stops if it leaks, or if a more important one leaks or arrives
+  // there.
+  claim every name, was in old @cluster.replicas {
+    if was.host is not none and @cluster.replicas.get(name)?.host is none {
+      is_exposed_to_leak(old self, was) or is_displaced(old @cluster, @cluster, was)
+    }
+  }
+
+  // Emptying or retiring a machine never stops a copy. Only a leak there can.
+  claim every name, was in old @cluster.replicas {
+    if is_leaving(old @cluster, was) and @cluster.replicas.get(name)?.host is none {
+      is_exposed_to_leak(old self, was)
+    }
+  }
 
   // A copy only leaves an open machine if it leaks, or if a more important one leaks or arrives
   // there.
@@ -131,9 +148,11 @@ pub fn Simulation.step(edit self) {
 fn Simulation.place_all(edit self) {
   claim not can_place_one(@cluster)
   claim has_only_placed(old self, self)
+  claim keeps_leavers_running(old @cluster, @cluster)
 
   while @place_next() {
     invariant has_only_placed(old self, self)
+    invariant keeps_leavers_running(old @cluster, @cluster)
   }
 }
 
@@ -143,9 +162,11 @@ fn Simulation.place_next(edit self) -> ignorable Bool {
   claim has_same_copies(old @cluster.replicas, @cluster.replicas)
   claim if result { has_advanced(old @cluster, @cluster) }
   claim if not result { identical(self, old self) and not can_place_one(@cluster) }
+  claim spares_the_safe(old @cluster, @cluster)
 
   (name, placement) = @next_placement() else return false
   @place(name, placement) catch _ { panic("the scheduler chose a machine that refuses") }
+  proof placing_spares_the_safe(old @cluster, @cluster, name, placement.host)
   true
 }
 
@@ -174,7 +195,14 @@ fn Simulation.next_placement(self) -> (Text, Placement)? {
       and is_just_enough(@cluster, replica, placement.host, replica.needs(), placement.victims)
   }
 
-  for replica in scheduler.queue(@cluster) {
+  claim if result is some((name, placement)) {
+    @cluster.replicas.get(name) is some(replica) and has_its_turn(@cluster, replica, placement.host)
+  }
+
+  queue = scheduler.queue(@cluster)
+  for at, replica in queue {
+    invariant every earlier in 0..at { not can_be_placed(@cluster, queue[earlier]) }
+
     if scheduler.choose(@cluster, replica) is some(placement) { return (replica.name, placement) }
   }
 
@@ -235,6 +263,11 @@ spec fn can_place_one(cluster: Cluster) -> Bool {
         or (not is_settled(cluster, replica) and can_go(cluster, replica, host))
     }
   }
+}
+
+// Whether a copy runs on a machine that's being emptied or retired.
+spec fn is_leaving(cluster: Cluster, replica: Replica) -> Bool {
+  replica.host is some(host) and (cluster.draining.has(host) or cluster.retiring.has(host))
 }
 
 spec fn has_room_somewhere(cluster: Cluster, replica: Replica) -> Bool {
