@@ -50,7 +50,7 @@ pub fn Simulation.record_departures(edit self, hosts: [Int]) {
 // Whether a step would change anything.
 pub fn Simulation.is_busy(self) -> Bool {
   // The page's clock only runs while this is true.
-  claim if can_place_one(@cluster) { result }
+  claim if not @plan.is_empty() or can_place_one(@cluster) { result }
 
   not @plan.is_empty()
     or @next_placement() is not none
@@ -125,6 +125,13 @@ pub fn Simulation.step(edit self) {
       @cluster.replicas.get(name)
         == if name == move.name { Replica { ..was, host: move.to } } else { was }
     }
+  }
+
+  // The plan then goes on to the move after that, and only ends after its last.
+  claim if old @moves_made + 1 < (old @plan).size {
+    @plan == old @plan and @moves_made == old @moves_made + 1
+  } else if old @moves_made + 1 == (old @plan).size {
+    @plan.is_empty()
   }
 
   if not @plan.is_empty() { return @follow_plan() }
