@@ -33,16 +33,12 @@ pub fn preview(cluster: Cluster, quote: Quote) -> Cluster? {
   claim if result is some(after) { has_come_true(cluster, quote, after) }
 
   for i, move in quote.moves {
-    invariant moves_each_once(quote.moves[..i])
-    invariant every earlier in 0..i { quote.moves[earlier].to >= cluster.machines.size }
-
     is_repeat = quote.moves[..i].any(earlier => earlier.name == move.name)
     if is_repeat or move.to < cluster.machines.size { return none }
   }
 
   grown = try with_machines(cluster, quote.orders)
   after = try plans.rehearse(grown, quote.moves)
-  prove moves_each_once(quote.moves)
   proof bill_falls_by_savings(cluster, quote.orders, grown, after)
   after
 }

@@ -154,9 +154,6 @@ proof fn frees_no_zone(cluster: Cluster, placed: Replica, host: Int, stuck: Repl
   claim if stuck.must_avoid(placed) and placed.host is some(from) {
     cluster.machines[from].zone == cluster.machines[host].zone
   }
-
-  keeps_no_more_than_all(cluster, stuck, host)
-  prove stuck.workload.agrees_with(placed.workload)
 }
 
 proof fn keeps_no_more_than_all(cluster: Cluster, evictor: Replica, host: Int) {
@@ -175,8 +172,6 @@ proof fn keeps_no_less(before: Cluster, after: Cluster, evictor: Replica, host: 
   claim memory_kept(before, evictor, host) <= memory_kept(after, evictor, host)
 
   (earlier, later) = (before.replicas.values(), after.replicas.values())
-  prove earlier.size == later.size
-  prove every i in 0..earlier.size { earlier[i].name == later[i].name }
   prove every i in 0..earlier.size {
     earlier[i].host != host or evictor.outranks(earlier[i]) or later[i] == earlier[i]
   }
