@@ -11,6 +11,7 @@ A third of the cluster is idle, and a workload still can't start. This page is a
 Each machine is a tank that measures cores on the left and memory on the right. Each band in it is one copy of a workload. The waiting copy is drawn on top of every machine that's allowed to take it, hatched in red where it overflows, and each machine's reasons for refusing are listed below it.
 
 - **Make room.** Preview any step of the plan, or have the moves made. To move a copy yourself, drag it, or pick it and press *Put it here*.
+- **Buy room.** Add a machine at the foot of a zone, or preview and accept the quote below the plan. The bin on a machine retires it.
 - **Make trouble.** Fail a zone, empty a machine or start a memory leak.
 - **Add a workload.** The form charts which sizes would fit, and foretells how many copies would start, and how many others would be evicted that otherwise wouldn't. The table scales and deletes workloads.
 - **Choose a scenario.** One of them deals a new three-move puzzle each time.
@@ -35,33 +36,39 @@ Every scenario starts with the same twelve machines, and the bill counts all tha
 
 ## The rules, and what's proved
 
-Every cluster that the page draws, previews included, is a `Cluster`. Only [cluster.stet](site/src/rules/cluster.stet) can change one, and these are proved of it:
+Every cluster that the page draws, previews included, is a `Cluster`. Only [cluster.stet](site/src/rules/cluster.stet) can change one, and these are proved of it, whatever machines it has:
 
 1. **Reservations on a machine never exceed its capacity,** even midway through a series of moves. A copy must have room on its new machine before it leaves the old one.
 2. **A copy evicts only those of strictly lower priority, and only if it then fits.** Otherwise nothing changes. Short of an outage, a deletion or a kill, a copy only stops if a more important one has just arrived or grown on its machine. It can only be killed if its machine has no memory left, and no lesser work.
 3. **Copies that are marked to stay apart never share a zone.**
+4. **Retiring never stops a copy, and no copy is ever on a machine that has left.** Only Undo brings such a machine back, and each zone keeps one that isn't retiring.
 
 The rest is proved as far as this table says.
 
 | Part | Proved | Only tested |
 |-|-|-|
 | Machines | One accepts a copy exactly when it's open, has the room, and has no sibling in its zone that the copy must avoid. Its reasons for refusing are all that are true and no others, with the exact shortfalls. | |
+| Adding, and the bill | A zone takes a machine exactly when it's up and has fewer than six. The machine has the size, zone and price that were ordered, and the others keep their names and copies. The bill is the sum of the prices of the machines that haven't left. | The table of sizes, the new machine's name, and that the puzzle offers no way to change its machines. |
 | The scheduler | If any machine would accept a copy, it chooses such a machine and evicts nobody. Otherwise it evicts for a waiting copy exactly when that would let it fit. No victim could have been spared, whether it's the scheduler's or a leak's. | Which copy, machine and victims it prefers, that the Cluster never refuses its choice, and that it settles. The victims needn't be the fewest possible. |
-| A step of time | It adds and deletes no copy, and only a leaking copy grows or is killed. During a plan, it makes the next move and touches no other copy. Otherwise a copy only leaves an open machine for its own leak or for more important work, and nothing is evicted to place a copy that has room somewhere. Whatever is leaking, it either leaves no copy that could be placed, or places one and disturbs only lesser work. | How fast a leak grows, that a plan runs to its end, and the log. |
-| Commands | Deleting a workload takes just its copies, and scaling down at most one of them. A failed zone stops just the copies that were in it, and no other command stops any. An outage, an emptying or a leak starts and ends exactly when it's asked to, and a deleted copy's leak goes with it. No plan outlives a later command. | That scaling down takes a copy, and which. How many a deployment adds. |
+| A step of time | It adds and deletes no copy, and only a leaking copy grows or is killed. On any machine, a copy only stops for its own leak or for more important work, and on one that's being emptied or retired, only for a leak there. During a plan, it makes the next move and touches no other copy, and the plan only ends after its last. Otherwise a copy only leaves an open machine for its own leak or for more important work, and nothing is evicted to place a copy that has room somewhere. Whatever is leaking, it either leaves no copy that could be placed, or places one and disturbs only lesser work. | How fast a leak grows, that the Cluster never refuses a plan's next move, and the log. |
+| Commands | Deleting a workload takes just its copies, and scaling down at most one of them. A failed zone stops just the copies that were in it, and no other command stops any. Only an addition or an accepted quote adds a machine. An outage, an emptying, a retirement or a leak starts and ends exactly when it's asked to, and a deleted copy's leak goes with it. No plan outlives a later command. | That scaling down takes a copy, and which. How many a deployment adds. |
 | Previews | Each copy is where its last move put it, and none has stopped. Each step truly names the machine that it leaves. If a whole series can be rehearsed, so can every step of it. | That a fair series of moves isn't refused. |
+| Quotes | In a quote's preview, every covered copy runs on the new machine that it was given, no other copy is disturbed, and the bill has risen by the quoted price, less any machine that has finished retiring. Accepting adds just those machines, and starts a plan whose moves lead to that preview. A copy is told that no new machine can help exactly when none that she may add would take it, and the reason is true. | Which copies are covered, that the machines are the cheapest and then the fewest, and how ties are settled. That accepting and then stepping ends in the preview is proved a piece at a time, and only tested as a whole. |
 | "No move can help" | The reason that's given is true, and no series of moves, however long, gets the copy onto an open machine or lets it evict its way in. "Moves alone can't make room" is proved in the same way, apart from the evicting. The free room is only blamed if some machine would take the copy, at its usual size, once it was cleared. | Which sentence the page shows for each reason. |
 
-The compiler also checks that no handler moves, evicts, kills or deletes a copy, or closes a machine, except through a step or a command. That doesn't cover Undo, the scenarios and previews, which each bring a whole cluster. The proofs don't rule out a panic, or code that never ends.
+The compiler also checks that no handler moves, evicts, kills or deletes a copy, or adds, closes or retires a machine, except through a step or a command. That doesn't cover Undo, the scenarios and previews, which each bring a whole cluster. The proofs don't rule out a panic, or code that never ends.
 
 These are checked at run time, on every call, and a failure is a panic:
 
 - The search for a plan isn't proved. Before a plan is offered, it's checked to have at most four moves and then the stuck copy's own, and it's rehearsed. A plan that passes is proved to leave that copy on an open machine.
+- The search for a quote isn't proved either. Before a quote is offered, it's checked to have at most three machines, and to move from one to twelve copies, each once and to a new machine. It's rehearsed then, and again when it's accepted.
+- A machine that has left isn't reopened.
 - A new copy has a new name, and the same size, priority and mark as its siblings.
 
 These are only tested too:
 
 - **That the search finds a plan.** On 1,500 clusters of four machines, its plans are as short as trying every move can find. On 300 clusters of the page's twelve machines, that holds up to three moves, and it finds 16 of the 23 plans that need four.
+- **That a quote is the right one.** On 400 drawn clusters, it has the same copies, price and number of machines as trying every purchase finds. Its search has no limit on effort. Twelve copies take it about 20 ms, and the worst queue that's known, 360 different sizes that each nearly fit, about 0.2 s.
 - That a puzzle needs exactly three moves, and that a forecast comes true if nothing is leaking.
 - All that the page draws, says and does when it's used.
 
@@ -92,6 +99,6 @@ The brief and the tickets leave these open.
 
 ## The code
 
-site/src/rules has the rules, with no vars or views, and its proofs/ has the lemmas behind "no move can help". site/src/console.stet has the page's state, and site/src/views draws it.
+site/src/rules has the rules, with no vars or views, and its proofs/ has the longer lemmas. A machine that has left stays in the Cluster's list, closed and empty, so the log can still name it. site/src/console.stet has the page's state, and site/src/views draws it.
 
 The page uses Stet's look, icons, data table, dialog, menus, toasts, tooltips, shortcuts and undo. From extra/sortable it uses only `dragging`, since a sortable board is made of lists whose order people choose, and these bands are SVG shapes that are stacked by priority. The scenarios are in a menu and not a select, whose button would take the shortcuts' letters. The page leaves out extra/panes, since the page scrolls as a whole, and its columns stack on a phone.

@@ -1,3 +1,4 @@
+import random
 import test_tabs { BrowserTab, css, open_tab, wait }
 import ./reading {
   add_machine, band, choose_scenario, copies_on, cost, deploy, events, explanation, headline,
@@ -51,6 +52,7 @@ test "leaks wait for an accepted quote, and one Undo takes it all back" {
 }
 
 test "in an outage, the quote leaves out the copies that have no zone" {
+  set_time_limit(2m)
   tab = open_scenario("A zone goes dark")
   wait(1m)
   no_zone =
@@ -104,6 +106,7 @@ fn with_four_apart() -> BrowserTab {
 }
 
 test "copies that stay apart get a machine in each zone, and a fourth is left out" {
+  set_time_limit(2m)
   tab = with_four_apart()
   expect quote(tab) == [
     "3 new machines, at $960 more a month",
@@ -122,6 +125,7 @@ test "copies that stay apart get a machine in each zone, and a fourth is left ou
 }
 
 test "a change by hand ends an accepted quote, and leaves its machines" {
+  set_time_limit(2m)
   tab = with_four_apart()
   tab.click("Pause")
   tab.click("Accept the quote")
@@ -134,6 +138,7 @@ test "a change by hand ends an accepted quote, and leaves its machines" {
 }
 
 test "at one price the quote has the fewest machines" {
+  set_time_limit(2m)
   tab = open_scenario("An empty cluster")
   deploy(tab, 9, 12, 32)
   deploy(tab, 3, 8, 32)
@@ -157,6 +162,7 @@ test "at one price the quote has the fewest machines" {
 }
 
 test "a machine that's only quoted can't be emptied, or stand in for a zone's last one" {
+  set_time_limit(2m)
   tab = open_page()
   for machine in ["A1", "A2", "A3"] { tab.click("Retire {machine}") }
   wait(30s)
@@ -174,4 +180,43 @@ test "there's no quote while a plan runs, or in a puzzle" {
   expect waiting(tab) == ["analytics-1"] and quote(tab) == []
   choose_scenario(tab, "A new puzzle")
   expect waiting(tab) == ["guest-1"] and quote(tab) == []
+}
+
+// Machines come and go under the views here, with motion on, which random clicking seldom reaches.
+test "any mix of adding, retiring, previewing, accepting and undoing keeps the bill true to the board" {
+  set_time_limit(3m)
+  tab = open_tab("/")
+  var rng = random.new(1), pressed = Set<Text>()
+  for _ in 0..120 {
+    zone = ["A", "B", "C"][rng.below(3)]
+    machine = rng.choice(machines_in(tab, zone)) else panic("each zone keeps a machine")
+    closed = tab.texts(css(".machine.draining h3"))
+    buttons: List<Text> = [
+      "Preview",
+      "Preview",
+      "Accept the quote",
+      "Undo",
+      "Retire {machine}",
+      "Reopen {closed.first() else machine}",
+      "Fail Zone {zone}",
+      "Restore Zone {zone}",
+      "Restore Zone {zone}",
+      "Add a machine to Zone {zone}",
+    ]
+    button = buttons[rng.below(buttons.size)]
+    if not tab.is_visible(button) or tab.is_disabled(button) { continue }
+    if button.starts_with("Add") { add_machine(tab, "Small", zone) } else { tab.click(button) }
+    pressed.add(button.cut(' ').0)
+    wait(700ms * rng.below(3))
+
+    // A zone that's down hides its figures, so each machine's size is told from its walls.
+    total = 120 * tab.count(css(".walls[d^='M0 156']"))
+      + 280 * tab.count(css(".walls[d^='M0 100']"))
+      + 320 * tab.count(css(".walls[d^='M0 44 H62 C94 44 94 100']"))
+      + 360 * tab.count(css(".walls[d^='M0 44 H62 C94 44 94 44']"))
+    expect cost(tab) == "${total.with_commas()}"
+  }
+
+  expect pressed
+    == Set.of(["Preview", "Accept", "Undo", "Retire", "Reopen", "Fail", "Restore", "Add"])
 }
