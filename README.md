@@ -13,7 +13,7 @@ Each machine is a tank that measures cores on the left and memory on the right. 
 - **Make room.** Preview any step of the plan, or have the moves made. To move a copy yourself, drag it, or pick it and press *Put it here*.
 - **Buy room.** Add a machine at the foot of a zone, or preview and accept the quote below the plan. The bin on a machine retires it.
 - **Make trouble.** Fail a zone, empty a machine or start a memory leak.
-- **Add a workload.** The form charts which sizes would fit, and foretells how many copies would start, and how many others would be evicted that otherwise wouldn't. The table scales and deletes workloads.
+- **Add a workload.** The form charts which sizes would fit, and foretells how many copies would start, and how many others would be evicted that otherwise wouldn't. The table resizes, scales and deletes workloads.
 - **Choose a scenario.** One of them deals a new three-move puzzle each time.
 
 P pauses, S takes one step, N adds a workload, Ctrl+Z or ⌘Z undoes, and Escape leaves a preview or a selection.
@@ -33,6 +33,14 @@ Every scenario starts with the same twelve machines, and the bill counts all tha
 - **Retiring.** The machine is emptied, and leaves the board and the bill as soon as it holds no copy, for whatever reason. Until then, reopening it cancels that. Each zone keeps one machine that isn't retiring.
 - **The quote** appears when copies are stuck and no plan is running. It takes them in queue order, at their present sizes, and covers each one that could go on at most three new machines with those already covered, up to twelve. Nothing else moves, and nothing is evicted. It has the cheapest such machines, and then the fewest.
 - **Accepting** adds the machines, and places those copies as a plan does. A change by hand ends that, and leaves the machines.
+
+## Resizing
+
+A workload can be given from 1 to 14 cores and from 1 to 56 GiB for each copy, except in the puzzle.
+
+- **Its copies take the new size at once,** where they are, and keep whatever they've leaked on top of it. Nothing else changes, and the scheduler then carries on.
+- **It's a change by hand,** so it ends a plan or an accepted quote, and one Undo takes it back. Cancelling, or confirming the present size, does nothing at all.
+- **A size is refused if a machine couldn't hold its copies at that size.** The form names each such machine, and what it would be short of. This is a question for the owner: the ticket has every resize take effect and leave the copies in place, but that would put such a machine over its capacity, which the spec forbids.
 
 ## The rules, and what's proved
 
