@@ -1,6 +1,6 @@
 // Which copy runs on which machine. Only this file can change a Cluster, and it's proved to keep
 // the claims below, so no scheduler, plan or handler can produce one that breaks them.
-import ./model { Machine, Order, Replica, Resources, Workload, Zone }
+import ./model { Machine, Order, Replica, Resizing, Resources, Workload, Zone }
 
 pub const max_zone_size = 6
 
@@ -69,7 +69,7 @@ pub type Cluster {
     }
   }
   // No copy appears, vanishes, or changes its size, its priority or its mark along the way.
-  claim every method except [add, remove] { has_same_copies(old @replicas, @replicas) }
+  claim every method except [add, remove, resize] { has_same_copies(old @replicas, @replicas) }
   claim every method except [fail_zone, restore_zone] {
     identical(@failed_zones, old @failed_zones)
   }
@@ -86,6 +86,34 @@ pub spec fn cpu_on(replicas: Map<Text, Replica>, host: Int) -> Int {
 pub spec fn memory_on(replicas: Map<Text, Replica>, host: Int) -> Int {
   replicas.values()
     .sum(replica => if replica.host == host { replica.workload.memory + replica.leaked } else { 0 })
+}
+
+// What a machine's copies would reserve if they all stayed through a resizing, leaks and all.
+spec fn cpu_after(replicas: Map<Text, Replica>, resizing: Resizing, host: Int) -> Int {
+  replicas.values().sum(replica => if replica.host != host {
+    0
+  } else if replica.workload.name == resizing.workload.name {
+    resizing.cpu
+  } else {
+    replica.workload.cpu
+  })
+}
+
+spec fn memory_after(replicas: Map<Text, Replica>, resizing: Resizing, host: Int) -> Int {
+  replicas.values().sum(replica => if replica.host != host {
+    0
+  } else if replica.workload.name == resizing.workload.name {
+    resizing.memory + replica.leaked
+  } else {
+    replica.workload.memory + replica.leaked
+  })
+}
+
+spec fn has_room_to_resize(cluster: Cluster, resizing: Resizing) -> Bool {
+  every host, machine in cluster.machines {
+    cpu_after(cluster.replicas, resizing, host) <= machine.cpu
+      and memory_after(cluster.replicas, resizing, host) <= machine.memory
+  }
 }
 
 // Whether a copy may go to a machine as things stand.
@@ -289,6 +317,59 @@ pub fn Cluster.remove(edit self, name: Str) {
   claim changes_only(old self, self, name)
 
   @replicas.retain((other, _) => other != name)
+}
+
+// How far over its capacity a resizing would take a machine. An amount is negative if it has spare.
+pub fn Cluster.excess(self, resizing: Resizing, host: Int) -> Resources {
+  require 0 <= host < @machines.size
+  claim result.cpu == cpu_after(@replicas, resizing, host) - @machines[host].cpu
+  claim result.memory == memory_after(@replicas, resizing, host) - @machines[host].memory
+
+  var total = Resources {}
+  for _, replica in @replicas {
+    if replica.host == host { total = total.plus(replica.resized(resizing).needs()) }
+  }
+
+  total.minus(@machines[host].capacity())
+}
+
+// The machines that couldn't hold their copies after a resizing.
+pub fn Cluster.outgrown_hosts(self, resizing: Resizing) -> List<Int> {
+  claim result.is_empty() == has_room_to_resize(self, resizing)
+  claim every host: Int {
+    result.has(host)
+      == (0 <= host < @machines.size
+        and (cpu_after(@replicas, resizing, host) > @machines[host].cpu
+          or memory_after(@replicas, resizing, host) > @machines[host].memory))
+  }
+
+  @hosts().filter(host => not @excess(resizing, host).fits_in(Resources {}))
+}
+
+// Gives all of a workload's copies a new size where they are, or else changes nothing.
+pub fn Cluster.resize(edit self, resizing: Resizing) {
+  require @replicas.all((_, other) => resizing.workload.agrees_with(other.workload))
+  claim succeeds == has_room_to_resize(old self, resizing)
+  claim if fails { identical(self, old self) }
+  claim @replicas.keys() == (old @replicas).keys()
+  claim if succeeds {
+    every name, was in old @replicas { @replicas.get(name) == was.resized(resizing) }
+  }
+
+  // No copy is stopped or moved, and no other workload is touched.
+  claim every name, was in old @replicas {
+    @replicas.get(name) is some(now)
+      and now.host == was.host
+      and (now == was or was.workload.name == resizing.workload.name)
+  }
+
+  // She can always ask for less, however full the machines are.
+  claim if resizing.cpu <= resizing.workload.cpu and resizing.memory <= resizing.workload.memory {
+    succeeds
+  }
+
+  if not @outgrown_hosts(resizing).is_empty() { fail Refused {} }
+  for _, edit replica in @replicas { replica = replica.resized(resizing) }
 }
 
 // Starts a waiting copy on a machine, or moves a running one there.

@@ -1,3 +1,4 @@
+import ./model { Amount }
 import ./samples { cluster_in, hosts, put }
 
 test "a machine can be filled exactly, and no further" {
@@ -115,4 +116,55 @@ test "a copy is only killed once it has no memory to take, and nobody to evict" 
   expect cluster.kill("crawler") fails Refused {}
   expect cluster.kill("web") fails Refused {}
   expect hosts(cluster) == [none, 0]
+}
+
+fn resizing_of(cluster: Cluster, name: Str, cpu: Amount, memory: Amount) -> Resizing {
+  Resizing { workload: cluster.replicas[name].workload, cpu, memory }
+}
+
+test "copies that share a machine can grow to fill it exactly, and no further" {
+  var cluster = cluster_in([:a, :b])
+  put(edit cluster, "base", 2, 8, host: 0)
+  for name in ["web-1", "web-2"] { put(edit cluster, name, 1, 1, host: 0) }
+  put(edit cluster, "web-3", 1, 1, host: 1)
+  put(edit cluster, "web-4", 1, 1)
+
+  before = copy cluster
+  wide = resizing_of(cluster, "web-1", 4, 1)
+  expect cluster.outgrown_hosts(wide) == [0]
+  expect cluster.excess(wide, 0) == Resources { cpu: 2, memory: -22 }
+  expect cluster.resize(wide) fails Refused {}
+  expect cluster.resize(resizing_of(cluster, "web-1", 1, 13)) fails Refused {}
+  expect cluster == before
+
+  cluster.resize(resizing_of(cluster, "web-1", 3, 12))
+  expect cluster.free(0) == Resources {} and hosts(cluster) == [0, 0, 0, 1, none]
+  expect cluster.replicas["web-4"].needs() == Resources { cpu: 3, memory: 12 }
+}
+
+test "resizing evicts nobody, even lesser work, but can trade cores for memory" {
+  var cluster = cluster_in([:a])
+  put(edit cluster, "crawler", 2, 4, host: 0, priority: :batch)
+  put(edit cluster, "web", 6, 24, host: 0)
+  expect cluster.resize(resizing_of(cluster, "web", 7, 1)) fails Refused {}
+  cluster.resize(resizing_of(cluster, "web", 1, 28))
+  expect cluster.free(0) == Resources { cpu: 5, memory: 0 } and hosts(cluster) == [0, 0]
+}
+
+test "a leak counts on top of the new size, and a draining machine has the same limit" {
+  var cluster = cluster_in([:a])
+  put(edit cluster, "cache", 1, 10, host: 0)
+  for _ in 0..3 { cluster.grow("cache", 0, []) }
+  cluster.drain(0)
+  expect cluster.resize(resizing_of(cluster, "cache", 1, 30)) fails Refused {}
+  cluster.resize(resizing_of(cluster, "cache", 1, 29))
+  expect cluster.reserved(0).memory == 32
+}
+
+test "a workload that only waits can have any size, and one with a like name keeps its own" {
+  var cluster = cluster_in([:a])
+  put(edit cluster, "web", 1, 1)
+  put(edit cluster, "web2", 1, 1, host: 0)
+  cluster.resize(resizing_of(cluster, "web", 14, 56))
+  expect cluster.replicas.map((_, replica) => replica.workload.cpu) == [14, 1]
 }

@@ -100,6 +100,24 @@ pub fn Replica.must_avoid(self, other: Replica) -> Bool {
   (@workload.stays_apart or other.workload.stays_apart) and @is_sibling_of(other)
 }
 
+// A workload as it is, and what each of its copies is to need instead.
+pub data Resizing { workload: Workload, cpu: Amount, memory: Amount }
+
+pub fn Resizing.needs(self) -> Resources { Resources { cpu: @cpu, memory: @memory } }
+
+pub fn Replica.resized(self, resizing: Resizing) -> Replica {
+  // The claims on resizing say what becomes of a copy by calling this, so it has its own.
+  claim result.name == @name and result.host == @host and result.leaked == @leaked
+  claim result.workload == if @workload.name == resizing.workload.name {
+    Workload { ..@workload, cpu: resizing.cpu, memory: resizing.memory }
+  } else {
+    @workload
+  }
+
+  if @workload.name != resizing.workload.name { return copy self }
+  Replica { ..self, workload: Workload { ..@workload, cpu: resizing.cpu, memory: resizing.memory } }
+}
+
 // `from` is none for a copy that was waiting.
 pub data Move { name: Text, from: Int?, to: Int }
 
