@@ -38,6 +38,7 @@ claim never uses Cluster.place except [
   stories.begin,
 ]
 
+claim never uses Cluster.resize except [commands.apply]
 claim never uses Cluster.drain except [commands.apply]
 
 // Nor can one add or retire a machine.

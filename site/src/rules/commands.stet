@@ -1,7 +1,7 @@
 // What a person can do to the simulation.
 import ./cluster { Cluster, has_added }
 import ./fleet
-import ./model { Order, Quote, Replica, Workload, Zone }
+import ./model { Order, Quote, Replica, Resizing, Workload, Zone }
 import ./plans
 import ./quotes
 import ./simulation { Simulation }
@@ -9,6 +9,7 @@ import ./simulation { Simulation }
 pub type Command =
   | deploy(workload: Workload, copies: Int)
   | scale_down(workload_name: Text)
+  | resize(Resizing)
   | delete(workload_name: Text)
   | fail_zone(Zone)
   | restore_zone(Zone)
@@ -104,6 +105,9 @@ pub fn apply(edit simulation: Simulation, command: Command) {
       fleet.add_copy(edit simulation.cluster, workload)
     }
     :scale_down(workload_name) => scale_down(edit simulation, workload_name)
+    :resize(resizing) => simulation.cluster.resize(resizing) catch _ {
+      panic("the page offered a size that a machine has no room for")
+    }
     :delete(workload_name) => delete(edit simulation, workload_name)
     :fail_zone(zone) => simulation.cluster.fail_zone(zone)
     :restore_zone(zone) => simulation.cluster.restore_zone(zone)
@@ -133,6 +137,7 @@ pub fn apply(edit simulation: Simulation, command: Command) {
 spec fn is_outcome(command: Command, cluster: Cluster, was: Replica, now: Replica?) -> Bool {
   match command {
     :scale_down(workload_name) => now == was or (now is none and was.workload.name == workload_name)
+    :resize(resizing) => now == was.resized(resizing)
     :delete(workload_name) if was.workload.name == workload_name => now is none
     :fail_zone(zone) if cluster.zone_of(was) == zone => now == was.stopped()
     :fix_leak(name) if was.name == name => now == Replica { ..was, leaked: 0 }

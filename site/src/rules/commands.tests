@@ -7,7 +7,7 @@ import ./stories { Story }
 // Returns a command that the page could offer, or none if the one that was drawn doesn't apply.
 fn random_command(cluster: Cluster, edit rng: Rng, new_name: Str) -> Command? {
   host = try rng.choice(cluster.owned_hosts())
-  (zone, kind) = (Zone.all[rng.below(3)], rng.below(19))
+  (zone, kind) = (Zone.all[rng.below(3)], rng.below(21))
   if kind == 0 {
     return :deploy(random_workload(edit rng, new_name), 1 + rng.below(4))
   }
@@ -28,6 +28,10 @@ fn random_command(cluster: Cluster, edit rng: Rng, new_name: Str) -> Command? {
     13 if cluster.vacancies(zone) > 0 =>
       :add_machine(Order { size: MachineSize.all[rng.below(4)], zone })
     14 => :accept(try quotes.offer(cluster, scheduler.stuck(cluster)))
+    15 | 16 => {
+      resizing = random_resizing(edit rng, replica.workload)
+      if cluster.outgrown_hosts(resizing).is_empty() { :resize(resizing) } else { none }
+    }
     else => {
       waiting = try rng.choice(scheduler.queue(cluster))
       if plans.propose(cluster, waiting.name) is none { none } else { :make_room(waiting.name) }
@@ -38,6 +42,19 @@ fn random_command(cluster: Cluster, edit rng: Rng, new_name: Str) -> Command? {
 fn random_workload(edit rng: Rng, name: Str) -> Workload {
   (cpu, memory) = (1 + rng.below(9), 1 + rng.below(36))
   Workload { name, cpu, memory, priority: Priority.all[rng.below(3)], stays_apart: rng.chance(0.3) }
+}
+
+// Most are near the present size, where they only just fit or only just don't.
+fn random_resizing(edit rng: Rng, workload: Workload) -> Resizing {
+  if rng.chance(0.2) {
+    return Resizing { workload, cpu: 1 + rng.below(14), memory: 1 + rng.below(56) }
+  }
+
+  Resizing {
+    workload,
+    cpu: (workload.cpu - 2 + rng.below(5)).clamp(1, 14),
+    memory: (workload.memory - 6 + rng.below(13)).clamp(1, 56),
+  }
 }
 
 fn expect_rules_kept(cluster: Cluster) {
@@ -170,6 +187,64 @@ test "at any point in a session, a quote would come true, or each stuck copy is 
   }
 
   expect accepted >= 200 and with_leaks >= 50 and with_savings >= 10 and unquoted >= 10
+}
+
+// The copies as the ticket would have them, whether or not their machines could hold them.
+fn as_asked(cluster: Cluster, resizing: Resizing) -> List<Replica> {
+  var replicas = cluster.replicas.values()
+  for edit replica in replicas {
+    if replica.workload.name == resizing.workload.name {
+      replica.workload.cpu = resizing.cpu
+      replica.workload.memory = resizing.memory
+    }
+  }
+
+  replicas
+}
+
+test "at any point in a session, a resizing changes just the two numbers, unless they'd overfill a machine" {
+  set_time_limit(2m)
+  var made = 0, refused = 0, with_leaks = 0, during_plans = 0
+  for seed in 0..16 {
+    var rng = random.new(seed)
+    var simulation = stories.begin(Story.all[seed % Story.all.size], seed)
+    for turn in 0..60 {
+      if random_command(simulation.cluster, edit rng, "w{turn}") is some(command) {
+        apply(edit simulation, command)
+      }
+
+      for _ in 0..rng.below(3) { simulation.step() }
+      cluster = simulation.cluster
+      chosen = rng.choice(cluster.replicas.values()) else continue
+      resizing = random_resizing(edit rng, chosen.workload)
+      wanted = as_asked(cluster, resizing)
+      overfilled = cluster.hosts().filter(host => {
+        here = wanted.filter(replica => replica.host == host)
+        here.sum(replica => replica.workload.cpu) > cluster.machines[host].cpu
+          or here.sum(replica => replica.workload.memory + replica.leaked)
+            > cluster.machines[host].memory
+      })
+
+      expect cluster.outgrown_hosts(resizing) == overfilled
+      if not overfilled.is_empty() {
+        refused += 1
+        continue
+      }
+
+      var after = copy simulation
+      apply(edit after, :resize(resizing))
+      expect after.cluster.replicas.values() == wanted
+      expect after.leaking == simulation.leaking and after.plan.is_empty()
+      made += 1
+      if wanted.any(one => one.leaked > 0 and one.workload.name == chosen.workload.name) {
+        with_leaks += 1
+      }
+
+      if not simulation.plan.is_empty() { during_plans += 1 }
+    }
+  }
+
+  expect made >= 200 and refused >= 200 and with_leaks >= 10 and during_plans >= 10
 }
 
 test "scaling down takes web-1 while it waits, and leaves web-10 running" {

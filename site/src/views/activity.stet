@@ -50,6 +50,10 @@ fn deed(command: Command) -> Text {
   match command {
     :deploy(workload, copies) => "added {words.copies(copies)} of {workload.name}"
     :scale_down(workload_name) => "removed a copy of {workload_name}"
+    :resize(resizing) => {
+      workload = resizing.workload
+      "resized {workload.name} from {words.amounts(workload.needs())} to {words.amounts(resizing.needs())}"
+    }
     :delete(workload_name) => "deleted {workload_name}"
     :fail_zone(zone) => "failed {zone.label}"
     :restore_zone(zone) => "restored {zone.label}"
