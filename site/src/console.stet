@@ -4,7 +4,7 @@ import ./rules/cluster { Cluster }
 import ./rules/commands { Command }
 import ./rules/diagnosis
 import ./rules/fleet
-import ./rules/model { Move, Quote, Replica }
+import ./rules/model { Move, Quote, Replica, Resizing }
 import ./rules/plans
 import ./rules/quotes
 import ./rules/scheduler
@@ -55,6 +55,7 @@ pub live cluster: Cluster = match @previewed {
 pub live is_busy = @simulation.is_busy()
 pub live can_undo = @history.can_undo()
 pub live has_fixed_machines = @story == :puzzle
+pub live has_fixed_sizes = @story == :puzzle
 pub live queue = scheduler.queue(@simulation.cluster)
 pub live stuck = scheduler.stuck(@simulation.cluster)
 
@@ -144,6 +145,11 @@ pub fn run(command: Command) {
 // The clock may have stepped since `shown` was drawn, and she only buys what she saw.
 pub fn accept(shown: Quote) {
   if @quote == shown { run(:accept(shown)) }
+}
+
+// Confirming the size that a workload already has isn't a change, so it leaves a plan running.
+pub fn resize(resizing: Resizing) {
+  if resizing.needs() != resizing.workload.needs() { run(:resize(resizing)) }
 }
 
 // This also takes back all that the scheduler has done since that change.

@@ -23,6 +23,10 @@ pub fn events(tab: BrowserTab) -> List<Text> { tab.texts(css(".activity li")).re
 
 pub fn explanation(tab: BrowserTab) -> Text { tab.texts(css(".explanation")).join("") }
 
+pub fn row_of(tab: BrowserTab, name: Str) -> List<Text> {
+  tab.texts(css("tr:has([aria-label='Delete {name}']) > :not(:last-child)"))
+}
+
 pub fn cost(tab: BrowserTab) -> Text { tab.texts(css(".bill b")).join("") }
 
 pub fn machines_in(tab: BrowserTab, zone: Str) -> List<Text> {

@@ -1,5 +1,5 @@
 import test_tabs { BrowserTab, css, wait }
-import ./reading { band, events, explanation, open_page }
+import ./reading { band, events, explanation, open_page, row_of }
 
 with test_tabs
 
@@ -78,10 +78,6 @@ test "the map draws the room on each machine, and the size that's chosen" {
   expect tab.attribute(evicting, "d") == "M34 262 H234 V136 H34 Z"
   tab.type(css("dialog select"), "Batch")
   expect tab.attribute(evicting, "d") == "M34 262 H114 V226 H34 Z"
-}
-
-fn row_of(tab: BrowserTab, name: Str) -> List<Text> {
-  tab.texts(css("tr:has([aria-label='Delete {name}']) > :not(:last-child)"))
 }
 
 test "the table follows a workload as it's scaled, and a waiting copy is the first to go" {

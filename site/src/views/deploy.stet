@@ -67,7 +67,7 @@ pub view DeployDialog(on.close) {
   </dialog.Dialog>
 }
 
-view Slider(label: Str, max: Int, edit amount: Amount) {
+pub view Slider(label: Str, max: Int, edit amount: Amount) {
   <label>
     <span class="slider-label">{label}<b>"{@amount}"</b></span>
     <input type="range" aria-label={label} min="1" max={max} value={edit @amount}/>

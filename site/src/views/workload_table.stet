@@ -1,4 +1,4 @@
-// The table of workloads, where each can be scaled or deleted.
+// The table of workloads, where each can be resized, scaled or deleted.
 import fields
 import icons { Icon }
 import extra/data_table
@@ -6,6 +6,7 @@ import ../console
 import ../rules/fleet
 import ../rules/model { Workload }
 import ./colors { Swatch }
+import ./resize { ResizeDialog }
 
 data Row { workload: Workload, running: Int, copies: Int, zones: Text }
 Row is fields.Fields
@@ -18,6 +19,8 @@ fn row_for(workload: Workload) -> Row {
 }
 
 pub view WorkloadTable() {
+  var being_resized: Workload? = none
+
   live columns = [
     data_table.column("workload.name", "Workload"),
     data_table.column("workload.priority", "Priority"),
@@ -25,7 +28,7 @@ pub view WorkloadTable() {
     data_table.column("workload.memory", "GiB", width: 80, numeric: true),
     data_table.column("zones", "Zones", sortable: false, width: 200),
     data_table.column("running", "Running", numeric: true),
-    data_table.actions_column("Scale or delete", width: 128),
+    data_table.actions_column("Actions", width: 160),
   ]
   live table = data_table.table(
     fleet.workloads(console.cluster).map(row_for),
@@ -54,16 +57,29 @@ pub view WorkloadTable() {
           "running" => <span class.short={row.running < row.copies}>
             "{row.running} of {row.copies}"
           </span>
-          "actions" => <Actions workload={row.workload} copies={row.copies}/>
+          "actions" => <Actions workload={row.workload} copies={row.copies} on.resize={@being_resized = row.workload}/>
           else => "{@table.cell_text(row, field)}"
         }
       }
     </data_table.Table>
+    if @being_resized is some(workload) {
+      <ResizeDialog workload={workload} on.close={@being_resized = none}/>
+    }
   </section>
 }
 
-view Actions(workload: Workload, copies: Int) {
+view Actions(workload: Workload, copies: Int, on.resize) {
   <span class="scaling">
+    if not console.has_fixed_sizes {
+      <button
+        class="ghost icon small"
+        aria-label="Resize {workload.name}"
+        data-tip="Resize"
+        on.click={on.resize()}
+      >
+        <Icon name={icons.sliders_horizontal}/>
+      </button>
+    }
     <button
       class="ghost icon small"
       aria-label="Remove a copy of {workload.name}"
