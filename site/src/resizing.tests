@@ -158,3 +158,84 @@ test "a size that would overfill a machine is refused, with what each one lacks"
   tab.click("Resize")
   expect row_of(tab, "search") == ["search", "Standard", "5", "18", "A B C", "3 of 3"]
 }
+
+test "the form starts from the present size each time, and has a new workload's ranges" {
+  tab = open_page()
+  resize(tab, "analytics", 14, 56)
+  for (name, size) in [("analytics", ("14", "56")), ("web", ("2", "4")), ("web", ("2", "4"))] {
+    tab.click("Resize {name}")
+    expect (tab.value("Cores for each copy"), tab.value("GiB for each copy")) == size
+    expect tab.count(css("input[min='1'][max='14'], input[min='1'][max='56']")) == 2
+    choose_size(tab, 1, 1)
+    tab.click("Cancel")
+  }
+}
+
+test "cancelling, or confirming the present size, doesn't even end a preview" {
+  tab = open_page()
+  tab.click("Explain analytics-1")
+  tab.click("Preview")
+  before = tab.texts(css("main"))
+
+  tab.click("Resize web")
+  choose_size(tab, 1, 1)
+  tab.click("Cancel")
+  tab.click("Resize web")
+  choose_size(tab, 1, 1)
+  tab.press("escape")
+  resize(tab, "web", 2, 4)
+  expect tab.texts(css("main")) == before and tab.is_disabled("Undo")
+}
+
+test "during a preview, the room that counts is the real cluster's" {
+  tab = open_page()
+  tab.click("Preview")
+  expect copies_on(tab, "A5") == ["analytics-1"]
+  resize(tab, "analytics", 12, 30)
+  expect row_of(tab, "analytics") == ["analytics", "Standard", "12", "30", "", "0 of 1"]
+}
+
+test "resizing ends an accepted quote, and Undo brings it back" {
+  tab = open_page()
+  tab.click("Pause")
+  tab.click("Accept the quote")
+  resize(tab, "analytics", 9, 30)
+  expect events(tab).last() == "The rest of the plan was dropped, since the cluster changed."
+  expect verdict_of(tab, "A5")[0] == "1 core short"
+  tab.click("Undo")
+  tab.click("Step")
+  expect copies_on(tab, "A5") == ["analytics-1"]
+}
+
+test "a leak can take the room while the form is open" {
+  tab = with_three_gib_leaked()
+  tab.click("Resume")
+  tab.click("Resize api")
+
+  // api-1 is beside cache-2 on A4, which has 3 GiB left.
+  choose_size(tab, 3, 11)
+  expect shortfalls(tab) == []
+  tab.focus("Resize")
+  wait(1s)
+  expect shortfalls(tab) == ["A4 would be 1 GiB short."] and tab.is_disabled("Resize")
+
+  // The button has lost the focus, but Undo still mustn't change the cluster under the form.
+  earlier = events(tab)
+  tab.press("enter")
+  tab.press("ctrl+z")
+  expect events(tab) == earlier and tab.count(css(".leak")) == 1
+}
+
+test "a workload can be resized on a phone, even after a long list of refusals" {
+  tab = open_page()
+  tab.resize(360, 480)
+  tab.click("Resize web")
+  choose_size(tab, 14, 56)
+  expect shortfalls(tab).size == 6 and not tab.overflows_horizontally(css("dialog"))
+  cancel = tab.bounding_box("Cancel")
+  expect cancel.y + cancel.height <= 480.0
+
+  choose_size(tab, 1, 3)
+  tab.click("Resize")
+  expect events(tab)[0] == "You resized web from 2 cores and 4 GiB to 1 core and 3 GiB."
+}
