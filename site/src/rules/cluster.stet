@@ -368,8 +368,27 @@ pub fn Cluster.resize(edit self, resizing: Resizing) {
     succeeds
   }
 
+  prove if resizing.cpu <= resizing.workload.cpu and resizing.memory <= resizing.workload.memory {
+    every host in 0..@machines.size {
+      cpu_after(@replicas, resizing, host) <= cpu_on(@replicas, host)
+        and memory_after(@replicas, resizing, host) <= memory_on(@replicas, host)
+    }
+  }
+
   if not @outgrown_hosts(resizing).is_empty() { fail Refused {} }
-  for _, edit replica in @replicas { replica = replica.resized(resizing) }
+  resize_all(edit @replicas, resizing)
+}
+
+fn resize_all(edit replicas: Map<Text, Replica>, resizing: Resizing) {
+  claim replicas.keys() == (old replicas).keys()
+  claim every name, was in old replicas { replicas.get(name) == was.resized(resizing) }
+  claim every host: Int {
+    cpu_on(replicas, host) == cpu_after(old replicas, resizing, host)
+      and memory_on(replicas, host) == memory_after(old replicas, resizing, host)
+  }
+
+  for _, edit replica in replicas { replica = replica.resized(resizing) }
+  prove replicas.values() == (old replicas).values().map(was => was.resized(resizing))
 }
 
 // Starts a waiting copy on a machine, or moves a running one there.

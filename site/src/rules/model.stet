@@ -108,11 +108,12 @@ pub fn Resizing.needs(self) -> Resources { Resources { cpu: @cpu, memory: @memor
 pub fn Replica.resized(self, resizing: Resizing) -> Replica {
   // The claims on resizing say what becomes of a copy by calling this, so it has its own.
   claim result.name == @name and result.host == @host and result.leaked == @leaked
-  claim result.workload == if @workload.name == resizing.workload.name {
-    Workload { ..@workload, cpu: resizing.cpu, memory: resizing.memory }
-  } else {
-    @workload
-  }
+  claim result.workload
+    == if @workload.name == resizing.workload.name {
+      Workload { ..@workload, cpu: resizing.cpu, memory: resizing.memory }
+    } else {
+      @workload
+    }
 
   if @workload.name != resizing.workload.name { return copy self }
   Replica { ..self, workload: Workload { ..@workload, cpu: resizing.cpu, memory: resizing.memory } }

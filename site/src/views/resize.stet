@@ -33,7 +33,9 @@ pub view ResizeDialog(workload: Workload, on.close) {
         if @outgrown.is_empty() {
           <p>"Copies that are running stay where they are, and don’t restart."</p>
         } else {
-          <p>"Running copies stay where they are, and there isn’t room for that size. Choose a smaller one, or make room first."</p>
+          <p>
+            "Running copies stay where they are, and there isn’t room for that size. Choose a smaller one, or make room first."
+          </p>
           <ul>
             for host in @outgrown {
               <li class="danger">

@@ -57,7 +57,11 @@ pub view WorkloadTable() {
           "running" => <span class.short={row.running < row.copies}>
             "{row.running} of {row.copies}"
           </span>
-          "actions" => <Actions workload={row.workload} copies={row.copies} on.resize={@being_resized = row.workload}/>
+          "actions" => <Actions
+            workload={row.workload}
+            copies={row.copies}
+            on.resize={@being_resized = row.workload}
+          />
           else => "{@table.cell_text(row, field)}"
         }
       }
