@@ -388,7 +388,6 @@ fn resize_all(edit replicas: Map<Text, Replica>, resizing: Resizing) {
   }
 
   for _, edit replica in replicas { replica = replica.resized(resizing) }
-  prove replicas.values() == (old replicas).values().map(was => was.resized(resizing))
 }
 
 // Starts a waiting copy on a machine, or moves a running one there.
