@@ -239,3 +239,10 @@ test "a workload can be resized on a phone, even after a long list of refusals" 
   tab.click("Resize")
   expect events(tab)[0] == "You resized web from 2 cores and 4 GiB to 1 core and 3 GiB."
 }
+
+test "a laptop shows all of a row's buttons, with no scrolling sideways" {
+  tab = open_page()
+  tab.resize(1280, 1600)
+  (panel, last) = (tab.bounding_box(css(".workloads")), tab.bounding_box("Delete web"))
+  expect last.x + last.width <= panel.x + panel.width
+}

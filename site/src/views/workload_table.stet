@@ -23,11 +23,11 @@ pub view WorkloadTable() {
 
   live columns = [
     data_table.column("workload.name", "Workload"),
-    data_table.column("workload.priority", "Priority"),
+    data_table.column("workload.priority", "Priority", width: 104),
     data_table.column("workload.cpu", "Cores", width: 88, numeric: true),
     data_table.column("workload.memory", "GiB", width: 80, numeric: true),
-    data_table.column("zones", "Zones", sortable: false, width: 200),
-    data_table.column("running", "Running", numeric: true),
+    data_table.column("zones", "Zones", sortable: false),
+    data_table.column("running", "Running", width: 104, numeric: true),
     data_table.actions_column("Actions", width: 160),
   ]
   live table = data_table.table(
