@@ -60,11 +60,12 @@ The rest is proved as far as this table says.
 | The scheduler | If any machine would accept a copy, it chooses such a machine and evicts nobody. Otherwise it evicts for a waiting copy exactly when that would let it fit. No victim could have been spared, whether it's the scheduler's or a leak's. | Which copy, machine and victims it prefers, that the Cluster never refuses its choice, and that it settles. The victims needn't be the fewest possible. |
 | A step of time | It adds and deletes no copy, and only a leaking copy grows or is killed. On any machine, a copy only stops for its own leak or for more important work, and on one that's being emptied or retired, only for a leak there. During a plan, it makes the next move and touches no other copy, and the plan only ends after its last. Otherwise a copy only leaves an open machine for its own leak or for more important work, and nothing is evicted to place a copy that has room somewhere. Whatever is leaking, it either leaves no copy that could be placed, or places one and disturbs only lesser work. | How fast a leak grows, that the Cluster never refuses a plan's next move, and the log. |
 | Commands | Deleting a workload takes just its copies, and scaling down at most one of them. A failed zone stops just the copies that were in it, and no other command stops any. Only an addition or an accepted quote adds a machine. An outage, an emptying, a retirement or a leak starts and ends exactly when it's asked to, and a deleted copy's leak goes with it. No plan outlives a later command. | That scaling down takes a copy, and which. How many a deployment adds. |
+| Resizing | Each of the workload's copies gets the new cores and GiB, and keeps its name, machine, priority, mark and leak. No copy is added or deleted, and other workloads are untouched. A size is refused exactly when a machine couldn't hold its copies, so asking for no more of either never is. The machines that are named are just those, with the exact shortfalls. A workload's copies always have one size, apart from their leaks. | That the table and the form show those figures, the ranges, that the present size does nothing, Undo, and that the puzzle offers no resizing. |
 | Previews | Each copy is where its last move put it, and none has stopped. Each step truly names the machine that it leaves. If a whole series can be rehearsed, so can every step of it. | That a fair series of moves isn't refused. |
 | Quotes | In a quote's preview, every covered copy runs on the new machine that it was given, no other copy is disturbed, and the bill has risen by the quoted price, less any machine that has finished retiring. Accepting adds just those machines, and starts a plan whose moves lead to that preview. A copy is told that no new machine can help exactly when none that she may add would take it, and the reason is true. | Which copies are covered, that the machines are the cheapest and then the fewest, and how ties are settled. That accepting and then stepping ends in the preview is proved a piece at a time, and only tested as a whole. |
 | "No move can help" | The reason that's given is true, and no series of moves, however long, gets the copy onto an open machine or lets it evict its way in. "Moves alone can't make room" is proved in the same way, apart from the evicting. The free room is only blamed if some machine would take the copy, at its usual size, once it was cleared. | Which sentence the page shows for each reason. |
 
-The compiler also checks that no handler moves, evicts, kills or deletes a copy, or adds, closes or retires a machine, except through a step or a command. That doesn't cover Undo, the scenarios and previews, which each bring a whole cluster. The proofs don't rule out a panic, or code that never ends.
+The compiler also checks that no handler moves, resizes, evicts, kills or deletes a copy, or adds, closes or retires a machine, except through a step or a command. That doesn't cover Undo, the scenarios and previews, which each bring a whole cluster. The proofs don't rule out a panic, or code that never ends.
 
 These are checked at run time, on every call, and a failure is a panic:
 
@@ -72,6 +73,7 @@ These are checked at run time, on every call, and a failure is a panic:
 - The search for a quote isn't proved either. Before a quote is offered, it's checked to have at most three machines, and to move from one to twelve copies, each once and to a new machine. It's rehearsed then, and again when it's accepted.
 - A machine that has left isn't reopened.
 - A new copy has a new name, and the same size, priority and mark as its siblings.
+- The old size that the activity gives for a resizing is the one that its copies had.
 
 These are only tested too:
 
@@ -101,6 +103,8 @@ The brief and the tickets leave these open.
 - A step places one copy. If a leak has just stopped a copy, it places all that it can, so that restarts don't hold up the queue.
 - The idle share is the smaller of the free cores' and the free memory's, on machines that are taking work.
 - Undo goes back to just before your last command or choice of scenario, up to 100 times. There's no Redo.
+- A refused size changes nothing, and leaves a plan running. Resizing doesn't evict, even for urgent work. A workload with no running copy can have any size in the ranges, even one that fits no machine.
+- The clock runs while the resizing form is open, so a leak or a placement can take the room before it's confirmed. The form then says so.
 - A retiring machine counts toward its zone's six until it leaves. One in a zone that's down can be retired, and leaves at once. Undoing an addition frees its number.
 - Among quotes with the same price and number of machines, the copies are packed largest first, each on the first machine that still allows such a quote. Then each machine in turn goes to the zone with the fewest machines, of those that would do, and to A before B before C.
 - A quote moves each copy once, in queue order. One that stays apart may take the zone that a covered sibling leaves, and then goes after it. Two never swap zones, since they'd share one midway.
