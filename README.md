@@ -47,23 +47,26 @@ A workload can be given from 1 to 14 cores and from 1 to 56 GiB for each copy, e
 Every cluster that the page draws, previews included, is a `Cluster`. Only [cluster.stet](site/src/rules/cluster.stet) can change one, and these are proved of it, whatever machines it has:
 
 1. **Reservations on a machine never exceed its capacity,** even midway through a series of moves. A copy must have room on its new machine before it leaves the old one.
-2. **A copy evicts only those of strictly lower priority, and only if it then fits.** Otherwise nothing changes. Short of an outage, a deletion or a kill, a copy only stops if a more important one has just arrived or grown on its machine. It can only be killed if its machine has no memory left, and no lesser work.
+2. **A copy evicts only those of strictly lower priority, and only if it then fits.** Otherwise nothing changes. Short of an outage, a deletion or a kill, a copy only stops if a more important one has just arrived or grown on its machine. A copy is only killed if its machine has no memory left, and no lesser work to evict.
 3. **Copies that are marked to stay apart never share a zone.**
 4. **Retiring never stops a copy, and no copy is ever on a machine that has left.** Only Undo brings such a machine back, and each zone keeps one that isn't retiring.
 
-The rest is proved as far as this table says.
+The rest is proved as far as this table says. The proofs are about the rules' answers, so the words and figures that the page shows for them are only tested.
 
 | Part | Proved | Only tested |
 |-|-|-|
 | Machines | One accepts a copy exactly when it's open, has the room, and has no sibling in its zone that the copy must avoid. Its reasons for refusing are all that are true and no others, with the exact shortfalls. | |
 | Adding, and the bill | A zone takes a machine exactly when it's up and has fewer than six. The machine has the size, zone and price that were ordered, and the others keep their names and copies. The bill is the sum of the prices of the machines that haven't left. | The table of sizes, the new machine's name, and that the puzzle offers no way to change its machines. |
 | The scheduler | If any machine would accept a copy, it chooses such a machine and evicts nobody. Otherwise it evicts for a waiting copy exactly when that would let it fit. No victim could have been spared, whether it's the scheduler's or a leak's. | Which copy, machine and victims it prefers, that the Cluster never refuses its choice, and that it settles. The victims needn't be the fewest possible. |
-| A step of time | It adds and deletes no copy, and only a leaking copy grows or is killed. On any machine, a copy only stops for its own leak or for more important work, and on one that's being emptied or retired, only for a leak there. During a plan, it makes the next move and touches no other copy, and the plan only ends after its last. Otherwise a copy only leaves an open machine for its own leak or for more important work, and nothing is evicted to place a copy that has room somewhere. Whatever is leaking, it either leaves no copy that could be placed, or places one and disturbs only lesser work. | How fast a leak grows, that the Cluster never refuses a plan's next move, and the log. |
+| A step of time | It adds and deletes no copy, and only a leaking copy grows or is killed. A copy only stops for its own leak or for more important work. On a machine that's being emptied or retired, only a leak there can stop one. | How fast a leak grows, and the log. |
+| A step during a plan | It makes the next move, and touches no other copy. The plan runs until its last move. | That the Cluster never refuses that move. |
+| A step with no plan | A copy only leaves an open machine for its own leak or for more important work. Nothing is evicted to place a copy that has room somewhere. Leaks can't hold up the queue: a step either leaves no copy that could be placed, or places one and disturbs only lesser work. | |
 | Commands | Deleting a workload takes just its copies, and scaling down at most one of them. A failed zone stops just the copies that were in it, and no other command stops any. Only an addition or an accepted quote adds a machine. An outage, an emptying, a retirement or a leak starts and ends exactly when it's asked to, and a deleted copy's leak goes with it. No plan outlives a later command. | That scaling down takes a copy, and which. How many a deployment adds. |
-| Resizing | Each of the workload's copies gets the new cores and GiB, and keeps its name, machine, priority, mark and leak. No copy is added or deleted, and other workloads are untouched. A size is refused exactly when a machine couldn't hold its copies, so asking for no more of either never is. The machines that are named are just those, with the exact shortfalls. A workload's copies always have one size, apart from their leaks. | That the table and the form show those figures, the ranges, that the present size does nothing, Undo, and that the puzzle offers no resizing. |
-| Previews | Each copy is where its last move put it, and none has stopped. Each step truly names the machine that it leaves. If a whole series can be rehearsed, so can every step of it. | That a fair series of moves isn't refused. |
-| Quotes | In a quote's preview, every covered copy runs on the new machine that it was given, no other copy is disturbed, and the bill has risen by the quoted price, less any machine that has finished retiring. Accepting adds just those machines, and starts a plan whose moves lead to that preview. A copy is told that no new machine can help exactly when none that she may add would take it, and the reason is true. | Which copies are covered, that the machines are the cheapest and then the fewest, and how ties are settled. That accepting and then stepping ends in the preview is proved a piece at a time, and only tested as a whole. |
-| "No move can help" | The reason that's given is true, and no series of moves, however long, gets the copy onto an open machine or lets it evict its way in. "Moves alone can't make room" is proved in the same way, apart from the evicting. The free room is only blamed if some machine would take the copy, at its usual size, once it was cleared. | Which sentence the page shows for each reason. |
+| Resizing | Each of the workload's copies gets the new cores and GiB, and keeps its name, machine, priority, mark and leak. No copy is added or deleted, and other workloads are untouched. A size is refused exactly when a machine couldn't hold its copies, and the refusal has just those machines, with the exact shortfalls. Shrinking is never refused, unless the other number grows. A workload's copies always have one size, apart from their leaks. | The ranges, that the present size does nothing, Undo, and that the puzzle offers no resizing. |
+| Previews | Each copy is where its last move put it, and none has stopped. Each step truly names the machine that it leaves. If a whole series of moves can be previewed, so can every step of it. | That a fair series of moves isn't refused. |
+| Quotes | In a quote's preview, every covered copy runs on the new machine that it was given, and no other copy is disturbed. The bill has risen by the new machines' prices, less any machine that has finished retiring. Accepting adds just those machines, and starts a plan whose moves lead to that preview. | That the quoted total is the sum of those prices. Which copies are covered, that the machines are the cheapest and then the fewest, and how ties are settled. That accepting and then stepping ends in the preview is proved a piece at a time, and only tested as a whole. |
+| "No new machine can help" | It's the answer exactly when no machine that she may add would take the copy itself, and its reason is true. A new machine may still help, by taking other copies out of the way. | The other reasons for leaving a copy out of a quote. One of them can be wrong for a copy that stays apart, as [REVIEWS.md](REVIEWS.md) shows. |
+| "No move can help" | The reason that's given is true, and no series of moves, however long, gets the copy onto an open machine or lets it evict its way in. "Moves alone can't make room" is proved too, though there a move may let the copy evict its way in. The page only blames a lack of free room if some machine, once cleared, would take the copy without its leak. | Which sentence the page shows for each reason. |
 
 The compiler also checks that no handler moves, resizes, evicts, kills or deletes a copy, or adds, closes or retires a machine, except through a step or a command. That doesn't cover Undo, the scenarios and previews, which each bring a whole cluster. The proofs don't rule out a panic, or code that never ends.
 
@@ -77,7 +80,7 @@ These are checked at run time, on every call, and a failure is a panic:
 
 These are only tested too:
 
-- **That the search finds a plan.** On 1,500 clusters of four machines, its plans are as short as trying every move can find. On 300 clusters of the page's twelve machines, that holds up to three moves, and it finds 16 of the 23 plans that need four.
+- **That the search finds a plan.** On 1,500 clusters of four machines, its plans are as short as trying every move can find. On 300 clusters of the page's twelve machines and usual workloads, that holds up to three moves, and it finds 16 of the 23 plans that need four. With smaller copies, it can miss a plan of three moves too.
 - **That a quote is the right one.** On 400 drawn clusters, it has the same copies, price and number of machines as trying every purchase finds. Its search has no limit on effort. Twelve copies take it about 20 ms, and the worst queue that's known, 360 different sizes that each nearly fit, about 0.2 s.
 - That a puzzle needs exactly three moves, and that a forecast comes true if nothing is leaking.
 - All that the page draws, says and does when it's used.
