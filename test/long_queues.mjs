@@ -21,10 +21,10 @@ async function play(steps) {
   const actions = {
     click,
     slide: (label, value) => enter(find(label), value),
-    fill(priority, cores, gib, staysApart = false) {
+    fill(copies, priority, cores, gib, staysApart = false) {
       enter(find("Cores for each copy"), cores);
       enter(find("GiB for each copy"), gib);
-      enter(find("Copies"), 9);
+      enter(find("Copies"), copies);
       enter(document.querySelector("dialog select"), priority);
       enter(document.querySelector("dialog [role=switch]"), staysApart);
     },
@@ -47,9 +47,10 @@ async function play(steps) {
 
 const times = (count, steps) => Array.from({ length: count }, (_, i) => steps(i)).flat();
 
-// Deploys a workload of nine copies.
 const deploy = (...workload) => [["click", "Add a workload"], ["fill", ...workload], ["click", "Deploy"]];
 
+const clicks = (...labels) => labels.map(label => ["click", label]);
+const smallWork = times(14, () => deploy(9, "batch", 1, 2));
 const useForm = [["click", "Add a workload"], ["slide", "GiB for each copy", 13]];
 
 async function check(title, steps) {
@@ -61,9 +62,39 @@ async function check(title, steps) {
 }
 
 const results = await check("Copies that no machine can hold", [
-  ...times(14, () => deploy("batch", 1, 2)),
-  ...times(8, () => deploy("urgent", 13, 2)),
+  ...smallWork,
+  ...times(8, () => deploy(9, "urgent", 13, 2)),
   ...useForm,
 ]);
 
 assert.deepEqual(results.slice(-2).map(result => result.forecast), Array(2).fill("3 of 3 copies would start."));
+
+// A copy can be stuck in other ways too, and each of these queues has much to place behind them.
+await check("Copies that have no zone", [
+  ...times(22, () => deploy(9, "urgent", 1, 1, true)),
+  ...smallWork,
+  ...useForm,
+]);
+
+await check("Copies of many sizes that are crowded out", [
+  ...smallWork,
+  ...times(20, i => deploy(9, "standard", 1, 25 + i)),
+  ...useForm,
+]);
+
+await check("Copies that can't leave their machines", [
+  ...times(20, () => deploy(3, "urgent", 1, 1, true)),
+  ...times(60, () => clicks("Step")),
+  ...clicks("Empty A1", "Empty A2", "Empty A3", "Empty A4"),
+  ...smallWork,
+  ...useForm,
+]);
+
+// The step in which a leak stops a copy places all that it can.
+await check("A leak", [
+  ...deploy(1, "urgent", 1, 48),
+  ...clicks("Step", "Start a leak", "Leak in app1-1"),
+  ...smallWork,
+  ...times(8, () => deploy(9, "urgent", 13, 2)),
+  ...clicks("Step", "Step"),
+]);
