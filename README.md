@@ -5,6 +5,7 @@ A third of the cluster is idle, and a workload still can't start. This page is a
     stet run --watch    # serves the page, and prints its address
     stet prove          # proves the claims
     stet test           # runs the tests, which need Node 22.15 or later, and Chromium
+    stet test --scripts # also times the built page on long queues
 
 ## Using it
 
@@ -61,6 +62,7 @@ The rest is proved as far as this table says. The proofs are about the rules' an
 | A step of time | It adds and deletes no copy, and only a leaking copy grows or is killed. A copy only stops for its own leak or for more important work. On a machine that's being emptied or retired, only a leak there can stop one. | How fast a leak grows, and the log. |
 | A step during a plan | It makes the next move, and touches no other copy. The plan runs until its last move. | That the Cluster never refuses that move. |
 | A step with no plan | A copy only leaves an open machine for its own leak or for more important work. Nothing is evicted to place a copy that has room somewhere. Leaks can't hold up the queue: a step either leaves no copy that could be placed, or places one and disturbs only lesser work. | |
+| Forecasts | Playing the scheduler out only ends when no copy could be placed, though it doesn't try a waiting copy again once it or a sibling was stuck. | That it does just what steps would do one at a time, and so that the form's forecast comes true if nothing is leaking. |
 | Commands | Deleting a workload takes just its copies, and scaling down at most one of them. A failed zone stops just the copies that were in it, and no other command stops any. Only an addition or an accepted quote adds a machine. An outage, an emptying, a retirement or a leak starts and ends exactly when it's asked to, and a deleted copy's leak goes with it. No plan outlives a later command. | That scaling down takes a copy, and which. How many a deployment adds. |
 | Resizing | Each of the workload's copies gets the new cores and GiB, and keeps its name, machine, priority, mark and leak. No copy is added or deleted, and other workloads are untouched. A size is refused exactly when a machine couldn't hold its copies, and the refusal has just those machines, with the exact shortfalls. Shrinking is never refused, unless the other number grows. A workload's copies always have one size, apart from their leaks. | The ranges, that the present size does nothing, Undo, and that the puzzle offers no resizing. |
 | Previews | Each copy is where its last move put it, and none has stopped. Each step truly names the machine that it leaves. If a whole series of moves can be previewed, so can every step of it. | That a fair series of moves isn't refused. |
@@ -68,7 +70,7 @@ The rest is proved as far as this table says. The proofs are about the rules' an
 | "No new machine can help" | It's the answer exactly when no machine that she may add would take the copy itself, and its reason is true. A new machine may still help, by taking other copies out of the way. | The other reasons for leaving a copy out of a quote. One of them can be wrong for a copy that stays apart, as [REVIEWS.md](REVIEWS.md) shows. |
 | "No move can help" | The reason that's given is true, and no series of moves, however long, gets the copy onto an open machine or lets it evict its way in. "Moves alone can't make room" is proved too, though there a move may let the copy evict its way in. The page only blames a lack of free room if some machine, once cleared, would take the copy without its leak. | Which sentence the page shows for each reason. |
 
-The compiler also checks that no handler moves, resizes, evicts, kills or deletes a copy, or adds, closes or retires a machine, except through a step or a command. That doesn't cover Undo, the scenarios and previews, which each bring a whole cluster. The proofs don't rule out a panic, or code that never ends.
+The compiler also checks that no handler moves, resizes, evicts, kills or deletes a copy, or adds, closes or retires a machine, except through a step or a command. That doesn't cover Undo, the scenarios and previews, which each bring a whole cluster, or a forecast, which plays out a copy of it. The proofs don't rule out a panic, or code that never ends.
 
 These are checked at run time, on every call, and a failure is a panic:
 
@@ -82,7 +84,8 @@ These are only tested too:
 
 - **That the search finds a plan.** On 1,500 clusters of four machines, its plans are as short as trying every move can find. On 300 clusters of the page's twelve machines and usual workloads, that holds up to three moves, and it finds 16 of the 23 plans that need four. With smaller copies, it can miss a plan of three moves too.
 - **That a quote is the right one.** On 400 drawn clusters, it has the same copies, price and number of machines as trying every purchase finds. Its search has no limit on effort. Twelve copies take it about 20 ms, and the worst queue that's known, 360 different sizes that each nearly fit, about 0.2 s.
-- That a puzzle needs exactly three moves, and that a forecast comes true if nothing is leaking.
+- **That the page stays quick.** With 200 to 300 copies waiting, each click and step on the built page takes under half a second, and usually about 0.1 s.
+- That a puzzle needs exactly three moves.
 - All that the page draws, says and does when it's used.
 
 ## What was decided

@@ -23,9 +23,10 @@ import ./views/toolbar { Toolbar }
 import ./views/workload_table { WorkloadTable }
 
 // No handler or task can stop or delete a copy except by a step or a command, whose claims say
-// when. Dealing a puzzle only deletes from the new cluster that it's building.
+// when. Dealing a puzzle only deletes from the new cluster that it's building, and playing one out
+// only returns names.
 claim never uses Cluster.kill except [Simulation.step]
-claim never uses Cluster.preempt except [Simulation.step]
+claim never uses Cluster.preempt except [Simulation.step, simulation.play_out]
 claim never uses Cluster.grow except [Simulation.step]
 claim never uses Cluster.fail_zone except [commands.apply]
 claim never uses Cluster.remove except [commands.apply, puzzles.deal]
@@ -33,6 +34,7 @@ claim never uses Cluster.remove except [commands.apply, puzzles.deal]
 // Nor can one take the room that a plan is making, or close a machine that the plan needs.
 claim never uses Cluster.place except [
   Simulation.step,
+  simulation.play_out,
   commands.apply,
   plans.rehearse,
   stories.begin,

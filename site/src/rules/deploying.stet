@@ -24,29 +24,16 @@ pub fn name_problem(cluster: Cluster, name: Str) -> Text? {
 // Plays a deployment out. Leaks are left as they are. The scheduler may have other work in hand,
 // and the evictions that it would make anyway don't count.
 pub fn forecast(cluster: Cluster, workload: Workload, copies: Int) -> Forecast {
-  var left_alone = Simulation { cluster }, trial = Simulation { cluster }
+  var trial = Simulation { cluster }
   commands.apply(edit trial, :deploy(workload, copies))
-  evicted_anyway = play_out(edit left_alone)
-  victims = play_out(edit trial)
+  left_alone = simulation.play_out(cluster)
+  deployed = simulation.play_out(trial.cluster)
 
   Forecast {
-    started: fleet.copies_of(trial.cluster, workload.name).count(replica => replica.is_running()),
+    started: fleet.copies_of(trial.cluster, workload.name)
+      .count(replica => deployed.running.has(replica.name)),
     evicted: cluster.replicas.count(
-      (name, _) => victims.has(name) and not evicted_anyway.has(name)
+      (name, _) => deployed.evicted.has(name) and not left_alone.evicted.has(name)
     ),
   }
-}
-
-// Steps until the scheduler has nothing left to do, and returns the copies that it evicted.
-fn play_out(edit trial: Simulation) -> Set<Text> {
-  var evicted = Set<Text>()
-  while trial.is_busy() {
-    trial.log.clear()
-    trial.step()
-    for entry in trial.log {
-      if entry.event is :evicted(name, _, _) { evicted.add(name) }
-    }
-  }
-
-  evicted
 }

@@ -31,6 +31,9 @@ pub data Simulation {
   log: List<Entry> = [],
 }
 
+// The names of the copies that would be evicted, and of those that would be running in the end.
+pub data Outcome { evicted: Set<Text>, running: Set<Text> }
+
 pub fn Simulation.last_entry_number(self) -> Int { @log.last()?.number else 0 }
 
 pub fn Simulation.record(edit self, event: Event) {
@@ -52,8 +55,9 @@ pub fn Simulation.is_busy(self) -> Bool {
   // The page's clock only runs while this is true.
   claim if not @plan.is_empty() or can_place_one(@cluster) { result }
 
+  var given_up = Set<Text>()
   not @plan.is_empty()
-    or @next_placement() is not none
+    or @next_placement(edit given_up) is not none
     or @cluster.replicas.any((name, replica) => replica.is_running() and @leaking.has(name))
 }
 
@@ -148,33 +152,52 @@ pub fn Simulation.step(edit self) {
     proof explains_departures(old self, leaked, self)
   } else {
     prove every name: Text { @cluster.replicas.get(name)?.host == earlier.get(name)?.host }
-    @place_next()
+    var given_up = Set<Text>()
+    @place_next(edit given_up)
   }
 }
 
-fn Simulation.place_all(edit self) {
+// What the scheduler would do with a cluster if it were left alone. Leaks are left as they are.
+pub fn play_out(cluster: Cluster) -> Outcome {
+  var trial = Simulation { cluster }
+  evicted = trial.place_all()
+  running = trial.cluster.replicas.values().filter(replica => replica.is_running())
+  Outcome { evicted, running: Set.of(running.map(replica => replica.name)) }
+}
+
+// Returns the copies that were evicted, even those that have started again.
+fn Simulation.place_all(edit self) -> ignorable Set<Text> {
   claim not can_place_one(@cluster)
   claim has_only_placed(old self, self)
   claim keeps_leavers_running(old @cluster, @cluster)
 
-  while @place_next() {
+  var evicted = Set<Text>(), given_up = Set<Text>()
+  while @place_next(edit given_up) is some(placement) {
     invariant has_only_placed(old self, self)
     invariant keeps_leavers_running(old @cluster, @cluster)
+    invariant are_hopeless(@cluster, given_up)
+
+    for victim in placement.victims { evicted.add(victim) }
   }
+
+  evicted
 }
 
-// Returns false if no copy can be placed.
-fn Simulation.place_next(edit self) -> ignorable Bool {
+// Returns none if no copy can be placed.
+fn Simulation.place_next(edit self, edit given_up: Set<Text>) -> ignorable Placement? {
+  proved require are_hopeless(@cluster, given_up)
+  claim are_hopeless(@cluster, given_up)
   claim has_same_troubles(old self, self)
   claim has_same_copies(old @cluster.replicas, @cluster.replicas)
-  claim if result { has_advanced(old @cluster, @cluster) }
-  claim if not result { identical(self, old self) and not can_place_one(@cluster) }
+  claim if result is not none { has_advanced(old @cluster, @cluster) }
+  claim if result is none { identical(self, old self) and not can_place_one(@cluster) }
   claim spares_the_safe(old @cluster, @cluster)
 
-  (name, placement) = @next_placement() else return false
+  (name, placement) = try @next_placement(edit given_up)
   @place(name, placement) catch _ { panic("the scheduler chose a machine that refuses") }
   proof placing_spares_the_safe(old @cluster, @cluster, name, placement.host)
-  true
+  proof placing_gives_no_hope(old @cluster, @cluster, name, placement.host, given_up)
+  placement
 }
 
 fn Simulation.follow_plan(edit self) {
@@ -190,8 +213,12 @@ pub fn Simulation.end_plan(edit self) {
   @is_plan_quoted = false
 }
 
-// A copy that's stuck doesn't hold up those behind it.
-fn Simulation.next_placement(self) -> (Text, Placement)? {
+// A copy that's stuck doesn't hold up those behind it. If it's waiting, no later placement can help
+// it or its waiting siblings, so their workload is added to `given_up`, and they aren't tried
+// again.
+fn Simulation.next_placement(self, edit given_up: Set<Text>) -> (Text, Placement)? {
+  proved require are_hopeless(@cluster, given_up)
+  claim are_hopeless(@cluster, given_up)
   claim if result is none { not can_place_one(@cluster) }
   claim if result is some((name, placement)) {
     @cluster.replicas.get(name) is some(replica)
@@ -209,8 +236,12 @@ fn Simulation.next_placement(self) -> (Text, Placement)? {
   queue = scheduler.queue(@cluster)
   for at, replica in queue {
     invariant every earlier in 0..at { not can_be_placed(@cluster, queue[earlier]) }
+    invariant are_hopeless(@cluster, given_up)
 
+    is_waiting = not replica.is_running()
+    if is_waiting and given_up.has(replica.workload.name) { continue }
     if scheduler.choose(@cluster, replica) is some(placement) { return (replica.name, placement) }
+    if is_waiting { given_up.add(replica.workload.name) }
   }
 
   none

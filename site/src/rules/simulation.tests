@@ -1,4 +1,5 @@
 import random
+import ./fleet
 import ./samples { cluster_in, crowded_cluster, hosts, put }
 
 fn events_after(edit simulation: Simulation, steps: Int) -> List<Event> {
@@ -81,6 +82,29 @@ test "left alone, a cluster settles, and nothing waits that has a machine to go 
       expect not cluster.hosts().any(host => cluster.accepts(replica, host))
     }
   }
+}
+
+test "placing all at once does just what steps would do one at a time" {
+  var most_steps = 0
+  for seed in 0..3000 {
+    var at_once = Simulation { cluster: crowded_cluster(seed) }
+    for workload in fleet.workloads(at_once.cluster) {
+      fleet.add_copy(edit at_once.cluster, workload)
+    }
+
+    if seed % 3 == 0 { at_once.cluster.drain(seed % 4) }
+    var stepped = copy at_once, steps = 0
+    at_once.place_all()
+    while stepped.is_busy() {
+      stepped.step()
+      steps += 1
+    }
+
+    expect (seed, at_once) == (seed, stepped)
+    most_steps = max(most_steps, steps)
+  }
+
+  expect most_steps >= 8
 }
 
 test "a copy that's killed and restarted at every step doesn't hold up the others" {

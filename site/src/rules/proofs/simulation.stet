@@ -98,16 +98,7 @@ proof fn stays_safe(
   require is_safe(before, priority)
   claim is_safe(after, priority)
 
-  // A waiting copy that could be placed can't outrank what was safe.
-  prove every target in 0..before.machines.size {
-    if placed.host is none and can_go(before, placed, target) {
-      can_go_by_evicting(before, placed, target)
-    }
-  } by {
-    keeps_no_more_than_all(before, placed, target)
-  }
-
-  prove placed.host is not none or placed.workload.priority.rank <= priority.rank
+  waits_its_turn(before, placed, host, priority)
   prove every name, other in after.replicas {
     if other.workload.priority.rank > priority.rank and other.host is none {
       every target in 0..after.machines.size { not can_go_by_evicting(after, other, target) }
@@ -123,6 +114,21 @@ proof fn stays_safe(
   }
 }
 
+// A waiting copy that could be placed can't outrank what was safe.
+proof fn waits_its_turn(cluster: Cluster, placed: Replica, host: Int, priority: Priority) {
+  require cluster.replicas.get(placed.name) == placed and has_its_turn(cluster, placed, host)
+  require is_safe(cluster, priority)
+  claim placed.host is not none or placed.workload.priority.rank <= priority.rank
+
+  prove every target in 0..cluster.machines.size {
+    if placed.host is none and can_go(cluster, placed, target) {
+      can_go_by_evicting(cluster, placed, target)
+    }
+  } by {
+    keeps_no_more_than_all(cluster, placed, target)
+  }
+}
+
 proof fn stays_stuck(
   before: Cluster,
   after: Cluster,
@@ -133,7 +139,7 @@ proof fn stays_stuck(
 ) {
   require has_its_turn(before, placed, host) and is_placement(before, after, placed, host)
   require before.replicas.get(stuck.name) == stuck and stuck.host is none
-  require placed.host is not none or stuck.outranks(placed)
+  require placed.host is not none or not placed.outranks(stuck)
   require 0 <= target < before.machines.size
   require not can_go_by_evicting(before, stuck, host)
     and not can_go_by_evicting(before, stuck, target)
@@ -174,5 +180,54 @@ proof fn keeps_no_less(before: Cluster, after: Cluster, evictor: Replica, host: 
   (earlier, later) = (before.replicas.values(), after.replicas.values())
   prove every i in 0..earlier.size {
     earlier[i].host != host or evictor.outranks(earlier[i]) or later[i] == earlier[i]
+  }
+}
+
+// Whether these workloads' waiting copies can't start, and nor can any that's more important.
+spec fn are_hopeless(cluster: Cluster, workloads: Set<Text>) -> Bool {
+  every _, replica in cluster.replicas {
+    if workloads.has(replica.workload.name) {
+      is_safe(cluster, replica.workload.priority)
+        and (replica.host is not none or not can_be_placed(cluster, replica))
+    }
+  }
+}
+
+proof fn placing_gives_no_hope(
+  before: Cluster,
+  after: Cluster,
+  name: Text,
+  host: Int,
+  workloads: Set<Text>,
+) {
+  require before.replicas.has(name) and has_its_turn(before, before.replicas[name], host)
+  require is_placement(before, after, before.replicas[name], host)
+  require are_hopeless(before, workloads)
+  claim are_hopeless(after, workloads)
+
+  placed = before.replicas[name]
+  prove every priority: Priority {
+    if is_safe(before, priority) { is_safe(after, priority) }
+  } by {
+    stays_safe(before, after, placed, host, priority)
+  }
+
+  prove every other_name, other in after.replicas {
+    if workloads.has(other.workload.name) and other.host is none {
+      every target in 0..after.machines.size {
+        not can_go(after, other, target) and not can_go_by_evicting(after, other, target)
+      }
+    }
+  } by {
+    prove before.replicas.has(other_name)
+    prove is_safe(before, other.workload.priority)
+    waits_its_turn(before, placed, host, other.workload.priority)
+    prove before.replicas.get(other_name) == other
+    prove every target in 0..after.machines.size {
+      not can_go(after, other, target) and not can_go_by_evicting(after, other, target)
+    } by {
+      stays_stuck(before, after, placed, host, other, target)
+      keeps_no_more_than_all(after, other, target)
+    }
   }
 }
