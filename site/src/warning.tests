@@ -1,0 +1,80 @@
+// What a plan or a quote says about the evictions that would follow it.
+import test_tabs { BrowserTab, css, wait }
+import ./reading { cost, deploy, events, explanation, open_page, open_scenario }
+
+with test_tabs
+
+// What the plan's card or the quote's says of evictions.
+fn promise(tab: BrowserTab, card: Str) -> List<Text> {
+  tab.texts(css(".{card} > p")).filter(line => line.contains("evict"))
+}
+
+// The copies that have been evicted since the latest command.
+fn evicted(tab: BrowserTab) -> List<Text> {
+  lines = events(tab)
+  latest = lines.find_last_where(line => line.starts_with("You ")) else 0
+  lines[latest..]
+    .filter(line => line.contains("was evicted"))
+    .map(line => Text(line.cut(' ').0))
+    .sorted()
+}
+
+fn with_two_zones_down() -> BrowserTab {
+  tab = open_scenario("A zone goes dark")
+  wait(1m)
+  tab.click("Pause")
+  tab.click("Fail Zone C")
+  tab
+}
+
+test "a plan names the copies that would then be evicted, even the one that it's for" {
+  set_time_limit(2m)
+  tab = open_page()
+  deploy(tab, 1, 8, 20, priority: "Batch")
+  tab.click("Explain app1-1")
+  expect tab.texts(css(".step-text")) == ["Move ledger-2 from B2 to B1", "Start app1-1 on B2"]
+  expect promise(tab, "plan")
+    == ["app1-1 and encoder-2 would then be evicted, for more important work."]
+  tab.click("Make these moves")
+  wait(30s)
+  expect evicted(tab) == ["app1-1", "encoder-2"]
+}
+
+test "a quote names the copies that would then be evicted, but not those that would be anyway" {
+  set_time_limit(2m)
+  tab = with_two_zones_down()
+  expect tab.texts(css(".quote :is(h3, .order)"))
+    == ["2 new machines, at $560 more a month", "A5: Memory, in Zone A", "A6: Memory, in Zone A"]
+  expect promise(tab, "quote")
+    == ["reports-3, encoder-3 and backup-3 would then be evicted, for more important work."]
+  tab.click("Preview")
+  expect explanation(tab) == "The board shows how things would stand with the quoted machines."
+
+  tab.click("Accept the quote")
+  tab.click("Resume")
+  wait(1m)
+  doomed: List<Text> = ["backup-1", "crawler-1", "encoder-1", "encoder-2"]
+  expect evicted(tab).filter(name => not doomed.has(name)) == ["backup-3", "encoder-3", "reports-3"]
+}
+
+test "once the scheduler has finished, the quote truly says that nothing is evicted" {
+  set_time_limit(2m)
+  tab = with_two_zones_down()
+  tab.click("Resume")
+  wait(1m)
+  expect evicted(tab) == ["backup-1", "crawler-1", "encoder-1", "encoder-2"]
+  expect tab.texts(css(".quote :is(h3, .order)"))
+    == ["2 new machines, at $720 more a month", "A5: Large, in Zone A", "A6: Large, in Zone A"]
+  expect promise(tab, "quote") == ["Nothing else moves, and nothing is evicted."]
+  tab.click("Accept the quote")
+  wait(1m)
+  expect cost(tab) == "$4,680" and evicted(tab) == []
+}
+
+test "the opening page's plan and quote say that nothing is evicted" {
+  tab = open_page()
+  expect promise(tab, "plan") == ["Nothing is evicted. Pick a step to preview it."]
+  expect promise(tab, "quote") == ["Nothing else moves, and nothing is evicted."]
+  tab.click("Preview")
+  expect explanation(tab).ends_with("No other copy is disturbed.")
+}
