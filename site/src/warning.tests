@@ -1,4 +1,5 @@
 // What a plan or a quote says about the evictions that would follow it.
+import random
 import test_tabs { BrowserTab, css, wait }
 import ./reading { cost, deploy, events, explanation, open_page, open_scenario }
 
@@ -13,10 +14,11 @@ fn promise(tab: BrowserTab, card: Str) -> List<Text> {
 fn evicted(tab: BrowserTab) -> List<Text> {
   lines = events(tab)
   latest = lines.find_last_where(line => line.starts_with("You ")) else 0
-  lines[latest..]
-    .filter(line => line.contains("was evicted"))
-    .map(line => Text(line.cut(' ').0))
-    .sorted()
+  victims_in(lines[latest..]).sorted()
+}
+
+fn victims_in(lines: [Text]) -> List<Text> {
+  lines.filter(line => line.contains("was evicted")).map(line => Text(line.cut(' ').0))
 }
 
 fn with_two_zones_down() -> BrowserTab {
@@ -77,4 +79,56 @@ test "the opening page's plan and quote say that nothing is evicted" {
   expect promise(tab, "quote") == ["Nothing else moves, and nothing is evicted."]
   tab.click("Preview")
   expect explanation(tab).ends_with("No other copy is disturbed.")
+}
+
+// Lets the scheduler finish, and returns the copies that it evicted meanwhile.
+fn run_to_rest(tab: BrowserTab) -> Set<Text> {
+  seen = events(tab).size
+  tab.click("Resume")
+  wait(1m)
+  tab.click("Pause")
+  Set.of(victims_in(events(tab)[seen..]))
+}
+
+// This reads only the names, so it doesn't depend on how the page words them.
+test "whatever plan or quote she follows, it leads to just the extra evictions that it named" {
+  set_time_limit(5m)
+  var rng = random.new(1), kinds_seen = Set<(Text, Bool)>()
+  for round in 0..24 {
+    tab = open_page()
+    tab.click("Pause")
+    card = if round % 2 == 0 { "plan" } else { "quote" }
+    if card == "quote" { tab.click("Fail Zone {["A", "B", "C"][rng.below(3)]}") }
+    deploy(
+      tab,
+      1,
+      6 + rng.below(4),
+      16 + rng.below(12),
+      priority: ["Batch", "Standard"][rng.below(2)],
+    )
+    if rng.chance(0.5) {
+      deploy(tab, 2, 2 + rng.below(6), 8 + rng.below(20), priority: "Urgent")
+    }
+
+    tab.click("Explain app1-1")
+    if tab.count(css(".{card} .primary")) == 0 {
+      tab.close()
+      continue
+    }
+
+    said = promise(tab, card).join(" ")
+    named =
+      said.replace(",", "").words().list().filter(word => word.has('-')).map(word => Text(word))
+    tab.click(css(".{card} .primary"))
+    if_followed = run_to_rest(tab)
+    tab.click("Undo")
+    if_not = run_to_rest(tab)
+    extra = if_followed.keys().filter(name => not if_not.has(name))
+    expect (round, named.sorted()) == (round, extra.sorted())
+    expect said.contains("othing is evicted") == extra.is_empty()
+    kinds_seen.add((card, extra.is_empty()))
+    tab.close()
+  }
+
+  expect kinds_seen.size == 4
 }
