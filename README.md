@@ -32,8 +32,12 @@ Every scenario starts with the same twelve machines, and the bill counts all tha
 
 - **Adding.** A zone takes a machine if it's up and has fewer than six. The machine gets the zone's next number, and never a retired one's.
 - **Retiring.** The machine is emptied, and leaves the board and the bill as soon as it holds no copy, for whatever reason. Until then, reopening it cancels that. Each zone keeps one machine that isn't retiring.
-- **The quote** appears when copies are stuck and no plan is running. It takes them in queue order, at their present sizes, and covers each one that could go on at most three new machines with those already covered, up to twelve. Nothing else moves, and nothing is evicted. It has the cheapest such machines, and then the fewest.
+- **The quote** appears when copies are stuck and no plan is running. It takes them in queue order, at their present sizes, and covers each one that could go on at most three new machines with those already covered, up to twelve. Placing them moves and evicts no other copy. It has the cheapest such machines, and then the fewest.
 - **Accepting** adds the machines, and places those copies as a plan does. A change by hand ends that, and leaves the machines.
+
+## Evictions that follow
+
+A plan or a quote evicts nobody, but more important work may then take the room that it made. So each names the copies that the scheduler would evict afterward and otherwise wouldn't, including any that it's for. It only says that nothing is evicted when there are none. Like the form's forecast, this leaves leaks out, and supposes that she changes nothing. A copy is named even if it would start again elsewhere.
 
 ## Resizing
 
@@ -62,7 +66,7 @@ The rest is proved as far as this table says. The proofs are about the rules' an
 | A step of time | It adds and deletes no copy, and only a leaking copy grows or is killed. A copy only stops for its own leak or for more important work. On a machine that's being emptied or retired, only a leak there can stop one. | How fast a leak grows, and the log. |
 | A step during a plan | It makes the next move, and touches no other copy. The plan runs until its last move. | That the Cluster never refuses that move. |
 | A step with no plan | A copy only leaves an open machine for its own leak or for more important work. Nothing is evicted to place a copy that has room somewhere. Leaks can't hold up the queue: a step either leaves no copy that could be placed, or places one and disturbs only lesser work. | |
-| Forecasts | Playing the scheduler out only ends when no copy could be placed, though it doesn't try a waiting copy again once it or a sibling was stuck. | That it does just what steps would do one at a time, and so that the form's forecast comes true if nothing is leaking. |
+| Forecasts | Playing the scheduler out only ends when no copy could be placed, though it doesn't try a waiting copy again once it or a sibling was stuck. | That it does just what steps would do one at a time, and so that the form's forecast comes true if nothing is leaking. That a plan or a quote leads to just the extra evictions that it named. |
 | Commands | Deleting a workload takes just its copies, and scaling down at most one of them. A failed zone stops just the copies that were in it, and no other command stops any. Only an addition or an accepted quote adds a machine. An outage, an emptying, a retirement or a leak starts and ends exactly when it's asked to, and a deleted copy's leak goes with it. No plan outlives a later command. | That scaling down takes a copy, and which. How many a deployment adds. |
 | Resizing | Each of the workload's copies gets the new cores and GiB, and keeps its name, machine, priority, mark and leak. No copy is added or deleted, and other workloads are untouched. A size is refused exactly when a machine couldn't hold its copies, and the refusal has just those machines, with the exact shortfalls. Shrinking is never refused, unless the other number grows. A workload's copies always have one size, apart from their leaks. | The ranges, that the present size does nothing, Undo, and that the puzzle offers no resizing. |
 | Previews | Each copy is where its last move put it, and none has stopped. Each step truly names the machine that it leaves. If a whole series of moves can be previewed, so can every step of it. | That a fair series of moves isn't refused. |
@@ -84,7 +88,7 @@ These are only tested too:
 
 - **That the search finds a plan.** On 1,500 clusters of four machines, its plans are as short as trying every move can find. On 300 clusters of the page's twelve machines and usual workloads, that holds up to three moves, and it finds 16 of the 23 plans that need four. With smaller copies, it can miss a plan of three moves too.
 - **That a quote is the right one.** On 400 drawn clusters, it has the same copies, price and number of machines as trying every purchase finds. Its search has no limit on effort. Twelve copies take it about 20 ms, and the worst queue that's known, 360 different sizes that each nearly fit, about 0.2 s.
-- **That the page stays quick.** With 200 to 300 copies waiting, each click and step on the built page takes under half a second, and usually about 0.1 s.
+- **That the page stays quick.** With 200 to 300 copies waiting, each click and step on the built page takes under half a second, and usually about 0.1 s. The time grows with the queue, which has no limit. With a plan and a quote on offer, a step took 0.4 s with 450 waiting, and 1 s with 900.
 - That a puzzle needs exactly three moves.
 - All that the page draws, says and does when it's used.
 
@@ -101,7 +105,7 @@ The owner has settled these.
 The brief and the tickets leave these open.
 
 - The most urgent copy is placed first, and then the largest. One that's stuck doesn't hold up the rest. It goes to the zone with the fewest of its siblings, and there to the fullest machine.
-- Plans wait to be asked for, and never evict.
+- Plans wait to be asked for, and their moves never evict.
 - A plan has at most four moves before the stuck copy's own. The search also limits its effort, so "No plan was found" doesn't mean that there's none. The scheduler and leaks wait while a plan runs, and any change by hand ends it.
 - "No move can help" is about the copies that are running now. A zone may still come free if a sibling is killed or evicted. With too little free in all, the page only rules out moves alone, since a move by hand can let the copy evict lesser work. No plan looks for such a move.
 - Emptying a machine evicts nobody. A copy that has nowhere to go keeps running there.

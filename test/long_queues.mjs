@@ -6,7 +6,7 @@ import { runInPage } from "./support/built_page.mjs";
 const limit = 500;
 
 // This runs in the page. It pauses an empty cluster, takes the steps, and returns how long each
-// took to be drawn, with what the form then foretold.
+// took to be drawn, with what the page then foretold and offered.
 async function play(steps) {
   const drawn = () => new Promise(done => requestAnimationFrame(() => setTimeout(done)));
   const find = label => [...document.querySelectorAll("button, input, [role^=menuitem], [role=button]")]
@@ -38,8 +38,12 @@ async function play(steps) {
     const start = performance.now();
     actions[action](...args);
     await drawn();
-    const forecast = document.querySelector(".forecast")?.textContent;
-    results.push({ step: [action, ...args].join(" "), ms: performance.now() - start, forecast });
+    results.push({
+      step: [action, ...args].join(" "),
+      ms: performance.now() - start,
+      forecast: document.querySelector(".forecast")?.textContent,
+      offers: [...document.querySelectorAll(".inspector .primary")].map(button => button.textContent),
+    });
   }
 
   return results;
@@ -89,6 +93,21 @@ await check("Copies that can't leave their machines", [
   ...smallWork,
   ...useForm,
 ]);
+
+// Here a plan and a quote are on offer, and each has to play the whole queue out for its warning.
+const offered = await check("A plan and a quote", [
+  ...clicks("Empty A2", "Empty B2", "Empty C2"),
+  ...deploy(9, "standard", 1, 25),
+  ...times(9, () => clicks("Step")),
+  ...clicks("Reopen A2", "Reopen B2", "Reopen C2"),
+  ...deploy(1, "standard", 1, 40),
+  ...smallWork,
+  ...times(8, () => deploy(9, "urgent", 13, 2)),
+  ...deploy(4, "urgent", 1, 30),
+  ...clicks("Explain app2-1", "Step", "Preview", "Accept the quote", "Step", "Undo", "Explain app2-1"),
+]);
+
+assert.deepEqual(offered.at(-1).offers, ["Make these moves", "Accept the quote"]);
 
 // The step in which a leak stops a copy places all that it can.
 await check("A leak", [

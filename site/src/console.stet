@@ -10,6 +10,7 @@ import ./rules/quotes
 import ./rules/scheduler
 import ./rules/simulation { Simulation }
 import ./rules/stories { Story }
+import ./rules/warnings
 
 const step_time = 700ms
 
@@ -47,8 +48,7 @@ pub var last_drawn = fleet.empty_cluster()
 // The cluster that's drawn.
 pub live cluster: Cluster = match @previewed {
   :off => @simulation.cluster
-  :moves(count) => plans.rehearse(@simulation.cluster, @proposal[..count])
-    else panic("a proposal has already been rehearsed")
+  :moves(count) => after_moves(count)
   :quote => @quoted_cluster else panic("there's no quote to preview")
 }
 
@@ -82,6 +82,11 @@ live proposal: List<Move> = match @plannable {
   else => []
 }
 
+fn after_moves(count: Int) -> Cluster {
+  plans.rehearse(@simulation.cluster, @proposal[..count])
+    else panic("a proposal has already been rehearsed")
+}
+
 // The moves that are under way, or else those that are proposed.
 pub live plan = if @simulation.plan.is_empty() { @proposal } else { @simulation.plan }
 pub live moves_shown: Int = if @previewed is :moves(count) { count } else { @simulation.moves_made }
@@ -95,6 +100,18 @@ pub live quoted_cluster: Cluster? = if @quote is some(offered) {
   quotes.preview(@simulation.cluster, offered)
 } else {
   none
+}
+
+// The copies that the scheduler would only evict if she took up the proposal, or the quote.
+pub live plan_evictions: List<Text> = if @proposal.is_empty() {
+  []
+} else {
+  warnings.extra_evictions(@simulation.cluster, after_moves(@proposal.size))
+}
+
+pub live quote_evictions: List<Text> = match @quoted_cluster {
+  some(after) => warnings.extra_evictions(@simulation.cluster, after)
+  none => []
 }
 
 task keep_time {
@@ -142,9 +159,13 @@ pub fn run(command: Command) {
   commands.apply(edit @simulation, command)
 }
 
-// The clock may have stepped since `shown` was drawn, and she only buys what she saw.
-pub fn accept(shown: Quote) {
-  if @quote == shown { run(:accept(shown)) }
+// The clock may have stepped since these were drawn, and she only gets what she saw.
+pub fn accept(shown: Quote, warned_of: [Text]) {
+  if @quote == shown and @quote_evictions == warned_of { run(:accept(shown)) }
+}
+
+pub fn make_room(name: Str, warned_of: [Text]) {
+  if @proposal.last()?.name == name and @plan_evictions == warned_of { run(:make_room(name)) }
 }
 
 // Confirming the size that a workload already has isn't a change, so it leaves a plan running.

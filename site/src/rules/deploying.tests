@@ -1,23 +1,7 @@
 import random
 import ./model { Priority }
-import ./samples { crowded_cluster }
+import ./samples { crowded_cluster, stopped_while_settling }
 import ./stories
-
-// The forecast reads the log. This watches the copies themselves.
-fn stopped_while_settling(edit simulation: Simulation) -> Set<Text> {
-  var stopped = Set<Text>()
-  for _ in 0..40 {
-    before = copy simulation.cluster.replicas
-    simulation.step()
-    for name, was in before {
-      if was.is_running() and not simulation.cluster.replicas[name].is_running() {
-        stopped.add(name)
-      }
-    }
-  }
-
-  stopped
-}
 
 fn random_deployment(seed: Int) -> (Workload, Int) {
   var rng = random.new(seed)

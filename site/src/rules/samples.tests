@@ -2,6 +2,7 @@
 import random
 import ./cluster { Cluster }
 import ./model { Amount, Machine, Priority, Workload, Zone }
+import ./simulation { Simulation }
 
 // Each machine has 8 cores and 32 GiB, and is named by its position, as in "m0".
 pub fn cluster_in(zones: [Zone]) -> Cluster {
@@ -47,4 +48,20 @@ pub fn crowded_cluster(seed: Int) -> Cluster {
 
   if rng.chance(0.2) { cluster.drain(rng.below(4)) }
   cluster
+}
+
+// A forecast goes by the scheduler's choices. This takes real steps, and watches the copies.
+pub fn stopped_while_settling(edit simulation: Simulation) -> Set<Text> {
+  var stopped = Set<Text>()
+  for _ in 0..40 {
+    before = copy simulation.cluster.replicas
+    simulation.step()
+    for name, was in before {
+      if was.is_running() and not simulation.cluster.replicas[name].is_running() {
+        stopped.add(name)
+      }
+    }
+  }
+
+  stopped
 }

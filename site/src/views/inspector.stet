@@ -70,7 +70,8 @@ view Subject(replica: Replica) {
 
 fn explain(replica: Replica) -> Text {
   if console.previewed == :quote {
-    return "The board shows how things would stand with the quoted machines. No other copy is disturbed."
+    shown = "The board shows how things would stand with the quoted machines."
+    return if console.quote_evictions.is_empty() { "{shown} No other copy is disturbed." } else { shown }
   }
 
   if console.previewed is :moves(count) {

@@ -21,12 +21,12 @@ pub view Plan() {
       <p>"Can you see how? Pick a copy, and each machine says whether it would take it."</p>
       <button on.click={console.reveal_plan()}>"Show me"</button>
     } else {
-      <Moves goal={console.plan[console.plan.size - 1].name}/>
+      <Moves goal={console.plan[console.plan.size - 1].name} evictions={console.plan_evictions}/>
     }
   </section>
 }
 
-view Moves(goal: Str) {
+view Moves(goal: Str, evictions: [Text]) {
   live is_under_way = not console.simulation.plan.is_empty()
 
   <header>
@@ -52,14 +52,15 @@ view Moves(goal: Str) {
       </li>
     }
   </ol>
-  <p>
-    if @is_under_way {
-      "Other work waits until this is done."
-    } else {
-      "Nothing is evicted. Pick a step to preview it."
-    }
-  </p>
-  <button class="primary" disabled={@is_under_way} on.click={console.run(:make_room(goal))}>
+  if @is_under_way {
+    <p>"Other work waits until this is done."</p>
+  } else if evictions.is_empty() {
+    <p>"Nothing is evicted. Pick a step to preview it."</p>
+  } else {
+    <p class="evictions">{words.evictions(evictions)}</p>
+    <p>"Pick a step to preview it."</p>
+  }
+  <button class="primary" disabled={@is_under_way} on.click={console.make_room(goal, evictions)}>
     if not @is_under_way {
       "Make these moves"
     } else if console.is_paused {

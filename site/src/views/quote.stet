@@ -11,7 +11,7 @@ pub view QuoteCard() {
 
   <section class="quote" aria-label="Quote">
     if console.quote is some(quote) and console.quoted_cluster is some(after) {
-      <Offer quote={quote} after={after}/>
+      <Offer quote={quote} after={after} evictions={console.quote_evictions}/>
     } else {
       <h3>"No quote can be made"</h3>
       <LeftOut covered={[]}/>
@@ -19,7 +19,7 @@ pub view QuoteCard() {
   </section>
 }
 
-view Offer(quote: Quote, after: Cluster) {
+view Offer(quote: Quote, after: Cluster, evictions: [Text]) {
   <h3>
     "{quote.orders.size.with_noun("new machine", "new machines")}, at {words.dollars(quote.price())} more a month"
   </h3>
@@ -37,7 +37,11 @@ view Offer(quote: Quote, after: Cluster) {
       </li>
     }
   </ul>
-  <p>"Nothing else moves, and nothing is evicted."</p>
+  if evictions.is_empty() {
+    <p>"Nothing else moves, and nothing is evicted."</p>
+  } else {
+    <p class="evictions">{words.evictions(evictions)}</p>
+  }
   if quote.moves.size < console.stuck.size {
     <h4>"Left out"</h4>
     <LeftOut covered={quote.moves}/>
@@ -46,7 +50,7 @@ view Offer(quote: Quote, after: Cluster) {
     <button aria-pressed={console.previewed == :quote} on.click={console.toggle_preview(:quote)}>
       "Preview"
     </button>
-    <button class="primary" on.click={console.accept(quote)}>"Accept the quote"</button>
+    <button class="primary" on.click={console.accept(quote, evictions)}>"Accept the quote"</button>
   </footer>
 }
 
