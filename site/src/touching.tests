@@ -1,4 +1,5 @@
 // A press on a copy that doesn't drag it anywhere.
+import random
 import test_tabs { BrowserTab, css, open_blank_tab, wait }
 import ./reading { band, copies_on, cost, events }
 
@@ -49,4 +50,76 @@ test "a finger that rests on a copy can then drag it" {
   tab.finger_move(css("[data-machine=A3] h3"), 5.0, 5.0)
   tab.finger_up()
   expect events(tab) == ["You put cache-1 on A3."] and copies_on(tab, "A3").has("cache-1")
+}
+
+// Presses a target, and lets go `wobble` pixels from the same place in the window.
+fn press(tab: BrowserTab, target: Str, time: Duration, wobble: F64, is_mouse: Bool = false) {
+  if is_mouse {
+    tab.point_at(target, 10.0, 5.0)
+    tab.pointer_down()
+  } else {
+    tab.finger_down(target, 10.0, 5.0)
+  }
+
+  pressed = tab.bounding_box(target)
+  wait(time)
+  if wobble > 0.0 {
+    page = tab.bounding_box(css("html"))
+    (x, y) = (pressed.x + 10.0 + wobble - page.x, pressed.y + 5.0 - page.y)
+    if is_mouse { tab.point_at(css("html"), x, y) } else { tab.finger_move(css("html"), x, y) }
+  }
+
+  if is_mouse { tab.pointer_up() } else { tab.finger_up() }
+  wait(600ms)
+}
+
+test "no press on a copy that ends where it began changes the cluster or the bill" {
+  set_time_limit(5m)
+  var rng = random.new(1)
+  for (width, height) in [
+    (390, 800), (768, 1024), (800, 1280), (820, 1180), (1024, 768), (1440, 900),
+  ] {
+    tab = open_touch_screen(width, height)
+    names = tab.texts(css(".copy .name"))
+    for round in 0..15 {
+      tab.scroll_by(css("html"), 0.0, -5000.0)
+      tab.scroll_by(css("html"), 0.0, F64(rng.below(3) * rng.below(150)))
+      name = if round % 5 == 4 { "analytics-1" } else { names[rng.below(names.size / 2)] }
+      target = if name == "analytics-1" {
+        "Explain {name}"
+      } else {
+        css(".copy[aria-label={name}] .name")
+      }
+
+      press(
+        tab,
+        target,
+        [100ms, 300ms, 3s][rng.below(3)],
+        [0.0, 8.0][rng.below(2)],
+        is_mouse: rng.chance(0.3),
+      )
+      expect (width, name, events(tab), cost(tab)) == (width, name, [], "$3,960")
+      expect picked(tab).all(one => one == name)
+      if rng.chance(0.5) { tab.press("escape") }
+    }
+
+    tab.close()
+  }
+}
+
+test "a quick tap on a copy presses nothing else that a step brings under the finger" {
+  set_time_limit(3m)
+  for name in ["ledger-1", "web-1", "encoder-1", "reports-1", "search-1", "api-1", "backup-1"] {
+    tab = open_touch_screen(800, 1280)
+    tab.click("Make these moves")
+
+    // The plan's card goes with its third step, and the board then rises.
+    wait(2050ms)
+    board = tab.bounding_box(css(".board"))
+    press(tab, css(".copy[aria-label={name}] .name"), 100ms, 0.0)
+    expect tab.bounding_box(css(".board")).y < board.y - 100.0
+    expect (name, events(tab).last()) == (name, "analytics-1 started on A1.")
+    expect picked(tab).all(one => one == name)
+    tab.close()
+  }
 }
