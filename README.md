@@ -17,6 +17,8 @@ Each machine is a tank that measures cores on the left and memory on the right. 
 - **Add a workload.** The form charts which sizes would fit, and foretells how many copies would start, and how many others would be evicted that otherwise wouldn't. The table resizes, scales and deletes workloads.
 - **Choose a scenario.** One of them deals a new three-move puzzle each time.
 
+A press on a copy that ends within 16 pixels of where it began isn't a drag, unless the wheel was turned meanwhile. However long it's held, it can only pick that copy. A quick one on a band that's already picked lets it go.
+
 P pauses, S takes one step, N adds a workload, Ctrl+Z or ⌘Z undoes, and Escape leaves a preview or a selection.
 
 ## Machines and quotes
@@ -90,7 +92,7 @@ These are only tested too:
 - **That a quote is the right one.** On 400 drawn clusters, it has the same copies, price and number of machines as trying every purchase finds. Its search has no limit on effort. Twelve copies take it about 20 ms, and the worst queue that's known, 360 different sizes that each nearly fit, about 0.2 s.
 - **That the page stays quick.** With 200 to 300 copies waiting, each click and step on the built page takes under half a second, and usually about 0.1 s. The time grows with the queue, which has no limit. With a plan and a quote on offer, a step took 0.4 s with 450 waiting, and 1 s with 900.
 - That a puzzle needs exactly three moves.
-- All that the page draws, says and does when it's used.
+- All that the page draws, says and does when it's used. That includes that touching a copy without dragging it never changes the cluster or the bill, which has only been tried on Chromium's emulated touch screen.
 
 ## What was decided
 

@@ -77,6 +77,7 @@ fn press(key: KeyEvent) {
 view Page() {
   <div
     class="page"
+    on.mount={carrying.guard_clicks()}
     on.keydown={press(event)}
     on.touchmove={if carrying.drag.is_lifted { event.prevent_default() }}
   >

@@ -59,3 +59,15 @@ test "a copy that moves flies in from its old machine" {
   style = tab.attribute(band("cache-1"), "style") else ""
   expect style.contains("--from-x: 0px") and style.contains("--from-y: -")
 }
+
+test "the wheel can carry a copy to another machine while the pointer stays put" {
+  tab = open_page()
+  tab.resize(1100, 800)
+  tab.point_at(css(".copy[aria-label=web-1] .name"), 2.0, 2.0)
+  tab.pointer_down()
+  tab.point_at(css(".copy[aria-label=web-1] .name"), 10.0, 2.0)
+  distance = tab.bounding_box(machine("B2")).y - tab.bounding_box(machine("A2")).y
+  tab.scroll_by(css(".copy[aria-label=web-1] .name"), 0.0, distance)
+  tab.pointer_up()
+  expect events(tab) == ["You put web-1 on B2."]
+}

@@ -123,3 +123,41 @@ test "a quick tap on a copy presses nothing else that a step brings under the fi
     tab.close()
   }
 }
+
+test "a slow tap leaves the clock running, and the next tap or key works" {
+  tab = open_touch_screen(800, 1280)
+  tab.tap("Make these moves")
+  slow_tap(tab, "api-1")
+  tab.tap(band("web-1"))
+  expect picked(tab) == ["web-1"]
+  wait(5s)
+  expect events(tab).last() == "analytics-1 started on A1."
+
+  put_finger_on(tab, "api-1")
+  wait(300ms)
+  tab.cancel_touch()
+  tab.press_in("Pause", "enter")
+  expect tab.is_visible("Resume")
+}
+
+test "a slow tap on a copy that only a preview has there buys nothing" {
+  for height in [1100, 1280] {
+    tab = open_touch_screen(800, height)
+    tab.tap("Preview")
+    wait(1s)
+    slow_tap(tab, "analytics-1")
+    expect cost(tab) == "$3,960" and events(tab) == []
+    tab.close()
+  }
+}
+
+test "a second finger doesn't turn a slow tap into a drag" {
+  tab = open_touch_screen(800, 1280)
+  put_finger_on(tab, "api-1")
+  wait(300ms)
+  tab.finger_down(css(".copy[aria-label=web-1] .name"), 10.0, 5.0, finger: 2)
+  tab.finger_up(finger: 2)
+  tab.finger_up()
+  wait(1s)
+  expect cost(tab) == "$3,960" and events(tab) == []
+}

@@ -37,7 +37,8 @@ view Queue() {
           class="small"
           aria-label="Explain {replica.name}"
           aria-pressed={console.subject?.name == replica.name}
-          on.pointerdown={carrying.drag.begin(replica.name, event.handle)}
+          data-copy={replica.name}
+          on.pointerdown={carrying.begin(replica.name, event)}
           on.click={console.select(replica.name)}
         >
           <Swatch workload={replica.workload}/>{replica.name}

@@ -107,7 +107,8 @@ view CopyBand(layer: Layer, host: Int) {
     aria-pressed={@is_selected}
     class.sibling={console.subject is some(subject) and subject.is_sibling_of(layer.replica)}
     on.animationend={@has_landed = true}
-    on.pointerdown={carrying.drag.begin(@name, event.handle)}
+    data-copy={@name}
+    on.pointerdown={carrying.begin(@name, event)}
     on.click={toggle()}
     on.keydown.enter={toggle()}
     on.keydown.space.prevent={toggle()}
