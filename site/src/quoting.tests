@@ -98,6 +98,17 @@ test "a machine that a quote empties finishes retiring, in the preview too" {
   }
 }
 
+const no_zone_for_fourth = "No new machine can help app1-4, since each zone that’s up would have a sibling once this quote is carried out."
+
+test "a copy is left out for its siblings, if the quote gives one of them the last zone" {
+  tab = open_page()
+  tab.click("Delete analytics")
+  deploy(tab, 4, 5, 10, priority: "Batch", stays_apart: true)
+  expect quote(tab)
+    == ["1 new machine, at $280 more a month", "C5: Memory, in Zone C", "For app1-3"]
+  expect left_out(tab) == [no_zone_for_fourth]
+}
+
 fn with_four_apart() -> BrowserTab {
   tab = open_page()
   tab.click("Delete analytics")
@@ -115,8 +126,7 @@ test "copies that stay apart get a machine in each zone, and a fourth is left ou
     "C5: Compute, in Zone C", "For app1-3",
   ]
   expect tab.texts(css(".quote .price")) == ["$320", "$320", "$320"]
-  expect left_out(tab)
-    == ["app1-4 can’t be covered too. A quote has at most 3 machines, and a zone 6."]
+  expect left_out(tab) == [no_zone_for_fourth]
   tab.click("Accept the quote")
   tab.click("Explain app1-4")
   expect explanation(tab).starts_with("It isn’t in the quote")

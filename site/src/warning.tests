@@ -68,6 +68,8 @@ test "once the scheduler has finished, the quote truly says that nothing is evic
   expect tab.texts(css(".quote :is(h3, .order)"))
     == ["2 new machines, at $720 more a month", "A5: Large, in Zone A", "A6: Large, in Zone A"]
   expect promise(tab, "quote") == ["Nothing else moves, and nothing is evicted."]
+  expect tab.texts(css(".left-out p")).last()
+    == "encoder-3, backup-1, backup-2, backup-3, crawler-1, crawler-2 and crawler-3 can’t be covered too. A quote has at most 3 machines, and a zone 6."
   tab.click("Accept the quote")
   wait(1m)
   expect cost(tab) == "$4,680" and evicted(tab) == []

@@ -44,7 +44,8 @@ task follow_wheel {
 }
 
 // The page can shift under a finger, when a copy is lifted or the clock steps, and the browser then
-// clicks whatever is there. So a press on a copy may only click that copy, and not once it's lifted.
+// clicks whatever is there. So a press on a copy may only click that copy, and not once it's
+// lifted.
 pub fn guard_clicks() {
   window.on_pointerdown(_ => if not @drag.is_pressed { @reach = :anything }, capture: true)
   window.on_click(click => screen(click), capture: true)

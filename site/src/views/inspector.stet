@@ -72,7 +72,11 @@ view Subject(replica: Replica) {
 fn explain(replica: Replica) -> Text {
   if console.previewed == :quote {
     shown = "The board shows how things would stand with the quoted machines."
-    return if console.quote_evictions.is_empty() { "{shown} No other copy is disturbed." } else { shown }
+    return if console.quote_evictions.is_empty() {
+      "{shown} No other copy is disturbed."
+    } else {
+      shown
+    }
   }
 
   if console.previewed is :moves(count) {
