@@ -1,6 +1,4 @@
-import random
-import ./model { Priority }
-import ./samples { cluster_in, put }
+import ./samples { cluster_in, put, troubled_cluster }
 
 fn quote_for(cluster: Cluster) -> Quote {
   find_quote(cluster, scheduler.stuck(cluster)) else Quote { orders: [], moves: [] }
@@ -111,34 +109,6 @@ fn model_quote(cluster: Cluster) -> (List<Text>, Int, Int) {
   }
 
   (covered, choices[best].price, choices[best].count)
-}
-
-// Some zones are full or down, most machines are closed, and some copies have leaked.
-fn troubled_cluster(seed: Int) -> Cluster {
-  var rng = random.new(seed), zones = List<Zone>()
-  for zone in Zone.all { zones.grow_by(3 + rng.below(4), zone) }
-  var cluster = cluster_in(zones)
-  for workload in 0..2 + rng.below(3) {
-    scale = [3, 7, 13][rng.below(3)]
-    (cpu, memory) = (1 + rng.below(scale), 1 + rng.below(4 * scale))
-    (priority, stays_apart) = (Priority.all[rng.below(3)], rng.chance(0.6))
-    for number in 0..=rng.below(3) {
-      (name, host) = ("w{workload}-{number}", rng.below(zones.size))
-      put(edit cluster, name, cpu, memory, priority: priority, stays_apart: stays_apart)
-      if rng.chance(0.3) or not cluster.accepts(cluster.replicas[name], host) { continue }
-      cluster.place(name, host)
-      for _ in 0..rng.below(2) * rng.below(cluster.free(host).memory + 1) {
-        cluster.grow(name, host, [])
-      }
-    }
-  }
-
-  for host in cluster.hosts() {
-    if cluster.residents(host).is_empty() or rng.chance(0.8) { cluster.drain(host) }
-  }
-
-  if rng.chance(0.2) { cluster.fail_zone(Zone.all[rng.below(3)]) }
-  cluster
 }
 
 test "a quote has the copies, the price and the number of machines that trying everything finds" {

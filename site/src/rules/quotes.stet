@@ -1,6 +1,6 @@
 // Quotes, which make room for stuck copies on new machines, and disturb nothing else.
 import ./cluster { Cluster, bill, charge, has_added, is_gone, may_add_to, size_of }
-import ./model { MachineSize, Order, Quote, Replica, Zone }
+import ./model { MachineSize, Move, Order, Quote, Replica, Zone }
 import ./packing { max_covered, max_machines }
 import ./plans { is_rearranged, moves_each_once }
 
@@ -8,6 +8,9 @@ part proofs/quotes
 
 // Why no new machine can take a copy. With `siblings_or_full`, some zones have each problem.
 pub type Hindrance = too_large | all_down | siblings | all_full | siblings_or_full
+
+// Why a quote leaves a copy out. The last two blame its limits, on machines and on copies.
+pub type Omission = hindered(Hindrance) | crowded_out | past_limit
 
 // The cluster with these machines added, or none if a zone wouldn't take one.
 pub fn with_machines(cluster: Cluster, orders: [Order]) -> Cluster? {
@@ -98,6 +101,46 @@ pub fn hindrance(cluster: Cluster, replica: Replica) -> Hindrance? {
   if allowed.is_empty() { return :siblings }
   if allowed.any(zone => cluster.vacancies(zone) > 0) { return none }
   if up.any(zone => cluster.vacancies(zone) > 0) { :siblings_or_full } else { :all_full }
+}
+
+// The stuck copies that a quote leaves out, by reason. `after` is its preview.
+pub fn omissions(
+  cluster: Cluster,
+  stuck: [Replica],
+  covered: [Move],
+  after: Cluster,
+) -> Map<Omission, List<Text>> {
+  var found = Map<Omission, List<Text>>(), covered_ahead = 0
+  for replica in stuck {
+    if covered.any(move => move.name == replica.name) {
+      covered_ahead += 1
+    } else {
+      found.get_or_insert(omission(cluster, after, replica, covered_ahead), []).push(replica.name)
+    }
+  }
+
+  found
+}
+
+fn omission(cluster: Cluster, after: Cluster, replica: Replica, covered_ahead: Int) -> Omission {
+  claim match result {
+    :hindered(reason) => is_true(reason, cluster, replica)
+    :crowded_out => covered_ahead != 12
+    :past_limit => covered_ahead == 12
+  }
+
+  // No limit is blamed if, with the quote carried out, the copy would have no zone to go to anyway.
+  claim if result is :crowded_out | :past_limit | :hindered(:all_full | :siblings_or_full) {
+    any zone: Zone {
+      not after.failed_zones.has(zone) and not has_sibling(after, replica, zone)
+    }
+  }
+
+  match hindrance(cluster, replica) {
+    some(reason) => :hindered(reason)
+    none if covered_ahead == max_covered => :past_limit
+    none => :crowded_out
+  }
 }
 
 spec fn is_true(reason: Hindrance, cluster: Cluster, replica: Replica) -> Bool {

@@ -1,5 +1,5 @@
-import ./model { Move }
-import ./samples { cluster_in, hosts, put }
+import ./samples { cluster_in, hosts, put, troubled_cluster }
+import ./scheduler
 
 test "a quote has no preview unless she may add its machines, and each copy goes once to a new one" {
   var cluster = cluster_in([:a, :a, :a, :a, :a])
@@ -33,4 +33,25 @@ test "each hindrance is told from the others" {
   expect hindrance(cluster, waiting) == :all_down
   cluster.restore_zone(:a)
   expect hindrance(cluster, waiting) == :all_full
+}
+
+test "a quote only blames its limits on machines if it has reached one that keeps the copy out" {
+  var times_blamed = 0
+  for seed in 0..2000 {
+    cluster = troubled_cluster(seed)
+    stuck = scheduler.stuck(cluster)
+    quote = offer(cluster, stuck) else Quote { orders: [], moves: [] }
+    grown = with_machines(cluster, quote.orders) else panic("it was offered")
+    after = preview(cluster, quote) else panic("it was offered")
+    for name in omissions(cluster, stuck, quote.moves, after).get(:crowded_out) else [] {
+      zones = Zone.all.filter(
+        zone => not after.failed_zones.has(zone) and not after.bars(after.replicas[name], zone)
+      )
+      is_at_limit = quote.orders.size == 3 or zones.all(zone => grown.zone_size(zone) == 6)
+      expect (seed, name, not zones.is_empty() and is_at_limit) == (seed, name, true)
+      times_blamed += 1
+    }
+  }
+
+  expect times_blamed >= 100
 }

@@ -3,7 +3,7 @@ import ../console
 import ../rules/cluster { Cluster, max_zone_size }
 import ../rules/model { Move, Quote }
 import ../rules/packing { max_covered, max_machines }
-import ../rules/quotes { Hindrance }
+import ../rules/quotes { Hindrance, Omission }
 import ./words
 
 pub view QuoteCard() {
@@ -14,7 +14,7 @@ pub view QuoteCard() {
       <Offer quote={quote} after={after} evictions={console.quote_evictions}/>
     } else {
       <h3>"No quote can be made"</h3>
-      <LeftOut covered={[]}/>
+      <LeftOut covered={[]} after={console.simulation.cluster}/>
     }
   </section>
 }
@@ -44,7 +44,7 @@ view Offer(quote: Quote, after: Cluster, evictions: [Text]) {
   }
   if quote.moves.size < console.stuck.size {
     <h4>"Left out"</h4>
-    <LeftOut covered={quote.moves}/>
+    <LeftOut covered={quote.moves} after={after}/>
   }
   <footer>
     <button aria-pressed={console.previewed == :quote} on.click={console.toggle_preview(:quote)}>
@@ -54,34 +54,14 @@ view Offer(quote: Quote, after: Cluster, evictions: [Text]) {
   </footer>
 }
 
-type Omission = hindered(Hindrance) | crowded_out | past_limit
+view LeftOut(covered: [Move], after: Cluster) {
+  live omissions = quotes.omissions(console.simulation.cluster, console.stuck, covered, after)
 
-view LeftOut(covered: [Move]) {
   <div class="left-out" tabindex="0" role="group" aria-label="Copies left out">
-    for omission, names in omissions(covered) key omission {
+    for omission, names in @omissions key omission {
       <p>{describe(omission, words.list(names))}</p>
     }
   </div>
-}
-
-fn omissions(covered: [Move]) -> Map<Omission, List<Text>> {
-  var found = Map<Omission, List<Text>>(), covered_so_far = 0
-  for replica in console.stuck {
-    if covered.any(move => move.name == replica.name) {
-      covered_so_far += 1
-      continue
-    }
-
-    omission: Omission = match quotes.hindrance(console.simulation.cluster, replica) {
-      some(hindrance) => :hindered(hindrance)
-      none if covered_so_far == max_covered => :past_limit
-      none => :crowded_out
-    }
-
-    found.get_or_insert(omission, []).push(replica.name)
-  }
-
-  found
 }
 
 fn describe(omission: Omission, names: Str) -> Text {
