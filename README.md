@@ -35,6 +35,7 @@ Every scenario starts with the same twelve machines, and the bill counts all tha
 - **Adding.** A zone takes a machine if it's up and has fewer than six. The machine gets the zone's next number, and never a retired one's.
 - **Retiring.** The machine is emptied, and leaves the board and the bill as soon as it holds no copy, for whatever reason. Until then, reopening it cancels that. Each zone keeps one machine that isn't retiring.
 - **The quote** appears when copies are stuck and no plan is running. It takes them in queue order, at their present sizes, and covers each one that could go on at most three new machines with those already covered, up to twelve. Placing them moves and evicts no other copy. It has the cheapest such machines, and then the fewest.
+- **A copy that's left out** gets a reason. If every zone that's up would have a sibling once the quote was carried out, that's the reason, and no limit is named.
 - **Accepting** adds the machines, and places those copies as a plan does. A change by hand ends that, and leaves the machines.
 
 ## Evictions that follow
@@ -73,7 +74,7 @@ The rest is proved as far as this table says. The proofs are about the rules' an
 | Resizing | Each of the workload's copies gets the new cores and GiB, and keeps its name, machine, priority, mark and leak. No copy is added or deleted, and other workloads are untouched. A size is refused exactly when a machine couldn't hold its copies, and the refusal has just those machines, with the exact shortfalls. Shrinking is never refused, unless the other number grows. A workload's copies always have one size, apart from their leaks. | The ranges, that the present size does nothing, Undo, and that the puzzle offers no resizing. |
 | Previews | Each copy is where its last move put it, and none has stopped. Each step truly names the machine that it leaves. If a whole series of moves can be previewed, so can every step of it. | That a fair series of moves isn't refused. |
 | Quotes | In a quote's preview, every covered copy runs on the new machine that it was given, and no other copy is disturbed. The bill has risen by the new machines' prices, less any machine that has finished retiring. Accepting adds just those machines, and starts a plan whose moves lead to that preview. | That the quoted total is the sum of those prices. Which copies are covered, that the machines are the cheapest and then the fewest, and how ties are settled. That accepting and then stepping ends in the preview is proved a piece at a time, and only tested as a whole. |
-| "No new machine can help" | It's the answer exactly when no machine that she may add would take the copy itself, and its reason is true. A new machine may still help, by taking other copies out of the way. | The other reasons for leaving a copy out of a quote. One of them can be wrong for a copy that stays apart, as [REVIEWS.md](REVIEWS.md) shows. |
+| Copies that a quote leaves out | The check that no machine she may add would take the copy itself is exact, and its reason is true. A new machine may still help, by taking other copies out of the way. "Each zone that's up would have a sibling" is true of the quote's preview, and no limit is blamed when that's so. | That a limit which is blamed has been reached, and that each copy is listed under its reason. |
 | "No move can help" | The reason that's given is true, and no series of moves, however long, gets the copy onto an open machine or lets it evict its way in. "Moves alone can't make room" is proved too, though there a move may let the copy evict its way in. The page only blames a lack of free room if some machine, once cleared, would take the copy without its leak. | Which sentence the page shows for each reason. |
 
 The compiler also checks that no handler moves, resizes, evicts, kills or deletes a copy, or adds, closes or retires a machine, except through a step or a command. That doesn't cover Undo, the scenarios and previews, which each bring a whole cluster, or a forecast, which plays out a copy of it. The proofs don't rule out a panic, or code that never ends.

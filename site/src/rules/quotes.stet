@@ -9,8 +9,9 @@ part proofs/quotes
 // Why no new machine can take a copy. With `siblings_or_full`, some zones have each problem.
 pub type Hindrance = too_large | all_down | siblings | all_full | siblings_or_full
 
-// Why a quote leaves a copy out. The last two blame its limits, on machines and on copies.
-pub type Omission = hindered(Hindrance) | crowded_out | past_limit
+// Why a quote leaves a copy out. With `zones_taken`, each zone would have a sibling once the quote
+// was carried out. The last two blame its limits, on machines and on copies.
+pub type Omission = hindered(Hindrance) | zones_taken | crowded_out | past_limit
 
 // The cluster with these machines added, or none if a zone wouldn't take one.
 pub fn with_machines(cluster: Cluster, orders: [Order]) -> Cluster? {
@@ -125,6 +126,7 @@ pub fn omissions(
 fn omission(cluster: Cluster, after: Cluster, replica: Replica, covered_ahead: Int) -> Omission {
   claim match result {
     :hindered(reason) => is_true(reason, cluster, replica)
+    :zones_taken => is_true(:siblings, after, replica)
     :crowded_out => covered_ahead != 12
     :past_limit => covered_ahead == 12
   }
@@ -136,7 +138,10 @@ fn omission(cluster: Cluster, after: Cluster, replica: Replica, covered_ahead: I
     }
   }
 
+  has_no_zone = Zone.all.all(zone => after.failed_zones.has(zone) or after.bars(replica, zone))
   match hindrance(cluster, replica) {
+    some(reason) if reason is :too_large | :all_down | :siblings => :hindered(reason)
+    _ if has_no_zone => :zones_taken
     some(reason) => :hindered(reason)
     none if covered_ahead == max_covered => :past_limit
     none => :crowded_out

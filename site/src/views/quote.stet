@@ -67,6 +67,7 @@ view LeftOut(covered: [Move], after: Cluster) {
 fn describe(omission: Omission, names: Str) -> Text {
   match omission {
     :hindered(hindrance) => "No new machine can help {names}, since {because(hindrance)}."
+    :zones_taken => "No new machine can help {names}, since each zone that’s up would have a sibling once this quote is carried out."
     :crowded_out => "{names} can’t be covered too. A quote has at most {max_machines} machines, and a zone {max_zone_size}."
     :past_limit => "A quote stops at {max_covered} copies, which leaves {names}."
   }
