@@ -125,3 +125,18 @@ test "the page admits it when there's enough room in all, but no plan to gather 
   expect tab.is_visible("No plan was found")
   expect tab.has_text(css(".plan p"), "The search stops at 4 moves, and can miss a plan.")
 }
+
+fn zones_cell(name: Str) -> Text {
+  css("tr:has([aria-label='Delete {name}']) [data-label=Zones]")
+}
+
+test "the marks of checkout and ledger aren't cut off on a phone or a laptop" {
+  tab = open_page()
+  for width in [390, 1024, 1200, 1280, 1366] {
+    tab.resize(width, 900)
+    for name in ["checkout", "ledger"] {
+      expect row_of(tab, name)[4] == "A B C Stays apart"
+      expect (width, tab.overflows_horizontally(zones_cell(name))) == (width, false)
+    }
+  }
+}
