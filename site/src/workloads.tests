@@ -140,3 +140,16 @@ test "the marks of checkout and ledger aren't cut off on a phone or a laptop" {
     }
   }
 }
+
+test "at any width, no cell of the opening table is cut off, and each mark is in view" {
+  set_time_limit(2m)
+  tab = open_page()
+  for width in List.filled_by(60, i => 320 + 23 * i) + [769, 900, 901, 1000, 1001, 1220, 1221] {
+    tab.resize(width, 900)
+    expect (width, tab.overflows_horizontally(css(".workloads td"))) == (width, false)
+    table = tab.bounding_box(css(".data-table"))
+    for mark in tab.bounding_boxes(css(".apart")) {
+      expect (width, mark.x + mark.width <= table.x + table.width) == (width, true)
+    }
+  }
+}
