@@ -25,6 +25,11 @@ main {
   .details { position: sticky; top: 12px; max-height: calc(100dvh - 24px); overflow-y: auto }
 }
 
+/* Beside the inspector, the table's marks would be out of view. */
+@media (max-width: 1000px) {
+  main { grid-template-areas: "top top" "stage details" "inventory inventory" }
+}
+
 @media (max-width: 900px) {
   main { display: flex; flex-direction: column; align-items: stretch; padding-inline: 10px }
   .details { display: contents }

@@ -50,10 +50,9 @@ pub view WorkloadTable() {
             <Swatch workload={row.workload}/>{row.workload.name}
           </span>
           "workload.priority" => "{row.workload.priority.label}"
-          "zones" => {
-            "{row.zones} "
-            if row.workload.stays_apart { <span class="badge apart">"Stays apart"</span> }
-          }
+          "zones" if row.workload.stays_apart => <span class="marked">
+            <span class="letters">{row.zones}</span>" "<span class="badge apart">"Stays apart"</span>
+          </span>
           "running" => <span class.short={row.running < row.copies}>
             "{row.running} of {row.copies}"
           </span>
