@@ -48,7 +48,7 @@ A workload can be given from 1 to 14 cores and from 1 to 56 GiB for each copy, e
 
 - **Its copies take the new size at once,** where they are, and keep whatever they've leaked on top of it. Nothing else changes, and the scheduler then carries on.
 - **It's a change by hand,** so it ends a plan or an accepted quote, and one Undo takes it back. Cancelling, or confirming the present size, does nothing at all.
-- **A size is refused if a machine couldn't hold its copies at that size.** The form names each such machine, and what it would be short of. This is a question for the owner: the ticket has every resize take effect and leave the copies in place, but that would put such a machine over its capacity, which the spec forbids.
+- **A size is refused if a machine couldn't hold its copies at that size.** The form names each such machine, and what it would be short of.
 
 ## The rules, and what's proved
 
@@ -102,8 +102,12 @@ The owner has settled these.
 - **Evictions don't wait for moves.** They happen by themselves when no machine has room, even if moves could have avoided them.
 - **A killed copy restarts at once,** and may evict lesser work each time round, until its leak is fixed.
 - **A reload starts over,** with no warning.
-- **The search keeps its effort.** On 2,000 drawn clusters of twelve machines it missed no plan of up to three moves, and 73 of the 160 that need four.
+- **The search keeps its effort.** On 2,000 drawn clusters of twelve machines it missed no plan of up to three moves, and 73 of the 160 that need four. With small copies it can miss a plan of three moves: it missed 10 of 66 on clusters whose copies had 1 to 3 cores.
 - **No plan ends in an eviction,** though a move by hand can let a stuck copy evict its way in.
+- **Capacity comes first,** so a size that a machine can't hold is refused. Resizing never evicts or moves a copy, even for urgent work. So one full machine can stop a resize while others have room, and no plan or quote is offered for that.
+- **"No new machine can help" speaks only of putting that copy itself on one.** A new machine may still help, by taking other copies out of its way.
+- **Forecasts leave leaks out,** and so do the warnings on plans and quotes. A leak can take the room first, so a copy may wait or be evicted though they didn't say so.
+- **A change by hand ends an accepted quote, with no warning beforehand.** The machines stay on the bill, and other work may take the room that was bought. Undo takes the change back.
 
 The brief and the tickets leave these open.
 
@@ -116,7 +120,7 @@ The brief and the tickets leave these open.
 - A step places one copy. If a leak has just stopped a copy, it places all that it can, so that restarts don't hold up the queue.
 - The idle share is the smaller of the free cores' and the free memory's, on machines that are taking work.
 - Undo goes back to just before your last command or choice of scenario, up to 100 times. There's no Redo.
-- A refused size changes nothing, and leaves a plan running. Resizing doesn't evict, even for urgent work. A workload with no running copy can have any size in the ranges, even one that fits no machine.
+- A refused size changes nothing, and leaves a plan running. A workload with no running copy can have any size in the ranges, even one that fits no machine.
 - The clock runs while the resizing form is open, so a leak or a placement can take the room before it's confirmed. The form then says so.
 - A retiring machine counts toward its zone's six until it leaves. One in a zone that's down can be retired, and leaves at once. Undoing an addition frees its number.
 - Among quotes with the same price and number of machines, the copies are packed largest first, each on the first machine that still allows such a quote. Then each machine in turn goes to the zone with the fewest machines, of those that would do, and to A before B before C.
@@ -124,6 +128,6 @@ The brief and the tickets leave these open.
 
 ## The code
 
-site/src/rules has the rules, with no vars or views, and its proofs/ has the longer lemmas. A machine that has left stays in the Cluster's list, closed and empty, so the log can still name it. site/src/console.stet has the page's state, and site/src/views draws it.
+site/src/rules has the rules, with no vars or views, and its proofs/ has the longer lemmas. A machine that has left stays in the Cluster's list, closed and empty, so the log can still name it. site/src/console.stet has the page's state, and site/src/views draws it. test/ has the script that times the built page.
 
 The page uses Stet's look, icons, data table, dialog, menus, toasts, tooltips, shortcuts and undo. From extra/sortable it uses only `dragging`, since a sortable board is made of lists whose order people choose, and these bands are SVG shapes that are stacked by priority. The scenarios are in a menu and not a select, whose button would take the shortcuts' letters. The page leaves out extra/panes, since the page scrolls as a whole, and its columns stack on a phone.
