@@ -124,8 +124,6 @@ proof fn waits_its_turn(cluster: Cluster, placed: Replica, host: Int, priority: 
     if placed.host is none and can_go(cluster, placed, target) {
       can_go_by_evicting(cluster, placed, target)
     }
-  } by {
-    keeps_no_more_than_all(cluster, placed, target)
   }
 }
 
