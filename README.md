@@ -74,7 +74,7 @@ The rest is proved as far as this table says. The proofs are about the rules' an
 | Resizing | Each of the workload's copies gets the new cores and GiB, and keeps its name, machine, priority, mark and leak. No copy is added or deleted, and other workloads are untouched. A size is refused exactly when a machine couldn't hold its copies, and the refusal has just those machines, with the exact shortfalls. Shrinking is never refused, unless the other number grows. A workload's copies always have one size, apart from their leaks. | The ranges, that the present size does nothing, Undo, and that the puzzle offers no resizing. |
 | Previews | Each copy is where its last move put it, and none has stopped. Each step truly names the machine that it leaves. If a whole series of moves can be previewed, so can every step of it. | That a fair series of moves isn't refused. |
 | Quotes | In a quote's preview, every covered copy runs on the new machine that it was given, and no other copy is disturbed. The bill has risen by the new machines' prices, less any machine that has finished retiring. Accepting adds just those machines, and starts a plan whose moves lead to that preview. | That the quoted total is the sum of those prices. Which copies are covered, that the machines are the cheapest and then the fewest, and how ties are settled. That accepting and then stepping ends in the preview is proved a piece at a time, and only tested as a whole. |
-| Copies that a quote leaves out | The check that no machine she may add would take the copy itself is exact, and its reason is true. A new machine may still help, by taking other copies out of the way. "Each zone that's up would have a sibling" is true of the quote's preview, and no limit is blamed when that's so. | That a limit which is blamed has been reached, and that each copy is listed under its reason. |
+| Copies that a quote leaves out | "No new machine can help" is the answer whenever no machine that she may add would take the copy itself, or the quote's preview has a sibling in every zone that's up. Its reason is true, and it names no limit in that second case. | That a limit which is blamed has been reached, and that each copy is listed under its reason. |
 | "No move can help" | The reason that's given is true, and no series of moves, however long, gets the copy onto an open machine or lets it evict its way in. "Moves alone can't make room" is proved too, though there a move may let the copy evict its way in. The page only blames a lack of free room if some machine, once cleared, would take the copy without its leak. | Which sentence the page shows for each reason. |
 
 The compiler also checks that no handler moves, resizes, evicts, kills or deletes a copy, or adds, closes or retires a machine, except through a step or a command. That doesn't cover Undo, the scenarios and previews, which each bring a whole cluster, or a forecast, which plays out a copy of it. The proofs don't rule out a panic, or code that never ends.

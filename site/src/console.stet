@@ -159,11 +159,12 @@ pub fn run(command: Command) {
   commands.apply(edit @simulation, command)
 }
 
-// The clock may have stepped since these were drawn, and she only gets what she saw.
+// The clock may have stepped since `shown` was drawn, and she only buys what she saw.
 pub fn accept(shown: Quote, warned_of: [Text]) {
   if @quote == shown and @quote_evictions == warned_of { run(:accept(shown)) }
 }
 
+// Likewise, a plan only starts if its warning is still the one that she saw.
 pub fn make_room(name: Str, warned_of: [Text]) {
   if @proposal.last()?.name == name and @plan_evictions == warned_of { run(:make_room(name)) }
 }

@@ -131,6 +131,9 @@ fn omission(cluster: Cluster, after: Cluster, replica: Replica, covered_ahead: I
     :past_limit => covered_ahead == 12
   }
 
+  // The quote's limits are only blamed if a new machine could take the copy by itself.
+  claim if result is :crowded_out | :past_limit { hindrance(cluster, replica) is none }
+
   // No limit is blamed if, with the quote carried out, the copy would have no zone to go to anyway.
   claim if result is :crowded_out | :past_limit | :hindered(:all_full | :siblings_or_full) {
     any zone: Zone {

@@ -51,7 +51,8 @@ pub view WorkloadTable() {
           </span>
           "workload.priority" => "{row.workload.priority.label}"
           "zones" if row.workload.stays_apart => <span class="marked">
-            <span class="letters">{row.zones}</span>" "<span class="badge apart">"Stays apart"</span>
+            <span class="letters">{row.zones}</span>" "
+            <span class="badge apart">"Stays apart"</span>
           </span>
           "running" => <span class.short={row.running < row.copies}>
             "{row.running} of {row.copies}"
