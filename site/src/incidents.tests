@@ -1,5 +1,7 @@
 import test_tabs { css, wait }
-import ./reading { band, copies_on, events, headline, on_machine, verdict_of, open_page }
+import ./reading {
+  band, copies_on, events, headline, on_machine, verdict_of, open_page, open_scenario,
+}
 
 with test_tabs
 
@@ -57,6 +59,20 @@ test "Undo takes back a command, and all that followed from it" {
   expect tab.texts(css("main")) == start and tab.is_disabled("Undo")
 }
 
+test "Undo goes back 100 times, and no further" {
+  set_time_limit(2m)
+  tab = open_scenario("An empty cluster")
+  tab.click("Empty A1")
+  for _ in 0..50 {
+    tab.click("Empty A2")
+    tab.click("Reopen A2")
+  }
+
+  for _ in 0..100 { tab.click("Undo") }
+  expect tab.is_disabled("Undo") and on_machine(tab, "A1", ".drain-state") == ["Emptied"]
+  expect events(tab) == ["You began emptying A1."]
+}
+
 test "a leak grows by a GiB at each step, and fixing it gives the memory back" {
   tab = open_page()
   tab.click("Start a leak")
@@ -70,6 +86,19 @@ test "a leak grows by a GiB at each step, and fixing it gives the memory back" {
 
   tab.click("Fix cache-1")
   expect on_machine(tab, "A1", ".free b") == ["6", "12"] and tab.is_disabled("Step")
+}
+
+test "an outage takes back what a copy has leaked, but not its leak" {
+  tab = open_page()
+  tab.click("Pause")
+  tab.click("Start a leak")
+  tab.click("Leak in cache-1")
+  for _ in 0..3 { tab.click("Step") }
+  expect tab.texts(css(".leak p")) == ["cache-1 has leaked 3 GiB"]
+  tab.click("Fail Zone A")
+  expect tab.texts(css(".leak p")) == ["cache-1 will leak once it starts"]
+  tab.click("Explain cache-1")
+  expect tab.texts(css(".facts .badge")) == ["1 core", "14 GiB", "Standard priority"]
 }
 
 test "a leak evicts the batch work beside it, but is killed before it can touch its equals" {

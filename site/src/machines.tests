@@ -54,6 +54,18 @@ test "an Undo or a new scenario takes a machine away, even from under a copy" {
   expect cost(tab) == "$3,960" and copies_on(tab, "A1").has("ledger-1")
 }
 
+test "undoing an addition frees the machine's number, and takes it out of the activity" {
+  tab = open_page()
+  add_machine(tab, "Small", "B")
+  wait(5s)
+  tab.click("Undo")
+  add_machine(tab, "Large", "B")
+  wait(5s)
+  expect machines_in(tab, "B") == ["B1", "B2", "B3", "B4", "B5"] and cost(tab) == "$4,320"
+  expect copies_on(tab, "B5") == ["analytics-1"]
+  expect events(tab) == ["You added a Large machine to Zone B.", "analytics-1 started on B5."]
+}
+
 test "an empty machine retires at once, and its number isn't used again" {
   tab = open_page()
   for size in ["Small", "Compute"] { add_machine(tab, size, "B") }
@@ -65,6 +77,16 @@ test "an empty machine retires at once, and its number isn't used again" {
   tab.click("Retire B7")
   add_machine(tab, "Large", "B")
   expect machines_in(tab, "B").last() == "B8"
+}
+
+test "a machine in a zone that's down retires at once, and doesn't come back with the zone" {
+  tab = open_scenario("A zone goes dark")
+  wait(1m)
+  tab.click("Retire B1")
+  expect machines_in(tab, "B") == ["B2", "B3", "B4"] and cost(tab) == "$3,600"
+  tab.click("Restore Zone B")
+  wait(1m)
+  expect machines_in(tab, "B") == ["B2", "B3", "B4"] and cost(tab) == "$3,600"
 }
 
 fn with_a3_retiring() -> BrowserTab {

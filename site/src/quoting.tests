@@ -69,6 +69,33 @@ test "in an outage, the quote leaves out the copies that have no zone" {
   expect quote(tab) == ["No quote can be made"] and left_out(tab) == [no_zone]
 }
 
+test "with every zone down there's no quote, and the bill stays" {
+  tab = open_page()
+  for zone in ["A", "B", "C"] {
+    tab.click("Fail Zone {zone}")
+    wait(1m)
+  }
+
+  names = waiting(tab)
+  expect names.size == 39 and quote(tab) == ["No quote can be made"] and cost(tab) == "$3,960"
+  expect left_out(tab) == [
+    "No new machine can help {names[..38].join(", ")} and {names[38]}, since every zone is down.",
+  ]
+}
+
+test "with every zone full there's no quote, but a plan can use the new machines" {
+  tab = open_page()
+  for zone in ["A", "A", "B", "B", "C", "C"] {
+    add_machine(tab, "Small", zone)
+    wait(5s)
+  }
+
+  expect cost(tab) == "$4,680"
+  expect left_out(tab)
+    == ["No new machine can help analytics-1, since each zone that’s up has 6 machines."]
+  expect tab.texts(css(".step-text")) == ["Move search-2 from B3 to A5", "Start analytics-1 on B3"]
+}
+
 test "a quote gets the last copy off a machine, which can then be retired" {
   tab = open_tab("/")
   choose_scenario(tab, "A machine to repair")

@@ -159,6 +159,28 @@ test "a size that would overfill a machine is refused, with what each one lacks"
   expect row_of(tab, "search") == ["search", "Standard", "5", "18", "A B C", "3 of 3"]
 }
 
+test "a refused size leaves a plan running" {
+  tab = open_page()
+  tab.click("Pause")
+  tab.click("Make these moves")
+  tab.click("Step")
+  tab.click("Resize search")
+  choose_size(tab, 8, 14)
+  expect shortfalls(tab) == ["A3 would be 4 cores short.", "B3 would be 1 core short."]
+  tab.press("enter")
+  tab.click("Cancel")
+  expect tab.texts(css(".plan .primary")) == ["Paused"]
+  tab.click("Resume")
+  expect tab.texts(css(".plan .primary")) == ["Moving…"]
+  wait(5s)
+  expect events(tab) == [
+    "You began making room for analytics-1.",
+    "cache-1 moved from A1 to A3.",
+    "checkout-1 moved from A1 to A2.",
+    "analytics-1 started on A1.",
+  ]
+}
+
 test "the form starts from the present size each time, and has a new workload's ranges" {
   tab = open_page()
   resize(tab, "analytics", 14, 56)

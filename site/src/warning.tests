@@ -83,6 +83,21 @@ test "the opening page's plan and quote say that nothing is evicted" {
   expect explanation(tab).ends_with("No other copy is disturbed.")
 }
 
+test "a warning leaves leaks out, so a leak can still evict a copy after the plan" {
+  tab = open_page()
+  tab.click("Pause")
+  tab.click("Start a leak")
+  tab.click("Leak in cache-1")
+  expect promise(tab, "plan") == ["Nothing is evicted. Pick a step to preview it."]
+  tab.click("Make these moves")
+  for _ in 0..15 { tab.click("Step") }
+  expect evicted(tab) == []
+  earlier = events(tab).size
+  tab.click("Step")
+  expect events(tab)[earlier..]
+    == ["crawler-1 was evicted from A3 for cache-1.", "crawler-1 started on A4."]
+}
+
 // Lets the scheduler finish, and returns the copies that it evicted meanwhile.
 fn run_to_rest(tab: BrowserTab) -> Set<Text> {
   seen = events(tab).size
