@@ -1,5 +1,6 @@
 import test_tabs { css, open_tab }
-import ./reading { band, copies_on, headline, on_machine, verdict_of, open_page }
+import ./acting { open_page }
+import ./reading { band, copies_on, headline, on_machine, verdict_of }
 
 with test_tabs
 

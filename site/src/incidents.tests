@@ -1,7 +1,6 @@
 import test_tabs { css, wait }
-import ./reading {
-  band, copies_on, events, headline, on_machine, verdict_of, open_page, open_scenario,
-}
+import ./acting { open_page, open_scenario }
+import ./reading { band, copies_on, events, facts, headline, on_machine, verdict_of }
 
 with test_tabs
 
@@ -98,7 +97,7 @@ test "an outage takes back what a copy has leaked, but not its leak" {
   tab.click("Fail Zone A")
   expect tab.texts(css(".leak p")) == ["cache-1 will leak once it starts"]
   tab.click("Explain cache-1")
-  expect tab.texts(css(".facts .badge")) == ["1 core", "14 GiB", "Standard priority"]
+  expect facts(tab) == ["1 core", "14 GiB", "Standard priority"]
 }
 
 test "a leak evicts the batch work beside it, but is killed before it can touch its equals" {

@@ -1,11 +1,12 @@
 import test_tabs { css, wait }
-import ./reading { band, deploy, explanation, headline, verdict_of, open_page, open_scenario }
+import ./acting { deploy, open_page, open_scenario }
+import ./reading { band, explanation, facts, headline, verdict_of, waiting }
 
 with test_tabs
 
 test "the inspector explains the stuck copy, unless another is picked" {
   tab = open_page()
-  expect tab.texts(css(".facts .badge")) == ["6 cores", "30 GiB", "Standard priority"]
+  expect facts(tab) == ["6 cores", "30 GiB", "Standard priority"]
   expect explanation(tab).starts_with("The cluster has 44 cores and 176 GiB free, but in pieces.")
   tab.click(band("cache-1"))
   expect explanation(tab) == "It’s running on A1, and 4 other machines would take it."
@@ -18,8 +19,7 @@ test "after an outage, each waiting copy has its own outlook" {
   tab.click("Pause")
   tab.click("Fail Zone B")
   expect tab.is_visible("Waiting for a machine: 13")
-  expect tab.texts(css(".queue button"))[..4]
-    == ["ledger-2", "checkout-2", "analytics-1", "search-2"]
+  expect waiting(tab)[..4] == ["ledger-2", "checkout-2", "analytics-1", "search-2"]
   expect explanation(tab).starts_with("Its copies stay apart")
 
   tab.click("Explain search-2")

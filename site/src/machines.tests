@@ -1,8 +1,6 @@
 import test_tabs { BrowserTab, css, open_tab, wait }
-import ./reading {
-  add_machine, band, choose_scenario, copies_on, cost, deploy, events, machines_in, on_machine,
-  open_page, open_scenario, verdict_of,
-}
+import ./acting { add_machine, choose_scenario, deploy, open_page, open_scenario }
+import ./reading { band, copies_on, cost, events, machines_in, on_machine, verdict_of }
 
 with test_tabs
 

@@ -1,5 +1,6 @@
 import test_tabs { css, wait }
-import ./reading { copies_on, events, explanation, headline, on_machine, verdict_of, open_page }
+import ./acting { open_page }
+import ./reading { copies_on, events, explanation, headline, on_machine, plan_steps, verdict_of }
 
 with test_tabs
 
@@ -8,7 +9,7 @@ fn step(number: Int) -> Text { css(".plan li:nth-child({number}) button") }
 test "the moves that are proposed are the moves that are made" {
   tab = open_page()
   expect tab.is_visible("2 moves would make room")
-  expect tab.texts(css(".step-text"))
+  expect plan_steps(tab)
     == ["Move cache-1 from A1 to A3", "Move checkout-1 from A1 to A2", "Start analytics-1 on A1"]
   expect on_machine(tab, "A1", ".move-tag") == ["2 → A2", "1 → A3"]
 

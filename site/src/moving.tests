@@ -1,5 +1,6 @@
 import test_tabs { css, open_tab, wait }
-import ./reading { band, copies_on, events, open_page }
+import ./acting { open_page }
+import ./reading { band, copies_on, events }
 
 with test_tabs
 

@@ -1,18 +1,12 @@
 import random
 import test_tabs { BrowserTab, css, open_tab, wait }
+import ./acting { add_machine, choose_scenario, deploy, open_page, open_scenario }
 import ./reading {
-  add_machine, band, choose_scenario, copies_on, cost, deploy, events, explanation, headline,
-  machines_in, open_page, open_scenario,
+  band, copies_on, cost, events, explanation, headline, left_out, machines_in, plan_steps, quote,
+  waiting,
 }
 
 with test_tabs
-
-// The heading, and then each machine and its copies.
-fn quote(tab: BrowserTab) -> List<Text> { tab.texts(css(".quote :is(h3, .order, .covered)")) }
-
-fn left_out(tab: BrowserTab) -> List<Text> { tab.texts(css(".left-out p")) }
-
-fn waiting(tab: BrowserTab) -> List<Text> { tab.texts(css(".queue button")) }
 
 // Motion is on here, since a band flies in from the machine that it was last drawn on.
 test "the opening page quotes below the free plan, and a preview buys nothing" {
@@ -93,7 +87,7 @@ test "with every zone full there's no quote, but a plan can use the new machines
   expect cost(tab) == "$4,680"
   expect left_out(tab)
     == ["No new machine can help analytics-1, since each zone that’s up has 6 machines."]
-  expect tab.texts(css(".step-text")) == ["Move search-2 from B3 to A5", "Start analytics-1 on B3"]
+  expect plan_steps(tab) == ["Move search-2 from B3 to A5", "Start analytics-1 on B3"]
 }
 
 test "a quote gets the last copy off a machine, which can then be retired" {
@@ -187,8 +181,11 @@ test "at one price the quote has the fewest machines" {
     "For app3-1, app3-2 and app3-3",
   ]
   tab.click("Add a copy of app3")
-  expect quote(tab)[0] == "2 new machines, at $480 more a month"
-  expect tab.texts(css(".order")) == ["A5: Large, in Zone A", "B5: Small, in Zone B"]
+  expect quote(tab) == [
+    "2 new machines, at $480 more a month",
+    "A5: Large, in Zone A", "For app3-1, app3-2 and app3-3",
+    "B5: Small, in Zone B", "For app3-4",
+  ]
 
   deploy(tab, 9, 1, 1)
   deploy(tab, 1, 13, 1)

@@ -1,5 +1,5 @@
-// Ways for the page tests to open the page and read it.
-import test_tabs { BrowserTab, css, open_blank_tab, wait }
+// Ways for the page tests to read the page. acting.tests has the ways to use it.
+import test_tabs { BrowserTab, css }
 
 pub fn on_machine(tab: BrowserTab, machine: Str, selector: Str) -> List<Text> {
   tab.texts(css("[data-machine={machine}] {selector}"))
@@ -33,46 +33,14 @@ pub fn machines_in(tab: BrowserTab, zone: Str) -> List<Text> {
   tab.texts(css("[aria-label='Zone {zone}'] .machine h3"))
 }
 
-pub fn add_machine(tab: BrowserTab, size: Str, zone: Str) {
-  tab.click("Add a machine to Zone {zone}")
-  position = ["Small", "Memory", "Compute", "Large"].find(size) else panic("there's no such size")
-  tab.click(css("[role=menuitem]:nth-of-type({position + 1})"))
-}
+pub fn waiting(tab: BrowserTab) -> List<Text> { tab.texts(css(".queue button")) }
 
-// Motion is turned off, since a band can't be clicked while it's flying to its machine.
-pub fn open_page() -> BrowserTab {
-  tab = open_blank_tab()
-  tab.set_reduced_motion(true)
-  tab.visit("/")
-  tab
-}
+// The size and priority of the copy that's being explained.
+pub fn facts(tab: BrowserTab) -> List<Text> { tab.texts(css(".facts .badge")) }
 
-// Deploys a workload, and lets the scheduler finish.
-pub fn deploy(
-  tab: BrowserTab,
-  copies: Int,
-  cores: Int,
-  gib: Int,
-  priority: Str = "Standard",
-  stays_apart: Bool = false,
-) {
-  tab.click("Add a workload")
-  tab.type("Cores for each copy", "{cores}")
-  tab.type("GiB for each copy", "{gib}")
-  tab.type(css("dialog [aria-label=Copies]"), "{copies}")
-  tab.type(css("dialog select"), priority)
-  if stays_apart { tab.click("Keep its copies in separate zones") }
-  tab.click("Deploy")
-  wait(10s)
-}
+pub fn plan_steps(tab: BrowserTab) -> List<Text> { tab.texts(css(".step-text")) }
 
-pub fn open_scenario(title: Str) -> BrowserTab {
-  tab = open_page()
-  choose_scenario(tab, title)
-  tab
-}
+// The quote's heading, and then each machine and its copies.
+pub fn quote(tab: BrowserTab) -> List<Text> { tab.texts(css(".quote :is(h3, .order, .covered)")) }
 
-pub fn choose_scenario(tab: BrowserTab, title: Str) {
-  tab.click(css(".scenario"))
-  tab.click(css("[role=menuitemradio]", text: title))
-}
+pub fn left_out(tab: BrowserTab) -> List<Text> { tab.texts(css(".left-out p")) }

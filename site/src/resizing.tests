@@ -1,14 +1,8 @@
 import test_tabs { BrowserTab, css, wait }
-import ./reading {
-  band, copies_on, events, on_machine, open_page, open_scenario, row_of, verdict_of,
-}
+import ./acting { choose_size, open_page, open_scenario }
+import ./reading { band, copies_on, events, facts, on_machine, quote, row_of, verdict_of, waiting }
 
 with test_tabs
-
-fn choose_size(tab: BrowserTab, cores: Int, gib: Int) {
-  tab.type("Cores for each copy", "{cores}")
-  tab.type("GiB for each copy", "{gib}")
-}
 
 // Resizes a workload, and lets the scheduler finish unless it's paused.
 fn resize(tab: BrowserTab, name: Str, cores: Int, gib: Int) {
@@ -26,8 +20,6 @@ fn machines_with(tab: BrowserTab, workload: Str) -> List<Text> {
 fn gib_of(tab: BrowserTab, workload: Str) -> List<Text> {
   tab.texts(css(".copy[aria-label^={workload}-] .gib"))
 }
-
-fn facts(tab: BrowserTab) -> List<Text> { tab.texts(css(".facts .badge")) }
 
 test "a waiting copy starts once it asks for less, and one Undo has it waiting again" {
   tab = open_page()
@@ -48,10 +40,10 @@ test "a waiting copy starts once it asks for less, and one Undo has it waiting a
 test "the reasons and the quote go by a waiting copy's new size" {
   tab = open_page()
   resize(tab, "analytics", 10, 30)
-  expect tab.texts(css(".queue button")) == ["analytics-1"]
+  expect waiting(tab) == ["analytics-1"]
   expect verdict_of(tab, "A1")[..2] == ["4 cores short", "18 GiB short"]
-  expect tab.texts(css(".quote :is(h3, .order)"))
-    == ["1 new machine, at $320 more a month", "A5: Compute, in Zone A"]
+  expect quote(tab)
+    == ["1 new machine, at $320 more a month", "A5: Compute, in Zone A", "For analytics-1"]
 }
 
 test "running copies shrink where they are, and the scheduler uses the room" {
@@ -260,11 +252,4 @@ test "a workload can be resized on a phone, even after a long list of refusals" 
   choose_size(tab, 1, 3)
   tab.click("Resize")
   expect events(tab)[0] == "You resized web from 2 cores and 4 GiB to 1 core and 3 GiB."
-}
-
-test "a laptop shows all of a row's buttons, with no scrolling sideways" {
-  tab = open_page()
-  tab.resize(1280, 1600)
-  (panel, last) = (tab.bounding_box(css(".workloads")), tab.bounding_box("Delete web"))
-  expect last.x + last.width <= panel.x + panel.width
 }

@@ -1,8 +1,7 @@
 import random
 import test_tabs { css, wait }
-import ./reading {
-  band, choose_scenario, copies_on, events, explanation, headline, open_page, open_scenario,
-}
+import ./acting { choose_scenario, open_page, open_scenario }
+import ./reading { band, copies_on, events, explanation, headline, plan_steps }
 import ./rules/stories { Story }
 
 with test_tabs
@@ -51,7 +50,7 @@ test "a puzzle keeps its answer until asked, and counts the moves that solve it"
   tab = open_scenario("A new puzzle")
   expect tab.is_visible("3 moves would make room") and tab.count(css(".step, .move-tag")) == 0
   tab.click("Show me")
-  for step in tab.texts(css(".step-text"))[..3] {
+  for step in plan_steps(tab)[..3] {
     parts = step.words().list()
     tab.press_in(band(parts[1]), "enter")
     tab.click("Put it here, on {parts[5]}")

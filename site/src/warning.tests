@@ -1,7 +1,8 @@
 // What a plan or a quote says about the evictions that would follow it.
 import random
 import test_tabs { BrowserTab, css, wait }
-import ./reading { cost, deploy, events, explanation, open_page, open_scenario }
+import ./acting { deploy, open_page, open_scenario }
+import ./reading { cost, events, explanation, left_out, plan_steps, quote }
 
 with test_tabs
 
@@ -34,7 +35,7 @@ test "a plan names the copies that would then be evicted, even the one that it's
   tab = open_page()
   deploy(tab, 1, 8, 20, priority: "Batch")
   tab.click("Explain app1-1")
-  expect tab.texts(css(".step-text")) == ["Move ledger-2 from B2 to B1", "Start app1-1 on B2"]
+  expect plan_steps(tab) == ["Move ledger-2 from B2 to B1", "Start app1-1 on B2"]
   expect promise(tab, "plan")
     == ["app1-1 and encoder-2 would then be evicted, for more important work."]
   tab.click("Make these moves")
@@ -45,8 +46,11 @@ test "a plan names the copies that would then be evicted, even the one that it's
 test "a quote names the copies that would then be evicted, but not those that would be anyway" {
   set_time_limit(2m)
   tab = with_two_zones_down()
-  expect tab.texts(css(".quote :is(h3, .order)"))
-    == ["2 new machines, at $560 more a month", "A5: Memory, in Zone A", "A6: Memory, in Zone A"]
+  expect quote(tab) == [
+    "2 new machines, at $560 more a month",
+    "A5: Memory, in Zone A", "For reports-1, reports-2 and reports-3",
+    "A6: Memory, in Zone A", "For backup-2, backup-3 and encoder-3",
+  ]
   expect promise(tab, "quote")
     == ["reports-3, encoder-3 and backup-3 would then be evicted, for more important work."]
   tab.click("Preview")
@@ -65,10 +69,15 @@ test "once the scheduler has finished, the quote truly says that nothing is evic
   tab.click("Resume")
   wait(1m)
   expect evicted(tab) == ["backup-1", "crawler-1", "encoder-1", "encoder-2"]
-  expect tab.texts(css(".quote :is(h3, .order)"))
-    == ["2 new machines, at $720 more a month", "A5: Large, in Zone A", "A6: Large, in Zone A"]
+  expect quote(tab) == [
+    "2 new machines, at $720 more a month",
+    "A5: Large, in Zone A",
+    "For encoder-1, reports-1, encoder-2 and reports-2",
+    "A6: Large, in Zone A",
+    "For api-2, api-4, reports-3, web-6 and queue-3",
+  ]
   expect promise(tab, "quote") == ["Nothing else moves, and nothing is evicted."]
-  expect tab.texts(css(".left-out p")).last()
+  expect left_out(tab).last()
     == "encoder-3, backup-1, backup-2, backup-3, crawler-1, crawler-2 and crawler-3 can’t be covered too. A quote has at most 3 machines, and a zone 6."
   tab.click("Accept the quote")
   wait(1m)

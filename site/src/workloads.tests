@@ -1,21 +1,14 @@
 import test_tabs { BrowserTab, css, wait }
-import ./reading { band, events, explanation, open_page, row_of }
+import ./acting { choose_size, deploy, draft_workload, open_page }
+import ./reading { band, events, explanation, row_of }
 
 with test_tabs
-
-fn open_form(cores: Int, gib: Int, copies: Int) -> BrowserTab {
-  tab = open_page()
-  tab.click("Add a workload")
-  tab.type("Cores for each copy", "{cores}")
-  tab.type("GiB for each copy", "{gib}")
-  tab.type(css("dialog [aria-label=Copies]"), "{copies}")
-  tab
-}
 
 fn forecast(tab: BrowserTab) -> Text { tab.texts(css(".forecast"))[0] }
 
 test "a fourth copy that stays apart has no zone, as the form foretells" {
-  tab = open_form(1, 2, 4)
+  tab = open_page()
+  draft_workload(tab, 4, 1, 2)
   expect forecast(tab) == "4 of 4 copies would start."
   tab.click("Keep its copies in separate zones")
   expect forecast(tab) == "3 of 4 copies would start."
@@ -28,7 +21,8 @@ test "a fourth copy that stays apart has no zone, as the form foretells" {
 }
 
 test "urgent work evicts for room that batch work has to wait for" {
-  tab = open_form(8, 48, 1)
+  tab = open_page()
+  draft_workload(tab, 1, 8, 48)
   tab.type(css("dialog select"), "Batch")
   expect forecast(tab) == "0 of 1 copy would start."
   tab.type(css("dialog select"), "Urgent")
@@ -43,14 +37,16 @@ test "urgent work evicts for room that batch work has to wait for" {
 }
 
 test "a workload that's larger than any machine is told so" {
-  tab = open_form(13, 1, 1)
+  tab = open_page()
+  draft_workload(tab, 1, 13, 1)
   tab.click("Deploy")
   tab.click("Explain app1-1")
   expect explanation(tab).starts_with("It’s too large for any open machine")
 }
 
 test "a bad name stops the form, and a canceled form leaves nothing behind" {
-  tab = open_form(1, 1, 1)
+  tab = open_page()
+  draft_workload(tab, 1, 1, 1)
   for (name, problem) in [
     (" ", "Give it a name."),
     (" Web ", "That name is taken."),
@@ -68,7 +64,8 @@ test "a bad name stops the form, and a canceled form leaves nothing behind" {
 }
 
 test "the map draws the room on each machine, and the size that's chosen" {
-  tab = open_form(4, 8, 1)
+  tab = open_page()
+  draft_workload(tab, 1, 4, 8)
   dot = css(".fit-map circle")
   expect tab.attribute(dot, "cx") == "114" and tab.attribute(dot, "cy") == "226"
 
@@ -112,12 +109,10 @@ test "a double click deletes one workload" {
 }
 
 test "the page admits it when there's enough room in all, but no plan to gather it" {
-  tab = open_form(2, 9, 7)
-  tab.click("Deploy")
-  wait(10s)
+  tab = open_page()
+  deploy(tab, 7, 2, 9)
   tab.click("Add a workload")
-  tab.type("Cores for each copy", "12")
-  tab.type("GiB for each copy", "48")
+  choose_size(tab, 12, 48)
   tab.click("Deploy")
 
   // The seven took 14 cores and 63 GiB, and the last of them evicted a copy that had 2 and 14.
@@ -152,4 +147,11 @@ test "at any width, no cell of the opening table is cut off, and each mark is in
       expect (width, mark.x + mark.width <= table.x + table.width) == (width, true)
     }
   }
+}
+
+test "a laptop shows all of a row's buttons, with no scrolling sideways" {
+  tab = open_page()
+  tab.resize(1280, 1600)
+  (panel, last) = (tab.bounding_box(css(".workloads")), tab.bounding_box("Delete web"))
+  expect last.x + last.width <= panel.x + panel.width
 }
