@@ -4,6 +4,31 @@ import ./model { MachineSize, Priority }
 import ./scheduler
 import ./stories { Story }
 
+// A simulation that's being played, and the numbers that its commands are drawn from.
+type Session { simulation: Simulation, rng: Rng, turn: Int = 0 }
+
+// Each session begins with the next scenario, and is the same on every run.
+fn play_sessions(count: Int, turns: Int, take_turn: fn(edit Session)) {
+  for seed in 0..count {
+    story = Story.all[seed % Story.all.size]
+    var session = Session { simulation: stories.begin(story, seed), rng: random.new(seed) }
+    while session.turn < turns {
+      take_turn(edit session)
+      session.turn += 1
+    }
+  }
+}
+
+fn Session.try_command(edit self) {
+  if random_command(@simulation.cluster, edit @rng, "w{@turn}") is some(command) {
+    apply(edit @simulation, command)
+  }
+}
+
+fn Session.take_steps(edit self, most: Int) {
+  for _ in 0..@rng.below(most + 1) { @simulation.step() }
+}
+
 // Returns a command that the page could offer, or none if the one that was drawn doesn't apply.
 fn random_command(cluster: Cluster, edit rng: Rng, new_name: Str) -> Command? {
   host = try rng.choice(cluster.owned_hosts())
@@ -109,31 +134,24 @@ fn expect_machines_accounted_for(before: Simulation, after: Simulation) {
 test "the rules hold through any mix of commands, and a finished plan has housed its copy" {
   set_time_limit(2m)
   var plans_finished = 0
-  for seed in 0..32 {
-    var rng = random.new(seed)
-    var simulation = stories.begin(Story.all[seed % Story.all.size], seed)
-    for turn in 0..150 {
-      if rng.chance(0.3)
-          and random_command(simulation.cluster, edit rng, "w{turn}") is some(command) {
-        earlier = copy simulation
-        apply(edit simulation, command)
-        expect_machines_accounted_for(earlier, simulation)
-      }
-
-      before = copy simulation
-      simulation.step()
-      expect_rules_kept(simulation.cluster)
-      expect_stops_explained(before, simulation)
-      expect_machines_accounted_for(before, simulation)
-      if simulation.plan.is_empty() and before.plan.last() is some(goal) {
-        expect not scheduler.needs_machine(
-          simulation.cluster,
-          simulation.cluster.replicas[goal.name],
-        )
-        if not before.is_plan_quoted { plans_finished += 1 }
-      }
+  play_sessions(32, 150, (edit session) => {
+    if session.rng.chance(0.3) {
+      earlier = copy session.simulation
+      session.try_command()
+      expect_machines_accounted_for(earlier, session.simulation)
     }
-  }
+
+    before = copy session.simulation
+    session.simulation.step()
+    after = session.simulation
+    expect_rules_kept(after.cluster)
+    expect_stops_explained(before, after)
+    expect_machines_accounted_for(before, after)
+    if after.plan.is_empty() and before.plan.last() is some(goal) {
+      expect not scheduler.needs_machine(after.cluster, after.cluster.replicas[goal.name])
+      if not before.is_plan_quoted { plans_finished += 1 }
+    }
+  })
 
   expect plans_finished >= 20
 }
@@ -163,33 +181,27 @@ fn expect_comes_true(before: Simulation, quote: Quote) -> Int {
 test "at any point in a session, a quote would come true, or each stuck copy is told why there's none" {
   set_time_limit(2m)
   var accepted = 0, with_leaks = 0, with_savings = 0, unquoted = 0
-  for seed in 0..16 {
-    var rng = random.new(seed)
-    var simulation = stories.begin(Story.all[seed % Story.all.size], seed)
-    for turn in 0..60 {
-      if random_command(simulation.cluster, edit rng, "w{turn}") is some(command) {
-        apply(edit simulation, command)
-      }
-
-      for _ in 0..rng.below(4) { simulation.step() }
-      stuck = scheduler.stuck(simulation.cluster)
-      offered = quotes.offer(simulation.cluster, stuck)
-      expect (offered is none)
-        == stuck.all(replica => quotes.hindrance(simulation.cluster, replica) is not none)
-      if offered is some(quote) {
-        accepted += 1
-        if expect_comes_true(simulation, quote) > 0 { with_savings += 1 }
-        if not simulation.leaking.is_empty() { with_leaks += 1 }
-      } else if not stuck.is_empty() {
-        unquoted += 1
-      }
+  play_sessions(16, 60, (edit session) => {
+    session.try_command()
+    session.take_steps(3)
+    simulation = session.simulation
+    stuck = scheduler.stuck(simulation.cluster)
+    offered = quotes.offer(simulation.cluster, stuck)
+    expect (offered is none)
+      == stuck.all(replica => quotes.hindrance(simulation.cluster, replica) is not none)
+    if offered is some(quote) {
+      accepted += 1
+      if expect_comes_true(simulation, quote) > 0 { with_savings += 1 }
+      if not simulation.leaking.is_empty() { with_leaks += 1 }
+    } else if not stuck.is_empty() {
+      unquoted += 1
     }
-  }
+  })
 
   expect accepted >= 200 and with_leaks >= 50 and with_savings >= 10 and unquoted >= 10
 }
 
-// The copies as the ticket would have them, whether or not their machines could hold them.
+// The copies as a resizing would leave them, whether or not their machines could hold them.
 fn as_asked(cluster: Cluster, resizing: Resizing) -> List<Replica> {
   var replicas = cluster.replicas.values()
   for edit replica in replicas {
@@ -205,44 +217,38 @@ fn as_asked(cluster: Cluster, resizing: Resizing) -> List<Replica> {
 test "at any point in a session, a resizing changes just the two numbers, unless they'd overfill a machine" {
   set_time_limit(2m)
   var made = 0, refused = 0, with_leaks = 0, during_plans = 0
-  for seed in 0..16 {
-    var rng = random.new(seed)
-    var simulation = stories.begin(Story.all[seed % Story.all.size], seed)
-    for turn in 0..60 {
-      if random_command(simulation.cluster, edit rng, "w{turn}") is some(command) {
-        apply(edit simulation, command)
-      }
+  play_sessions(16, 60, (edit session) => {
+    session.try_command()
+    session.take_steps(2)
+    simulation = session.simulation
+    cluster = simulation.cluster
+    chosen = session.rng.choice(cluster.replicas.values()) else return
+    resizing = random_resizing(edit session.rng, chosen.workload)
+    wanted = as_asked(cluster, resizing)
+    overfilled = cluster.hosts().filter(host => {
+      here = wanted.filter(replica => replica.host == host)
+      here.sum(replica => replica.workload.cpu) > cluster.machines[host].cpu
+        or here.sum(replica => replica.workload.memory + replica.leaked)
+          > cluster.machines[host].memory
+    })
 
-      for _ in 0..rng.below(3) { simulation.step() }
-      cluster = simulation.cluster
-      chosen = rng.choice(cluster.replicas.values()) else continue
-      resizing = random_resizing(edit rng, chosen.workload)
-      wanted = as_asked(cluster, resizing)
-      overfilled = cluster.hosts().filter(host => {
-        here = wanted.filter(replica => replica.host == host)
-        here.sum(replica => replica.workload.cpu) > cluster.machines[host].cpu
-          or here.sum(replica => replica.workload.memory + replica.leaked)
-            > cluster.machines[host].memory
-      })
-
-      expect cluster.outgrown_hosts(resizing) == overfilled
-      if not overfilled.is_empty() {
-        refused += 1
-        continue
-      }
-
-      var after = copy simulation
-      apply(edit after, :resize(resizing))
-      expect after.cluster.replicas.values() == wanted
-      expect after.leaking == simulation.leaking and after.plan.is_empty()
-      made += 1
-      if wanted.any(one => one.leaked > 0 and one.workload.name == chosen.workload.name) {
-        with_leaks += 1
-      }
-
-      if not simulation.plan.is_empty() { during_plans += 1 }
+    expect cluster.outgrown_hosts(resizing) == overfilled
+    if not overfilled.is_empty() {
+      refused += 1
+      return
     }
-  }
+
+    var after = copy simulation
+    apply(edit after, :resize(resizing))
+    expect after.cluster.replicas.values() == wanted
+    expect after.leaking == simulation.leaking and after.plan.is_empty()
+    made += 1
+    if wanted.any(one => one.leaked > 0 and one.workload.name == chosen.workload.name) {
+      with_leaks += 1
+    }
+
+    if not simulation.plan.is_empty() { during_plans += 1 }
+  })
 
   expect made >= 200 and refused >= 200 and with_leaks >= 10 and during_plans >= 10
 }

@@ -4,10 +4,6 @@ fn quote_for(cluster: Cluster) -> Quote {
   find_quote(cluster, scheduler.stuck(cluster)) else Quote { orders: [], moves: [] }
 }
 
-fn close_all(edit cluster: Cluster) {
-  for host in cluster.hosts() { cluster.drain(host) }
-}
-
 test "a copy that doesn't fit is passed over, and the quote stops at twelve" {
   var cluster = cluster_in([])
   put(edit cluster, "huge", 13, 1)
@@ -56,8 +52,8 @@ test "a copy can take the zone that its sibling leaves, if that's cheaper" {
   expect quote.moves.map(move => (move.name, move.to)) == [("cache-2", 6), ("db-1", 6), ("db-2", 7)]
 }
 
-// The rest is a plain model, from the ticket's words. It buys every set of machines, and has the
-// Cluster try the copies on them.
+// The rest is a plain model of the README's rules for a quote. It buys every set of machines, and
+// has the Cluster try the copies on them.
 type Purchase { price: Int, count: Int, cluster: Cluster }
 
 const prices: List<(MachineSize, Int)> = [
