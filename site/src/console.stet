@@ -63,7 +63,7 @@ live is_selected_waiting = @queue.any(replica => replica.name == @selected_name)
 
 // The copy that the page explains. Unless one was picked, it's the one most in need of a machine.
 live subject_name: Text? = @selected_name
-  else @simulation.plan.last()?.name
+  else @simulation.under_way?.goal()
   else @stuck.first()?.name
   else @queue.first()?.name
 
@@ -76,8 +76,9 @@ pub live plannable: Replica? = @stuck.first_where(
     and diagnosis.obstacle(@simulation.cluster, replica) == :scattered
 )
 
-live proposal: List<Move> = match @plannable {
-  some(replica) if @simulation.plan.is_empty() =>
+// The plan that's on offer, which is empty if there's none.
+pub live proposal: List<Move> = match @plannable {
+  some(replica) if @simulation.under_way is none =>
     plans.propose(@simulation.cluster, replica.name) else []
   else => []
 }
@@ -87,12 +88,8 @@ fn after_moves(count: Int) -> Cluster {
     else panic("a proposal has already been rehearsed")
 }
 
-// The moves that are under way, or else those that are proposed.
-pub live plan = if @simulation.plan.is_empty() { @proposal } else { @simulation.plan }
-pub live moves_shown: Int = if @previewed is :moves(count) { count } else { @simulation.moves_made }
-
 pub live is_quoting =
-  not @stuck.is_empty() and @simulation.plan.is_empty() and not @has_fixed_machines
+  not @stuck.is_empty() and @simulation.under_way is none and not @has_fixed_machines
 
 pub live quote: Quote? = if @is_quoting { quotes.offer(@simulation.cluster, @stuck) } else { none }
 

@@ -4,7 +4,7 @@ import ./fleet
 import ./model { Order, Quote, Replica, Resizing, Workload, Zone }
 import ./plans
 import ./quotes
-import ./simulation { Simulation }
+import ./simulation { Series, Simulation }
 
 pub type Command =
   | deploy(workload: Workload, copies: Int)
@@ -80,12 +80,14 @@ pub fn apply(edit simulation: Simulation, command: Command) {
       and (simulation.cluster.replicas.has(name) or not (old simulation.cluster.replicas).has(name))
   }
 
-  // The plan that runs is the one that was offered, and none outlives another command.
-  claim simulation.moves_made == 0
-  claim match command {
-    :make_room(name) => plans.propose(old simulation.cluster, name) == simulation.plan
-    :accept(quote) => quote.moves == simulation.plan
-    else => simulation.plan.is_empty()
+  // The moves that get under way are those that were offered, and none outlives another command.
+  claim match simulation.under_way {
+    some(series) => series.made == 0 and match (command, series.kind) {
+      (:make_room(name), :plan) => plans.propose(old simulation.cluster, name) == series.moves
+      (:accept(quote), :quote) => quote.moves == series.moves
+      else => false
+    }
+    none => command is not :make_room(_) | :accept(_)
   }
 
   // An accepted quote's moves can all be made, and lead to the cluster that its preview showed.
@@ -95,9 +97,9 @@ pub fn apply(edit simulation: Simulation, command: Command) {
 
   simulation.record(:commanded(command))
 
-  // A plan was only checked against the cluster as it was, so any command ends it.
-  if not simulation.plan.is_empty() and command != :stop_plan { simulation.record(:plan_dropped) }
-  simulation.end_plan()
+  // A series of moves was only checked against the cluster as it was, so any command ends it.
+  was_under_way = simulation.under_way.take() is not none
+  if was_under_way and command != :stop_plan { simulation.record(:plan_dropped) }
 
   owned = simulation.cluster.owned_hosts()
   match command {
@@ -124,8 +126,7 @@ pub fn apply(edit simulation: Simulation, command: Command) {
     :move(name, host) => simulation.cluster.place(name, host) catch _ {
       panic("the page offered a machine that refuses")
     }
-    :make_room(name) =>
-      simulation.plan = plans.propose(simulation.cluster, name) else panic("no plan was on offer")
+    :make_room(name) => make_room(edit simulation, name)
     :accept(quote) => accept(edit simulation, quote)
     :stop_plan => {}
   }
@@ -161,17 +162,24 @@ spec fn loses_one_at_most(before: Cluster, after: Cluster) -> Bool {
   }
 }
 
+fn make_room(edit simulation: Simulation, name: Str) {
+  moves = plans.propose(simulation.cluster, name) else panic("no plan was on offer")
+  simulation.under_way = Series { kind: :plan, moves }
+}
+
 fn accept(edit simulation: Simulation, quote: Quote) {
   claim leads_to_preview(old simulation.cluster, quote, simulation.cluster)
   claim quotes.has_only_added(old simulation.cluster, quote.orders, simulation.cluster)
-  claim simulation.plan == quote.moves and simulation.moves_made == old simulation.moves_made
+  claim simulation.under_way is some(series)
+    and series.kind == :quote
+    and series.moves == quote.moves
+    and series.made == 0
   claim identical(simulation.leaking, old simulation.leaking)
 
   if quotes.preview(simulation.cluster, quote) is none { panic("the quote is out of date") }
   simulation.cluster =
     quotes.with_machines(simulation.cluster, quote.orders) else panic("it had a preview")
-  simulation.plan = quote.moves
-  simulation.is_plan_quoted = true
+  simulation.under_way = Series { kind: :quote, moves: quote.moves }
 }
 
 // A copy that's waiting goes before one that's running, and otherwise the newest does.

@@ -100,7 +100,7 @@ fn expect_stops_explained(before: Simulation, after: Simulation) {
   news = after.log.filter(entry => entry.number > before.last_entry_number())
   for name, was in before.cluster.replicas {
     if not was.is_running() or after.cluster.replicas[name].is_running() { continue }
-    expect before.plan.is_empty()
+    expect before.under_way is none
     expect news.any(entry => match entry.event {
       :crashed(who, _, _) => who == name and before.leaking.has(name)
       :evicted(who, _, evictor) => who == name
@@ -147,9 +147,9 @@ test "the rules hold through any mix of commands, and a finished plan has housed
     expect_rules_kept(after.cluster)
     expect_stops_explained(before, after)
     expect_machines_accounted_for(before, after)
-    if after.plan.is_empty() and before.plan.last() is some(goal) {
-      expect not scheduler.needs_machine(after.cluster, after.cluster.replicas[goal.name])
-      if not before.is_plan_quoted { plans_finished += 1 }
+    if after.under_way is none and before.under_way is some(series) {
+      expect not scheduler.needs_machine(after.cluster, after.cluster.replicas[series.goal()])
+      if series.kind == :plan { plans_finished += 1 }
     }
   })
 
@@ -166,7 +166,7 @@ fn expect_comes_true(before: Simulation, quote: Quote) -> Int {
   }
 
   after = simulation.cluster
-  expect simulation.plan.is_empty() and quotes.preview(before.cluster, quote) == after
+  expect simulation.under_way is none and quotes.preview(before.cluster, quote) == after
   for name, was in before.cluster.replicas {
     host = quote.moves.first_where(move => move.name == name)?.to else was.host
     expect after.replicas[name] == Replica { ..was, host }
@@ -241,13 +241,13 @@ test "at any point in a session, a resizing changes just the two numbers, unless
     var after = copy simulation
     apply(edit after, :resize(resizing))
     expect after.cluster.replicas.values() == wanted
-    expect after.leaking == simulation.leaking and after.plan.is_empty()
+    expect after.leaking == simulation.leaking and after.under_way is none
     made += 1
     if wanted.any(one => one.leaked > 0 and one.workload.name == chosen.workload.name) {
       with_leaks += 1
     }
 
-    if not simulation.plan.is_empty() { during_plans += 1 }
+    if simulation.under_way is not none { during_plans += 1 }
   })
 
   expect made >= 200 and refused >= 200 and with_leaks >= 10 and during_plans >= 10

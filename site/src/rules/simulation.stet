@@ -20,14 +20,17 @@ pub type Event =
 
 pub data Entry { key number: Int, event: Event }
 
+// A plan's moves, or an accepted quote's, and how many of them have been made.
+pub data Series { kind: SeriesKind, moves: List<Move>, made: Size = 0 } where made < moves.size
+pub type SeriesKind = plan | quote
+
+// The copy that the last move places. A plan is making room for that one.
+pub fn Series.goal(self) -> Text { @moves[@moves.size - 1].name }
+
 pub data Simulation {
   cluster: Cluster,
   leaking: Set<Text> = Set(),
-  // The plan that's being carried out, if any, and how many of its moves have been made.
-  plan: List<Move> = [],
-  moves_made: Size = 0,
-  // Whether that plan is an accepted quote's.
-  is_plan_quoted: Bool = false,
+  under_way: Series? = none,
   log: List<Entry> = [],
 }
 
@@ -53,15 +56,15 @@ pub fn Simulation.record_departures(edit self, hosts: [Int]) {
 // Whether a step would change anything.
 pub fn Simulation.is_busy(self) -> Bool {
   // The page's clock only runs while this is true.
-  claim if not @plan.is_empty() or can_place_one(@cluster) { result }
+  claim if @under_way is not none or can_place_one(@cluster) { result }
 
   var given_up = Set<Text>()
-  not @plan.is_empty()
+  @under_way is not none
     or @next_placement(edit given_up) is not none
     or @cluster.replicas.any((name, replica) => replica.is_running() and @leaking.has(name))
 }
 
-// A plan has the cluster to itself, or the scheduler or a leak would take the room that it makes.
+// A series of moves has the cluster to itself, or the scheduler or a leak would take its room.
 pub fn Simulation.step(edit self) {
   // Time alone never adds or deletes a copy, starts a leak, or opens or closes a machine.
   claim has_same_copies(old @cluster.replicas, @cluster.replicas)
@@ -85,7 +88,7 @@ pub fn Simulation.step(edit self) {
   // A copy only leaves an open machine if it leaks, or if a more important one leaks or arrives
   // there.
   claim every name, was in old @cluster.replicas {
-    if (old @plan).is_empty()
+    if (old @under_way) is none
         and is_settled(old @cluster, was)
         and @cluster.replicas.get(name)?.host != was.host {
       is_exposed_to_leak(old self, was) or is_displaced(old @cluster, @cluster, was)
@@ -108,8 +111,9 @@ pub fn Simulation.step(edit self) {
         and is_just_enough(cluster, evictor, host, evictor.needs(), victims))
   }
 
-  // With no plan and no leak, a step places a copy if any that waits could start, even by evicting.
-  claim if (old @plan).is_empty() and (old @leaking).is_empty() and can_place_one(old @cluster) {
+  // With no series and no leak, a step places a copy if any that waits could start, even by
+  // evicting.
+  claim if (old @under_way) is none and (old @leaking).is_empty() and can_place_one(old @cluster) {
     any name, was in old @cluster.replicas {
       scheduler.needs_machine(old @cluster, was)
         and @cluster.replicas.get(name)?.host is some(host)
@@ -119,26 +123,28 @@ pub fn Simulation.step(edit self) {
 
   // Whatever is leaking, the queue moves. Either a step leaves no copy that could be placed, or it
   // houses one and disturbs only lesser work, which can't go on for ever.
-  claim if (old @plan).is_empty() and can_place_one(@cluster) {
+  claim if (old @under_way) is none and can_place_one(@cluster) {
     has_advanced(old @cluster, @cluster)
   }
 
-  // While a plan runs, a step makes its next move, and touches no other copy.
-  claim if (old @plan).get(old @moves_made) is some(move) {
+  // While a series is under way, a step makes its next move, and touches no other copy.
+  claim if (old @under_way) is some(series) {
+    move = series.moves[series.made]
     every name, was in old @cluster.replicas {
       @cluster.replicas.get(name)
         == if name == move.name { Replica { ..was, host: move.to } } else { was }
     }
   }
 
-  // The plan then goes on to the move after that, and only ends after its last.
-  claim if old @moves_made + 1 < (old @plan).size {
-    @plan == old @plan and @moves_made == old @moves_made + 1
-  } else if old @moves_made + 1 == (old @plan).size {
-    @plan.is_empty()
+  // The series then goes on to the move after that, and only ends after its last.
+  claim if (old @under_way) is some(was) {
+    match @under_way {
+      some(now) => now.kind == was.kind and now.moves == was.moves and now.made == was.made + 1
+      none => was.made + 1 == was.moves.size
+    }
   }
 
-  if not @plan.is_empty() { return @follow_plan() }
+  if @under_way is some(series) { return @make_next_move(copy series) }
 
   earlier = copy @cluster.replicas
   @spread_leaks()
@@ -200,17 +206,11 @@ fn Simulation.place_next(edit self, edit given_up: Set<Text>) -> ignorable Place
   placement
 }
 
-fn Simulation.follow_plan(edit self) {
-  move = copy @plan[@moves_made]
-  @place(move.name, Placement { host: move.to }) catch _ { panic("the plan is out of date") }
-  @moves_made += 1
-  if @moves_made == @plan.size { @end_plan() }
-}
-
-pub fn Simulation.end_plan(edit self) {
-  @plan.clear()
-  @moves_made = 0
-  @is_plan_quoted = false
+fn Simulation.make_next_move(edit self, series: Series) {
+  move = series.moves[series.made]
+  @place(move.name, Placement { host: move.to }) catch _ { panic("the moves are out of date") }
+  made = series.made + 1
+  @under_way = if made < series.moves.size { Series { ..series, made } } else { none }
 }
 
 // A copy that's stuck doesn't hold up those behind it. If it's waiting, no later placement can help

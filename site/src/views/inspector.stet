@@ -4,6 +4,7 @@ import ../console
 import ../rules/diagnosis
 import ../rules/model { Replica, Resources }
 import ../rules/scheduler
+import ../rules/simulation { Series }
 import ./carrying
 import ./colors { Swatch }
 import ./leaks { LeakButton }
@@ -70,32 +71,38 @@ view Subject(replica: Replica) {
 }
 
 fn explain(replica: Replica) -> Text {
-  if console.previewed == :quote {
-    shown = "The board shows how things would stand with the quoted machines."
-    return if console.quote_evictions.is_empty() {
-      "{shown} No other copy is disturbed."
-    } else {
-      shown
-    }
+  match console.previewed {
+    :off => part_in_series(replica) else situation(replica)
+    :moves(count) => "The board shows how things would stand after step {count}. Every machine stays within its capacity at each step along the way."
+    :quote => quote_preview()
   }
+}
 
-  if console.previewed is :moves(count) {
-    return "The board shows how things would stand after step {count}. Every machine stays within its capacity at each step along the way."
+fn quote_preview() -> Text {
+  shown = "The board shows how things would stand with the quoted machines."
+  if console.quote_evictions.is_empty() { "{shown} No other copy is disturbed." } else { shown }
+}
+
+// What the moves that are under way mean for a copy, if anything.
+fn part_in_series(replica: Replica) -> Text? {
+  series = try console.simulation.under_way
+  match series.kind {
+    :plan if series.goal() == replica.name => "Room is being made for it. Each copy that moves reserves its place on the new machine before it gives up the old one."
+    :quote if scheduler.needs_machine(console.cluster, replica) => part_in_quote(series, replica)
+    else => none
   }
+}
 
-  // The scheduler would have its own use for the new machines, but it has no say until they're
-  // filled.
-  if console.simulation.is_plan_quoted and scheduler.needs_machine(console.cluster, replica) {
-    return match console.plan.first_where(move => move.name == replica.name) {
-      some(move) => "It will go to {console.name_of(move.to)}, as quoted."
-      none => "It isn’t in the quote, so its turn comes once the quoted copies have been placed."
-    }
+// The scheduler would have its own use for the new machines, but it has no say until they're
+// filled.
+fn part_in_quote(series: Series, replica: Replica) -> Text {
+  match series.moves.first_where(move => move.name == replica.name) {
+    some(move) => "It will go to {console.name_of(move.to)}, as quoted."
+    none => "It isn’t in the quote, so its turn comes once the quoted copies have been placed."
   }
+}
 
-  if console.simulation.plan.last()?.name == replica.name {
-    return "Room is being made for it. Each copy that moves reserves its place on the new machine before it gives up the old one."
-  }
-
+fn situation(replica: Replica) -> Text {
   host = replica.host else return outlook(replica)
   if scheduler.needs_machine(console.cluster, replica) {
     "It keeps running on {console.name_of(host)} until it can leave. {outlook(replica)}"

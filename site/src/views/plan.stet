@@ -3,65 +3,70 @@ import icons { Icon }
 import ../console
 import ../rules/model { Move }
 import ../rules/plans
+import ../rules/simulation { Series }
 import ./words
 
-live offer = "{words.moves(console.plan.size - 1)} would make room"
+live proposal_title = "{words.moves(console.proposal.size - 1)} would make room"
 
 pub view Plan() {
-  if console.plan.is_empty() and console.plannable is none { return }
+  live under_way = console.simulation.under_way
+
+  if @under_way is none and console.plannable is none { return }
 
   <section class="plan" aria-label="Plan">
-    if console.plan.is_empty() {
+    if @under_way is none and console.proposal.is_empty() {
       <h3>"No plan was found"</h3>
       <p>
         "The search stops at {plans.max_moves} moves, and can miss a plan. Try moving copies by hand, or scaling a workload down."
       </p>
     } else if console.is_plan_hidden {
-      <h3>{@offer}</h3>
+      <h3>{@proposal_title}</h3>
       <p>"Can you see how? Pick a copy, and each machine says whether it would take it."</p>
       <button on.click={console.reveal_plan()}>"Show me"</button>
     } else {
-      <Moves goal={console.plan[console.plan.size - 1].name} evictions={console.plan_evictions}/>
+      if @under_way is some(series) {
+        <UnderWay series={series}/>
+      } else {
+        <Proposal moves={console.proposal} evictions={console.plan_evictions}/>
+      }
+      <StartButton goal={console.proposal.last()?.name} evictions={console.plan_evictions}/>
     }
   </section>
 }
 
-view Moves(goal: Str, evictions: [Text]) {
-  live is_under_way = not console.simulation.plan.is_empty()
-
-  <header>
-    if @is_under_way {
-      <h3>
-        if console.simulation.is_plan_quoted {
-          "Placing the quoted copies"
-        } else {
-          "Room for {goal}"
-        }
-      </h3>
-      <button class="link" on.click={console.run(:stop_plan)}>"Stop moving"</button>
-    } else {
-      <h3>{@offer}</h3>
-    }
-  </header>
-  <ol>
-    for index, move in console.plan key index {
-      is_own_step = index == console.plan.size - 1 and not console.simulation.is_plan_quoted
-      <li class.own-step={is_own_step}>
-        if is_own_step { <p>"Then {goal} has room:"</p> }
-        <Step number={index + 1} move={move} can_preview={not @is_under_way}/>
-      </li>
-    }
-  </ol>
-  if @is_under_way {
-    <p>"Other work waits until this is done."</p>
-  } else if evictions.is_empty() {
+view Proposal(moves: [Move], evictions: [Text]) {
+  <header><h3>{@proposal_title}</h3></header>
+  <Steps moves={moves} has_goal can_preview/>
+  if evictions.is_empty() {
     <p>"Nothing is evicted. Pick a step to preview it."</p>
   } else {
     <p class="evictions">{words.evictions(evictions)}</p>
     <p>"Pick a step to preview it."</p>
   }
-  <button class="primary" disabled={@is_under_way} on.click={console.make_room(goal, evictions)}>
-    if not @is_under_way {
+}
+
+view UnderWay(series: Series) {
+  <header>
+    <h3>
+      match series.kind {
+        :plan => "Room for {series.goal()}"
+        :quote => "Placing the quoted copies"
+      }
+    </h3>
+    <button class="link" on.click={console.run(:stop_plan)}>"Stop moving"</button>
+  </header>
+  <Steps moves={series.moves} has_goal={series.kind == :plan} made={series.made}/>
+  <p>"Other work waits until this is done."</p>
+}
+
+// This stays while the moves are made, so that pressing it doesn't send the focus elsewhere.
+view StartButton(goal: Text?, evictions: [Text]) {
+  <button
+    class="primary"
+    disabled={goal is none}
+    on.click={if goal is some(name) { console.make_room(name, evictions) }}
+  >
+    if goal is not none {
       "Make these moves"
     } else if console.is_paused {
       "Paused"
@@ -71,18 +76,29 @@ view Moves(goal: Str, evictions: [Text]) {
   </button>
 }
 
-view Step(number: Int, move: Move, can_preview: Bool) {
-  live is_done = number <= console.simulation.moves_made
+// With `has_goal`, the last move is the one that the others make room for, and is set apart.
+view Steps(moves: [Move], has_goal: Bool, made: Int = 0, can_preview: Bool = false) {
+  <ol>
+    for index, move in moves key index {
+      is_own_step = has_goal and index == moves.size - 1
+      <li class.own-step={is_own_step}>
+        if is_own_step { <p>"Then {move.name} has room:"</p> }
+        <Step number={index + 1} move={move} is_done={index < made} can_preview={can_preview}/>
+      </li>
+    }
+  </ol>
+}
 
+view Step(number: Int, move: Move, is_done: Bool, can_preview: Bool) {
   <button
     class="plain step"
-    class.done={@is_done}
+    class.done={is_done}
     disabled={not can_preview}
     aria-pressed={console.previewed == :moves(number)}
     on.click={console.toggle_preview(:moves(number))}
   >
     <span class="step-number">
-      if @is_done { <Icon name={icons.check}/> } else { "{number}" }
+      if is_done { <Icon name={icons.check}/> } else { "{number}" }
     </span>
     <span class="step-text">
       if move.from is some(from) {

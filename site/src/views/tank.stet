@@ -1,6 +1,6 @@
 // The picture of one machine.
 import ../console
-import ../rules/model { Replica, Resources }
+import ../rules/model { Move, Replica, Resources }
 import ./bands { Band, Layer }
 import ./carrying
 import ./colors
@@ -123,16 +123,23 @@ view CopyBand(layer: Layer, host: Int) {
   </g>
 }
 
-// Marks a copy that the plan has yet to move, with the number of its step and where it goes.
+// The moves that are under way or proposed, and how many of them the board shows as made.
+live tagged_moves: List<Move> = console.simulation.under_way?.moves else console.proposal
+live moves_shown: Int = match console.previewed {
+  :moves(count) => count
+  else => console.simulation.under_way?.made else 0
+}
+
+// Marks a copy that has yet to move, with the number of its step and where it goes.
 view MoveTag(layer: Layer) {
   if console.is_plan_hidden or console.previewed == :quote { return }
 
-  ahead = console.plan[console.moves_shown..]
+  ahead = @tagged_moves[@moves_shown..]
   index = ahead.find_where(move => move.name == layer.replica.name) else return
   middle = (layer.band.left_middle() + layer.band.right_middle()) / 2.0
 
   <g class="move-tag" transform="translate(98 {middle})" aria-hidden="true">
     <rect x="-25" y="-8" width="50" height="16" rx="8"/>
-    <text>"{console.moves_shown + index + 1} → {console.name_of(ahead[index].to)}"</text>
+    <text>"{@moves_shown + index + 1} → {console.name_of(ahead[index].to)}"</text>
   </g>
 }
