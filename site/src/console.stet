@@ -5,12 +5,12 @@ import ./rules/commands { Command }
 import ./rules/diagnosis
 import ./rules/fleet
 import ./rules/model { Move, Quote, Replica, Resizing }
+import ./rules/offers { Offer }
 import ./rules/plans
 import ./rules/quotes
 import ./rules/scheduler
 import ./rules/simulation { Simulation }
 import ./rules/stories { Story }
-import ./rules/warnings
 
 const step_time = 700ms
 
@@ -88,6 +88,10 @@ fn after_moves(count: Int) -> Cluster {
     else panic("a proposal has already been rehearsed")
 }
 
+pub live plan_offer: Offer? = @proposal.last().map(
+  own_move => Offer(:make_room(own_move.name), @simulation.cluster, after_moves(@proposal.size))
+)
+
 pub live is_quoting =
   not @stuck.is_empty() and @simulation.under_way is none and not @has_fixed_machines
 
@@ -99,16 +103,9 @@ pub live quoted_cluster: Cluster? = if @quote is some(offered) {
   none
 }
 
-// The copies that the scheduler would only evict if she took up the proposal, or the quote.
-pub live plan_evictions: List<Text> = if @proposal.is_empty() {
-  []
-} else {
-  warnings.extra_evictions(@simulation.cluster, after_moves(@proposal.size))
-}
-
-pub live quote_evictions: List<Text> = match @quoted_cluster {
-  some(after) => warnings.extra_evictions(@simulation.cluster, after)
-  none => []
+pub live quote_offer: Offer? = match (@quote, @quoted_cluster) {
+  (some(quote), some(after)) => Offer(:accept(quote), @simulation.cluster, after)
+  else => none
 }
 
 task keep_time {
@@ -156,14 +153,10 @@ pub fn run(command: Command) {
   commands.apply(edit @simulation, command)
 }
 
-// The clock may have stepped since `shown` was drawn, and she only buys what she saw.
-pub fn accept(shown: Quote, warned_of: [Text]) {
-  if @quote == shown and @quote_evictions == warned_of { run(:accept(shown)) }
-}
-
-// Likewise, a plan only starts if its warning is still the one that she saw.
-pub fn make_room(name: Str, warned_of: [Text]) {
-  if @proposal.last()?.name == name and @plan_evictions == warned_of { run(:make_room(name)) }
+// The clock may have stepped since `shown` was drawn. She only gets the offer that she saw, with the
+// warning that she saw, so a click on any other does nothing.
+pub fn take_up(shown: Offer) {
+  if @plan_offer == shown or @quote_offer == shown { run(shown.command) }
 }
 
 // Confirming the size that a workload already has isn't a change, so it leaves a plan running.

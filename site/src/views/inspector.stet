@@ -80,7 +80,8 @@ fn explain(replica: Replica) -> Text {
 
 fn quote_preview() -> Text {
   shown = "The board shows how things would stand with the quoted machines."
-  if console.quote_evictions.is_empty() { "{shown} No other copy is disturbed." } else { shown }
+  has_warning = console.quote_offer is some(offer) and not offer.evictions.is_empty()
+  if has_warning { shown } else { "{shown} No other copy is disturbed." }
 }
 
 // What the moves that are under way mean for a copy, if anything.

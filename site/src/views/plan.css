@@ -2,7 +2,6 @@
 header { display: flex; align-items: baseline; justify-content: space-between; gap: 8px }
 h3 { font-size: 0.9375rem }
 p { color: var(--muted-foreground); font-size: 0.8125rem }
-.evictions { color: var(--caution); font-weight: 600 }
 ol { display: grid; gap: 4px; margin: 0; padding: 0; list-style: none }
 li { margin: 0 }
 

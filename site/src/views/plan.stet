@@ -2,8 +2,10 @@
 import icons { Icon }
 import ../console
 import ../rules/model { Move }
+import ../rules/offers { Offer }
 import ../rules/plans
 import ../rules/simulation { Series }
+import ./evictions { Evictions }
 import ./words
 
 live proposal_title = "{words.moves(console.proposal.size - 1)} would make room"
@@ -26,10 +28,10 @@ pub view Plan() {
     } else {
       if @under_way is some(series) {
         <UnderWay series={series}/>
-      } else {
-        <Proposal moves={console.proposal} evictions={console.plan_evictions}/>
+      } else if console.plan_offer is some(offer) {
+        <Proposal moves={console.proposal} evictions={offer.evictions}/>
       }
-      <StartButton goal={console.proposal.last()?.name} evictions={console.plan_evictions}/>
+      <StartButton offer={console.plan_offer}/>
     }
   </section>
 }
@@ -40,7 +42,7 @@ view Proposal(moves: [Move], evictions: [Text]) {
   if evictions.is_empty() {
     <p>"Nothing is evicted. Pick a step to preview it."</p>
   } else {
-    <p class="evictions">{words.evictions(evictions)}</p>
+    <Evictions names={evictions}/>
     <p>"Pick a step to preview it."</p>
   }
 }
@@ -60,13 +62,13 @@ view UnderWay(series: Series) {
 }
 
 // This stays while the moves are made, so that pressing it doesn't send the focus elsewhere.
-view StartButton(goal: Text?, evictions: [Text]) {
+view StartButton(offer: Offer?) {
   <button
     class="primary"
-    disabled={goal is none}
-    on.click={if goal is some(name) { console.make_room(name, evictions) }}
+    disabled={offer is none}
+    on.click={if offer is some(shown) { console.take_up(shown) }}
   >
-    if goal is not none {
+    if offer is not none {
       "Make these moves"
     } else if console.is_paused {
       "Paused"

@@ -2,7 +2,6 @@
 h3 { font-size: 0.9375rem }
 h4 { margin: 0 0 -6px; font-size: 0.8125rem }
 p { color: var(--muted-foreground); font-size: 0.8125rem }
-.evictions { color: var(--caution); font-weight: 600 }
 ul { display: grid; gap: 4px; margin: 0; padding: 0; list-style: none }
 li { display: grid; grid-template-columns: 1fr auto; gap: 0 8px; margin: 0; padding: 7px 8px; border-radius: 7px; background: var(--card); font-size: 0.8125rem }
 .covered { grid-column: 1 / -1 }

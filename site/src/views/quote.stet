@@ -2,16 +2,20 @@
 import ../console
 import ../rules/cluster { Cluster, max_zone_size }
 import ../rules/model { Move, Quote }
+import ../rules/offers { Offer }
 import ../rules/packing { max_covered, max_machines }
 import ../rules/quotes { Hindrance, Omission }
+import ./evictions { Evictions }
 import ./words
 
 pub view QuoteCard() {
   if not console.is_quoting { return }
 
   <section class="quote" aria-label="Quote">
-    if console.quote is some(quote) and console.quoted_cluster is some(after) {
-      <Offer quote={quote} after={after} evictions={console.quote_evictions}/>
+    if console.quote is some(quote)
+        and console.quoted_cluster is some(after)
+        and console.quote_offer is some(offer) {
+      <Terms quote={quote} after={after} offer={offer}/>
     } else {
       <h3>"No quote can be made"</h3>
       <LeftOut covered={[]} after={console.simulation.cluster}/>
@@ -19,7 +23,7 @@ pub view QuoteCard() {
   </section>
 }
 
-view Offer(quote: Quote, after: Cluster, evictions: [Text]) {
+view Terms(quote: Quote, after: Cluster, offer: Offer) {
   <h3>
     "{quote.orders.size.with_noun("new machine", "new machines")}, at {words.dollars(quote.price())} more a month"
   </h3>
@@ -37,10 +41,10 @@ view Offer(quote: Quote, after: Cluster, evictions: [Text]) {
       </li>
     }
   </ul>
-  if evictions.is_empty() {
+  if offer.evictions.is_empty() {
     <p>"Nothing else moves, and nothing is evicted."</p>
   } else {
-    <p class="evictions">{words.evictions(evictions)}</p>
+    <Evictions names={offer.evictions}/>
   }
   if quote.moves.size < console.stuck.size {
     <h4>"Left out"</h4>
@@ -50,7 +54,7 @@ view Offer(quote: Quote, after: Cluster, evictions: [Text]) {
     <button aria-pressed={console.previewed == :quote} on.click={console.toggle_preview(:quote)}>
       "Preview"
     </button>
-    <button class="primary" on.click={console.accept(quote, evictions)}>"Accept the quote"</button>
+    <button class="primary" on.click={console.take_up(offer)}>"Accept the quote"</button>
   </footer>
 }
 

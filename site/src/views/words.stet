@@ -17,7 +17,3 @@ pub fn list(items: [Text]) -> Text {
   if items.size <= 1 { return items.join("") }
   "{items[..items.size - 1].join(", ")} and {items[items.size - 1]}"
 }
-
-pub fn evictions(names: [Text]) -> Text {
-  "{list(names)} would then be evicted, for more important work."
-}

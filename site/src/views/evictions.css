@@ -1,0 +1,1 @@
+.evictions { color: var(--caution); font-size: 0.8125rem; font-weight: 600 }
