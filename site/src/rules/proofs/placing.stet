@@ -1,9 +1,15 @@
-// Why a step that moves a copy off a closed machine can't go on to evict it. The copy only has its
+// Two arguments about placing many copies in a row. Both rest on `stays_safe`: a copy only has its
 // turn once no more important one can start, and nothing that's placed after that lets one start.
+//
+// - `placing_spares_the_safe`: a step that moves a copy off a closed machine can't go on to evict
+//   it.
+// - `placing_gives_no_hope`: a waiting copy that was stuck stays stuck, so it needn't be tried
+//   again.
 part of simulation
 
-// Whether no waiting copy that outranks this priority could start, even by evicting.
-spec fn is_safe(cluster: Cluster, priority: Priority) -> Bool {
+// Whether the scheduler can't evict work of this priority, since no waiting copy that outranks it
+// could start, even by evicting. The comments below call such work safe.
+spec fn is_safe_from_eviction(cluster: Cluster, priority: Priority) -> Bool {
   opaque
 
   every _, other in cluster.replicas {
@@ -12,7 +18,8 @@ spec fn is_safe(cluster: Cluster, priority: Priority) -> Bool {
   }
 }
 
-spec fn can_be_placed(cluster: Cluster, replica: Replica) -> Bool {
+// Whether any machine would take this copy, if need be by evicting.
+spec fn can_go_somewhere(cluster: Cluster, replica: Replica) -> Bool {
   any host in 0..cluster.machines.size {
     can_go(cluster, replica, host) or can_go_by_evicting(cluster, replica, host)
   }
@@ -22,9 +29,9 @@ spec fn has_its_turn(cluster: Cluster, replica: Replica, host: Int) -> Bool {
   0 <= host < cluster.machines.size
     and is_allowed(cluster, replica, host)
     and not is_settled(cluster, replica)
-    and is_safe(cluster, replica.workload.priority)
+    and is_safe_from_eviction(cluster, replica.workload.priority)
     and if replica.host is none {
-      can_be_placed(cluster, replica)
+      can_go_somewhere(cluster, replica)
     } else {
       can_go(cluster, replica, host)
     }
@@ -36,7 +43,7 @@ spec fn keeps_leavers_running(before: Cluster, after: Cluster) -> Bool {
     now = after.replicas.get(name)?.host
     not is_leaving(before, was)
       or now == was.host
-      or (now is not none and is_safe(after, was.workload.priority))
+      or (now is not none and is_safe_from_eviction(after, was.workload.priority))
   }
 }
 
@@ -44,12 +51,12 @@ spec fn keeps_leavers_running(before: Cluster, after: Cluster) -> Bool {
 spec fn spares_the_safe(before: Cluster, after: Cluster) -> Bool {
   every name, was in before.replicas {
     (priority, now) = (was.workload.priority, after.replicas.get(name)?.host)
-    (is_safe(after, priority) or not is_safe(before, priority))
+    (is_safe_from_eviction(after, priority) or not is_safe_from_eviction(before, priority))
       and (now == was.host
         or if now is none {
-          not is_leaving(before, was) and not is_safe(before, priority)
+          not is_leaving(before, was) and not is_safe_from_eviction(before, priority)
         } else {
-          is_safe(after, priority)
+          is_safe_from_eviction(after, priority)
         })
   }
 }
@@ -81,7 +88,7 @@ proof fn placing_spares_the_safe(before: Cluster, after: Cluster, name: Text, ho
   claim spares_the_safe(before, after)
 
   prove every priority: Priority {
-    if is_safe(before, priority) { is_safe(after, priority) }
+    if is_safe_from_eviction(before, priority) { is_safe_from_eviction(after, priority) }
   } by {
     stays_safe(before, after, before.replicas[name], host, priority)
   }
@@ -95,8 +102,8 @@ proof fn stays_safe(
   priority: Priority,
 ) {
   require has_its_turn(before, placed, host) and is_placement(before, after, placed, host)
-  require is_safe(before, priority)
-  claim is_safe(after, priority)
+  require is_safe_from_eviction(before, priority)
+  claim is_safe_from_eviction(after, priority)
 
   waits_its_turn(before, placed, host, priority)
   prove every name, other in after.replicas {
@@ -117,7 +124,7 @@ proof fn stays_safe(
 // A waiting copy that could be placed can't outrank what was safe.
 proof fn waits_its_turn(cluster: Cluster, placed: Replica, host: Int, priority: Priority) {
   require cluster.replicas.get(placed.name) == placed and has_its_turn(cluster, placed, host)
-  require is_safe(cluster, priority)
+  require is_safe_from_eviction(cluster, priority)
   claim placed.host is not none or placed.workload.priority.rank <= priority.rank
 
   prove every target in 0..cluster.machines.size {
@@ -185,8 +192,8 @@ proof fn keeps_no_less(before: Cluster, after: Cluster, evictor: Replica, host: 
 spec fn are_hopeless(cluster: Cluster, workloads: Set<Text>) -> Bool {
   every _, replica in cluster.replicas {
     if workloads.has(replica.workload.name) {
-      is_safe(cluster, replica.workload.priority)
-        and (replica.host is not none or not can_be_placed(cluster, replica))
+      is_safe_from_eviction(cluster, replica.workload.priority)
+        and (replica.host is not none or not can_go_somewhere(cluster, replica))
     }
   }
 }
@@ -205,7 +212,7 @@ proof fn placing_gives_no_hope(
 
   placed = before.replicas[name]
   prove every priority: Priority {
-    if is_safe(before, priority) { is_safe(after, priority) }
+    if is_safe_from_eviction(before, priority) { is_safe_from_eviction(after, priority) }
   } by {
     stays_safe(before, after, placed, host, priority)
   }
@@ -218,7 +225,7 @@ proof fn placing_gives_no_hope(
     }
   } by {
     prove before.replicas.has(other_name)
-    prove is_safe(before, other.workload.priority)
+    prove is_safe_from_eviction(before, other.workload.priority)
     waits_its_turn(before, placed, host, other.workload.priority)
     prove before.replicas.get(other_name) == other
     prove every target in 0..after.machines.size {
