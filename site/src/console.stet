@@ -153,8 +153,8 @@ pub fn run(command: Command) {
   commands.apply(edit @simulation, command)
 }
 
-// The clock may have stepped since `shown` was drawn. She only gets the offer that she saw, with the
-// warning that she saw, so a click on any other does nothing.
+// The clock may have stepped since `shown` was drawn. She only gets the offer that she saw, with
+// the warning that she saw, so a click on any other does nothing.
 pub fn take_up(shown: Offer) {
   if @plan_offer == shown or @quote_offer == shown { run(shown.command) }
 }

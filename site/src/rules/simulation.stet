@@ -30,9 +30,8 @@ pub fn Simulation.is_busy(self) -> Bool {
   // The page's clock only runs while this is true.
   claim if @under_way is not none or queue_can_advance(@cluster) { result }
 
-  var given_up = Set<Text>()
   @under_way is not none
-    or @next_placement(edit given_up) is not none
+    or next_placement(@cluster) is not none
     or @cluster.replicas.any((name, replica) => replica.is_running() and @leaking.has(name))
 }
 
@@ -132,8 +131,7 @@ pub fn Simulation.step(edit self) {
     proof explains_departures(old self, leaked, self)
   } else {
     prove every name: Text { @cluster.replicas.get(name)?.host == earlier.get(name)?.host }
-    var given_up = Set<Text>()
-    @place_next(edit given_up)
+    @place_next()
   }
 }
 

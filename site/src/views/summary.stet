@@ -6,7 +6,8 @@ import ./activity
 import ./words
 
 live headline = match console.stuck {
-  _ if console.previewed is :moves(count) => "Preview: after step {count} of {console.proposal.size}"
+  _ if console.previewed is :moves(count) =>
+    "Preview: after step {count} of {console.proposal.size}"
   _ if console.previewed == :quote => "Preview: with the quote accepted"
   [] if console.queue.is_empty() => "{@idle}, and nothing is waiting."
   [] if console.is_paused => "Paused, with {words.copies(console.queue.size)} to place."

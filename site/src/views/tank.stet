@@ -125,6 +125,7 @@ view CopyBand(layer: Layer, host: Int) {
 
 // The moves that are under way or proposed, and how many of them the board shows as made.
 live tagged_moves: List<Move> = console.simulation.under_way?.moves else console.proposal
+
 live moves_shown: Int = match console.previewed {
   :moves(count) => count
   else => console.simulation.under_way?.made else 0

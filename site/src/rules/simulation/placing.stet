@@ -1,72 +1,78 @@
 // Working through the queue, with the scheduler's choice of a machine for each copy.
 part of simulation
 
+// Places the first copy in the queue that any machine would take, if there is one.
+fn Simulation.place_next(edit self) {
+  claim has_same_troubles(old self, self)
+  claim has_same_copies(old @cluster.replicas, @cluster.replicas)
+  claim has_advanced(old @cluster, @cluster)
+    or (identical(self, old self) and not queue_can_advance(@cluster))
+  claim spares_the_safe(old @cluster, @cluster)
+
+  (name, placement) = next_placement(@cluster) else return
+  @place_in_turn(name, placement)
+}
+
 // Returns the copies that were evicted, even those that have started again.
 fn Simulation.place_all(edit self) -> ignorable Set<Text> {
   claim not queue_can_advance(@cluster)
   claim has_only_placed(old self, self)
   claim keeps_leavers_running(old @cluster, @cluster)
 
+  // The searches share `given_up`, or each would try every stuck copy again, and a long queue
+  // would take seconds.
   var evicted = Set<Text>(), given_up = Set<Text>()
-  while @place_next(edit given_up) is some(placement) {
+  while search_queue(@cluster, edit given_up) is some((name, placement)) {
     invariant has_only_placed(old self, self)
     invariant keeps_leavers_running(old @cluster, @cluster)
     invariant are_hopeless(@cluster, given_up)
 
+    spec before = self
+    @place_in_turn(name, placement)
+    proof displacements_add_up(old self, before, self, name, placement.host)
+    proof placing_gives_no_hope(before.cluster, @cluster, name, placement.host, given_up)
     for victim in placement.victims { evicted.add(victim) }
   }
 
   evicted
 }
 
-// Returns none if no copy can be placed.
-fn Simulation.place_next(edit self, edit given_up: Set<Text>) -> ignorable Placement? {
-  proved require are_hopeless(@cluster, given_up)
-  claim are_hopeless(@cluster, given_up)
+fn Simulation.place_in_turn(edit self, name: Text, placement: Placement) {
+  proved require is_due(@cluster, name, placement)
   claim has_same_troubles(old self, self)
   claim has_same_copies(old @cluster.replicas, @cluster.replicas)
-  claim if result is not none { has_advanced(old @cluster, @cluster) }
-  claim if result is none {
-    identical(self, old self) and not queue_can_advance(@cluster)
-  }
-
+  claim has_advanced(old @cluster, @cluster)
   claim spares_the_safe(old @cluster, @cluster)
+  claim is_placement(old @cluster, @cluster, old @cluster.replicas[name], placement.host)
 
-  (name, placement) = try @next_placement(edit given_up)
   @place(name, placement) catch _ { panic("the scheduler chose a machine that refuses") }
   proof placing_spares_the_safe(old @cluster, @cluster, name, placement.host)
-  proof placing_gives_no_hope(old @cluster, @cluster, name, placement.host, given_up)
-  placement
+}
+
+// The copy whose turn it is, and where it goes. A lone search has no earlier one to learn from, so
+// it begins with nothing given up.
+fn next_placement(cluster: Cluster) -> (Text, Placement)? {
+  var given_up = Set<Text>()
+  search_queue(cluster, edit given_up)
 }
 
 // A copy that's stuck doesn't hold up those behind it. If it's waiting, no later placement can help
 // it or its waiting siblings, so their workload is added to `given_up`, and they aren't tried
 // again.
-fn Simulation.next_placement(self, edit given_up: Set<Text>) -> (Text, Placement)? {
-  proved require are_hopeless(@cluster, given_up)
-  claim are_hopeless(@cluster, given_up)
-  claim if result is none { not queue_can_advance(@cluster) }
-  claim if result is some((name, placement)) {
-    @cluster.replicas.get(name) is some(replica)
-      and scheduler.needs_machine(@cluster, replica)
-      and replica.host != placement.host
-      and (placement.victims.is_empty()
-        or (replica.host is none and not has_room_somewhere(@cluster, replica)))
-      and is_just_enough(@cluster, replica, placement.host, replica.needs(), placement.victims)
-  }
+fn search_queue(cluster: Cluster, edit given_up: Set<Text>) -> (Text, Placement)? {
+  proved require are_hopeless(cluster, given_up)
+  claim are_hopeless(cluster, given_up)
+  claim if result is none { not queue_can_advance(cluster) }
+  claim if result is some((name, placement)) { is_due(cluster, name, placement) }
 
-  claim if result is some((name, placement)) {
-    @cluster.replicas.get(name) is some(replica) and has_its_turn(@cluster, replica, placement.host)
-  }
-
-  queue = scheduler.queue(@cluster)
+  queue = scheduler.queue(cluster)
   for at, replica in queue {
-    invariant every earlier in 0..at { not can_go_somewhere(@cluster, queue[earlier]) }
-    invariant are_hopeless(@cluster, given_up)
+    invariant every earlier in 0..at { not can_go_somewhere(cluster, queue[earlier]) }
+    invariant are_hopeless(cluster, given_up)
 
     is_waiting = not replica.is_running()
     if is_waiting and given_up.has(replica.workload.name) { continue }
-    if scheduler.choose(@cluster, replica) is some(placement) { return (replica.name, placement) }
+    if scheduler.choose(cluster, replica) is some(placement) { return (replica.name, placement) }
     if is_waiting { given_up.add(replica.workload.name) }
   }
 

@@ -20,6 +20,17 @@ spec fn has_room_somewhere(cluster: Cluster, replica: Replica) -> Bool {
   any host in 0..cluster.machines.size { can_go(cluster, replica, host) }
 }
 
+// Whether it's this copy's turn, and the placement evicts no more than it has to.
+spec fn is_due(cluster: Cluster, name: Text, placement: Placement) -> Bool {
+  cluster.replicas.get(name) is some(replica)
+    and scheduler.needs_machine(cluster, replica)
+    and has_its_turn(cluster, replica, placement.host)
+    and replica.host != placement.host
+    and (placement.victims.is_empty()
+      or (replica.host is none and not has_room_somewhere(cluster, replica)))
+    and is_just_enough(cluster, replica, placement.host, replica.needs(), placement.victims)
+}
+
 // Whether one copy has got the machine that it needed, and only lesser work there was disturbed.
 spec fn has_advanced(before: Cluster, after: Cluster) -> Bool {
   any name, was in before.replicas {
