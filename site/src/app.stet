@@ -6,6 +6,7 @@ import ./console
 import ./rules/cluster { Cluster }
 import ./rules/commands
 import ./rules/fleet
+import ./rules/forecasts
 import ./rules/plans
 import ./rules/puzzles
 import ./rules/quotes
@@ -26,7 +27,7 @@ import ./views/workload_table { WorkloadTable }
 // when. Dealing a puzzle only deletes from the new cluster that it's building, and playing one out
 // only returns names.
 claim never uses Cluster.kill except [Simulation.step]
-claim never uses Cluster.preempt except [Simulation.step, simulation.play_out]
+claim never uses Cluster.preempt except [Simulation.step, forecasts.play_out]
 claim never uses Cluster.grow except [Simulation.step]
 claim never uses Cluster.fail_zone except [commands.apply]
 claim never uses Cluster.remove except [commands.apply, puzzles.deal]
@@ -34,7 +35,7 @@ claim never uses Cluster.remove except [commands.apply, puzzles.deal]
 // Nor can one take the room that a plan is making, or close a machine that the plan needs.
 claim never uses Cluster.place except [
   Simulation.step,
-  simulation.play_out,
+  forecasts.play_out,
   commands.apply,
   plans.rehearse,
   stories.begin,

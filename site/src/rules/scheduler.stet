@@ -9,8 +9,7 @@ pub fn needs_machine(cluster: Cluster, replica: Replica) -> Bool {
   cluster.draining.has(replica.host else return true)
 }
 
-// The copies that need a machine, in the order in which they're tried. Within a priority the
-// largest go first, since small ones can fill the gaps afterward.
+// The copies that need a machine, in the order in which they're tried.
 pub fn queue(cluster: Cluster) -> List<Replica> {
   claim every _, replica in cluster.replicas {
     result.has(replica)
@@ -23,8 +22,14 @@ pub fn queue(cluster: Cluster) -> List<Replica> {
   }
 
   var found = cluster.replicas.values().filter(replica => needs_machine(cluster, replica))
-  found.sort_by(replica => (-replica.workload.priority.rank, -bulk(replica.needs())))
+  found.sort_by(queue_key)
   found
+}
+
+// The most urgent copies go first. Within a priority the largest do, since small ones can fill the
+// gaps afterward.
+pub fn queue_key(replica: Replica) -> (Int, Int) {
+  (-replica.workload.priority.rank, -bulk(replica.needs()))
 }
 
 // Those of the queue that no machine would take, even by evicting.

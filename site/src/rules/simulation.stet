@@ -22,9 +22,6 @@ pub data Simulation {
   log: List<Entry> = [],
 }
 
-// The names of the copies that would be evicted, and of those that would be running in the end.
-pub data Outcome { evicted: Set<Text>, running: Set<Text> }
-
 // Whether a step would change anything.
 pub fn Simulation.is_busy(self) -> Bool {
   // The page's clock only runs while this is true.
@@ -133,14 +130,6 @@ pub fn Simulation.step(edit self) {
     prove every name: Text { @cluster.replicas.get(name)?.host == earlier.get(name)?.host }
     @place_next()
   }
-}
-
-// What the scheduler would do with a cluster if it were left alone. Leaks are left as they are.
-pub fn play_out(cluster: Cluster) -> Outcome {
-  var trial = Simulation { cluster }
-  evicted = trial.place_all()
-  running = trial.cluster.replicas.values().filter(replica => replica.is_running())
-  Outcome { evicted, running: Set.of(running.map(replica => replica.name)) }
 }
 
 fn Simulation.make_next_move(edit self, series: Series) {

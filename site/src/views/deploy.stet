@@ -1,7 +1,8 @@
 // The form for a new workload.
 import widgets/dialog
 import ../console
-import ../rules/deploying { Forecast }
+import ../rules/deploying
+import ../rules/forecasts { Forecast }
 import ../rules/model { Amount, Priority, Workload }
 import ./fit_map { FitMap }
 import ./words
@@ -55,7 +56,7 @@ pub view DeployDialog(on.close) {
         <p class="forecast" class.danger={@problem is not none} role="status">
           {
             @problem else describe(
-              deploying.forecast(console.simulation.cluster, @workload, @copies),
+              forecasts.of_deployment(console.simulation.cluster, @workload, @copies),
               @copies,
             )
           }

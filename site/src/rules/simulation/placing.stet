@@ -14,7 +14,7 @@ fn Simulation.place_next(edit self) {
 }
 
 // Returns the copies that were evicted, even those that have started again.
-fn Simulation.place_all(edit self) -> ignorable Set<Text> {
+internal fn Simulation.place_all(edit self) -> ignorable Set<Text> {
   claim not queue_can_advance(@cluster)
   claim has_only_placed(old self, self)
   claim keeps_leavers_running(old @cluster, @cluster)
