@@ -54,10 +54,11 @@ pub live cluster: Cluster = match @previewed {
 
 pub live is_busy = @simulation.is_busy()
 pub live can_undo = @history.can_undo()
-pub live has_fixed_machines = @story == :puzzle
-pub live has_fixed_sizes = @story == :puzzle
 pub live queue = scheduler.queue(@simulation.cluster)
 pub live stuck = scheduler.stuck(@simulation.cluster)
+
+// A puzzle has to be solved by moves, so its machines and its workloads' sizes can't be changed.
+pub live is_puzzle = @story == :puzzle
 
 live is_selected_waiting = @queue.any(replica => replica.name == @selected_name)
 
@@ -92,8 +93,7 @@ pub live plan_offer: Offer? = @proposal.last().map(
   own_move => Offer(:make_room(own_move.name), @simulation.cluster, after_moves(@proposal.size))
 )
 
-pub live is_quoting =
-  not @stuck.is_empty() and @simulation.under_way is none and not @has_fixed_machines
+pub live is_quoting = not @stuck.is_empty() and @simulation.under_way is none and not @is_puzzle
 
 pub live quote: Quote? = if @is_quoting { quotes.offer(@simulation.cluster, @stuck) } else { none }
 

@@ -9,7 +9,7 @@ import ./words
 // A command acts on the real cluster, so this goes by that even during a preview.
 pub view AddMachine(zone: Zone) {
   <footer class="adding">
-    if console.has_fixed_machines {
+    if console.is_puzzle {
       <p>"A puzzle’s machines can’t be added to or retired."</p>
     } else if console.simulation.cluster.failed_zones.has(zone) {
       <p>"No machine can be added while {zone.label} is down."</p>

@@ -60,7 +60,7 @@ view MachineCard(host: Int) {
         <span class="badge">"Quoted"</span>
       } else {
         <DrainControl host={host}/>
-        if not console.has_fixed_machines { <RetireControl host={host} is_kept={@is_kept}/> }
+        if not console.is_puzzle { <RetireControl host={host} is_kept={@is_kept}/> }
       }
     </header>
     <Tank host={host}/>

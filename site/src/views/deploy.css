@@ -4,7 +4,6 @@ h2 { font-size: 1.125rem }
 h2, footer { grid-column: 1 / -1 }
 footer { display: flex; flex-wrap: wrap; align-items: center; justify-content: end }
 .fields { display: grid; align-content: start; gap: 12px }
-.slider-label { display: flex; justify-content: space-between }
 .forecast { flex: 1 1 16rem; font-weight: 600 }
 
 /* On a phone the form scrolls, and its forecast and buttons stay in view. */

@@ -1,10 +1,11 @@
 // The form for a new workload.
 import widgets/dialog
 import ../console
-import ../rules/deploying
 import ../rules/forecasts { Forecast }
+import ../rules/forms
 import ../rules/model { Amount, Priority, Workload }
 import ./fit_map { FitMap }
+import ./sliders { SizeSliders, Slider }
 import ./words
 
 pub view DeployDialog(on.close) {
@@ -23,7 +24,7 @@ pub view DeployDialog(on.close) {
     stays_apart: @stays_apart,
   }
 
-  live problem = deploying.name_problem(console.simulation.cluster, @workload.name)
+  live problem = forms.name_problem(console.simulation.cluster, @workload.name)
 
   fn deploy() {
     console.run(:deploy(@workload, @copies))
@@ -37,9 +38,8 @@ pub view DeployDialog(on.close) {
         <label>
           "Name" <input value={edit @name} autocomplete="off" aria-invalid={@problem is not none}/>
         </label>
-        <Slider label="Cores for each copy" max={fit_map.largest.cpu} amount={edit @cpu}/>
-        <Slider label="GiB for each copy" max={fit_map.largest.memory} amount={edit @memory}/>
-        <Slider label="Copies" max={9} amount={edit @copies}/>
+        <SizeSliders cpu={edit @cpu} memory={edit @memory}/>
+        <Slider label="Copies" max={forms.max_first_copies} amount={edit @copies}/>
         <label>
           "Priority"
           <select value={edit @priority}>
@@ -68,18 +68,9 @@ pub view DeployDialog(on.close) {
   </dialog.Dialog>
 }
 
-pub view Slider(label: Str, max: Int, edit amount: Amount) {
-  <label>
-    <span class="slider-label">{label}<b>"{@amount}"</b></span>
-    <input type="range" aria-label={label} min="1" max={max} value={edit @amount}/>
-  </label>
-}
-
 fn suggested_name() -> Text {
   var number = 1
-  while deploying.name_problem(console.simulation.cluster, "app{number}") is not none {
-    number += 1
-  }
+  while forms.name_problem(console.simulation.cluster, "app{number}") is not none { number += 1 }
 
   "app{number}"
 }

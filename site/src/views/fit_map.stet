@@ -1,10 +1,8 @@
 // A chart of every size that a new copy could have, colored by whether it would find a machine.
 import ../console
+import ../rules/forms { largest_size }
 import ../rules/model { Replica, Resources, Workload }
 import ../rules/scheduler
-
-// This is a little more than any machine has.
-pub const largest = Resources { cpu: 14, memory: 56 }
 
 const left = 34
 const bottom = 262
@@ -49,14 +47,14 @@ view Area(kind: Literal, room: Resources) {
 }
 
 view Axes() {
-  for cores in 0..=largest.cpu by 2 {
-    <line x1={x_of(cores)} x2={x_of(cores)} y1={bottom} y2={y_of(largest.memory)}/>
+  for cores in 0..=largest_size.cpu by 2 {
+    <line x1={x_of(cores)} x2={x_of(cores)} y1={bottom} y2={y_of(largest_size.memory)}/>
     <text x={x_of(cores)} y={bottom + 11}>"{cores}"</text>
   }
-  for gib in 0..=largest.memory by 8 {
-    <line x1={left} x2={x_of(largest.cpu)} y1={y_of(gib)} y2={y_of(gib)}/>
+  for gib in 0..=largest_size.memory by 8 {
+    <line x1={left} x2={x_of(largest_size.cpu)} y1={y_of(gib)} y2={y_of(gib)}/>
     <text x={left - 11} y={y_of(gib)}>"{gib}"</text>
   }
-  <text x={x_of(largest.cpu / 2)} y={bottom + 26}>"cores"</text>
-  <text transform="translate(6 {y_of(largest.memory / 2)}) rotate(-90)">"GiB"</text>
+  <text x={x_of(largest_size.cpu / 2)} y={bottom + 26}>"cores"</text>
+  <text transform="translate(6 {y_of(largest_size.memory / 2)}) rotate(-90)">"GiB"</text>
 }

@@ -2,8 +2,7 @@
 import widgets/dialog
 import ../console
 import ../rules/model { Amount, Resizing, Resources, Workload }
-import ./deploy { Slider }
-import ./fit_map
+import ./sliders { SizeSliders }
 import ./words
 
 pub view ResizeDialog(workload: Workload, on.close) {
@@ -27,8 +26,7 @@ pub view ResizeDialog(workload: Workload, on.close) {
     <form on.submit={confirm()}>
       <h2>"Resize {workload.name}"</h2>
       <p class="muted">"It now asks for {words.amounts(workload.needs())} for each copy."</p>
-      <Slider label="Cores for each copy" max={fit_map.largest.cpu} amount={edit @cpu}/>
-      <Slider label="GiB for each copy" max={fit_map.largest.memory} amount={edit @memory}/>
+      <SizeSliders cpu={edit @cpu} memory={edit @memory}/>
       <div role="status">
         if @outgrown.is_empty() {
           <p>"Copies that are running stay where they are, and don’t restart."</p>

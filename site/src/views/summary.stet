@@ -30,7 +30,7 @@ live latest: Text = match copy console.simulation.log.last() {
   _ if console.previewed == :quote =>
     "Nothing has been bought yet. Press Preview again to leave it."
   _ if console.is_previewing => "Nothing has moved yet. Pick that step again to leave the preview."
-  _ if console.story == :puzzle and puzzles.score(console.simulation) is some(moves) => "Solved in {words.moves(moves)}! Par is {puzzles.par}. There’s a new puzzle in the Scenario menu."
+  _ if console.is_puzzle and puzzles.score(console.simulation) is some(moves) => "Solved in {words.moves(moves)}! Par is {puzzles.par}. There’s a new puzzle in the Scenario menu."
   some(entry) if console.is_untouched =>
     "{console.story.hint} Latest: {activity.describe(entry.event)}"
   some(entry) => activity.describe(entry.event)

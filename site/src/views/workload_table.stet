@@ -74,7 +74,7 @@ pub view WorkloadTable() {
 
 view Actions(workload: Workload, copies: Int, on.resize) {
   <span class="scaling">
-    if not console.has_fixed_sizes {
+    if not console.is_puzzle {
       <button
         class="ghost icon small"
         aria-label="Resize {workload.name}"

@@ -1,6 +1,13 @@
-// What the page checks before a workload is deployed.
+// What the forms let her ask for.
 import ./cluster { Cluster }
 import ./fleet
+import ./model { Resources }
+
+// The most that a workload may ask for each copy. It's a little more than any machine has.
+pub const largest_size = Resources { cpu: 14, memory: 56 }
+
+// How many copies a new workload may start with. More can be added later.
+pub const max_first_copies = 9
 
 // A longer name wouldn't fit on its band.
 const max_name_size = 10

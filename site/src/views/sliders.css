@@ -1,0 +1,1 @@
+.slider-label { display: flex; justify-content: space-between }
