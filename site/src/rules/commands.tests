@@ -187,8 +187,10 @@ test "at any point in a session, a quote would come true, or each stuck copy is 
     simulation = session.simulation
     stuck = scheduler.stuck(simulation.cluster)
     offered = quotes.offer(simulation.cluster, stuck)
-    expect (offered is none)
-      == stuck.all(replica => quotes.hindrance(simulation.cluster, replica) is not none)
+
+    // With nothing covered, a copy is only said to be crowded out if a new machine could take it.
+    reasons = quotes.omissions(simulation.cluster, stuck, [], simulation.cluster)
+    expect (offered is not none) == reasons.has(:crowded_out)
     if offered is some(quote) {
       accepted += 1
       if expect_comes_true(simulation, quote) > 0 { with_savings += 1 }

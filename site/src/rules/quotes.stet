@@ -6,12 +6,19 @@ import ./plans { is_rearranged, moves_each_once }
 
 part proofs/quotes
 
-// Why no new machine can take a copy. With `siblings_or_full`, some zones have each problem.
-pub type Hindrance = too_large | all_down | siblings | all_full | siblings_or_full
-
-// Why a quote leaves a copy out. With `zones_taken`, each zone would have a sibling once the quote
-// was carried out. The last two blame its limits, on machines and on copies.
-pub type Omission = hindered(Hindrance) | zones_taken | crowded_out | past_limit
+// Why a quote leaves a copy out. If several reasons are true, the earliest here is given.
+pub type Omission =
+  | too_large
+  | all_down
+  // Each zone that's up has a sibling now, or would once the quote was carried out.
+  | siblings
+  | siblings_once_quoted
+  // Each zone that's up has no vacancy, or some have none and the rest have a sibling.
+  | all_full
+  | siblings_or_full
+  // A new machine could take the copy, but the quote is at its limit on copies, or on machines.
+  | past_limit
+  | crowded_out
 
 // The cluster with these machines added, or none if a zone wouldn't take one.
 pub fn with_machines(cluster: Cluster, orders: [Order]) -> Cluster? {
@@ -84,26 +91,6 @@ pub fn offer(cluster: Cluster, stuck: [Replica]) -> Quote? {
   quote
 }
 
-// Returns none if a new machine could take this copy by itself.
-pub fn hindrance(cluster: Cluster, replica: Replica) -> Hindrance? {
-  claim (result is none)
-    == (fits_largest(replica) and any zone: Zone {
-      may_add_to(cluster, zone) and not has_sibling(cluster, replica, zone)
-    })
-
-  claim if result is some(reason) { is_true(reason, cluster, replica) }
-
-  if not replica.needs().fits_in(MachineSize.large.capacity()) { return :too_large }
-
-  up = Zone.all.filter(zone => not cluster.failed_zones.has(zone))
-  if up.is_empty() { return :all_down }
-
-  allowed = up.filter(zone => not cluster.bars(replica, zone))
-  if allowed.is_empty() { return :siblings }
-  if allowed.any(zone => cluster.vacancies(zone) > 0) { return none }
-  if up.any(zone => cluster.vacancies(zone) > 0) { :siblings_or_full } else { :all_full }
-}
-
 // The stuck copies that a quote leaves out, by reason. `after` is its preview.
 pub fn omissions(
   cluster: Cluster,
@@ -124,46 +111,68 @@ pub fn omissions(
 }
 
 fn omission(cluster: Cluster, after: Cluster, replica: Replica, covered_ahead: Int) -> Omission {
-  claim match result {
-    :hindered(reason) => is_true(reason, cluster, replica)
-    :zones_taken => is_true(:siblings, after, replica)
-    :crowded_out => covered_ahead != 12
-    :past_limit => covered_ahead == 12
-  }
+  claim is_true(result, cluster, after, replica, covered_ahead)
 
-  // The quote's limits are only blamed if a new machine could take the copy by itself.
-  claim if result is :crowded_out | :past_limit { hindrance(cluster, replica) is none }
+  // The quote's limits are blamed exactly when a new machine could take the copy by itself, and the
+  // quote would leave it a zone.
+  claim (result is :past_limit | :crowded_out)
+    == (could_buy_room(cluster, replica) and has_zone_left(after, replica))
 
   // No limit is blamed if, with the quote carried out, the copy would have no zone to go to anyway.
-  claim if result is :crowded_out | :past_limit | :hindered(:all_full | :siblings_or_full) {
-    any zone: Zone {
-      not after.failed_zones.has(zone) and not has_sibling(after, replica, zone)
-    }
+  claim if result is :all_full | :siblings_or_full | :past_limit | :crowded_out {
+    has_zone_left(after, replica)
   }
 
-  has_no_zone = Zone.all.all(zone => after.failed_zones.has(zone) or after.bars(replica, zone))
-  match hindrance(cluster, replica) {
-    some(reason) if reason is :too_large | :all_down | :siblings => :hindered(reason)
-    _ if has_no_zone => :zones_taken
-    some(reason) => :hindered(reason)
-    none if covered_ahead == max_covered => :past_limit
-    none => :crowded_out
-  }
+  if not replica.needs().fits_in(MachineSize.large.capacity()) { return :too_large }
+
+  up = Zone.all.filter(zone => not cluster.failed_zones.has(zone))
+  if up.is_empty() { return :all_down }
+
+  allowed = allowed_zones(cluster, replica)
+  if allowed.is_empty() { return :siblings }
+  if allowed_zones(after, replica).is_empty() { return :siblings_once_quoted }
+  if not up.any(zone => cluster.vacancies(zone) > 0) { return :all_full }
+  if not allowed.any(zone => cluster.vacancies(zone) > 0) { return :siblings_or_full }
+  if covered_ahead == max_covered { :past_limit } else { :crowded_out }
 }
 
-spec fn is_true(reason: Hindrance, cluster: Cluster, replica: Replica) -> Bool {
+fn allowed_zones(cluster: Cluster, replica: Replica) -> List<Zone> {
+  Zone.all.filter(zone => not cluster.failed_zones.has(zone) and not cluster.bars(replica, zone))
+}
+
+spec fn is_true(
+  reason: Omission,
+  cluster: Cluster,
+  after: Cluster,
+  replica: Replica,
+  covered_ahead: Int,
+) -> Bool {
   match reason {
     :too_large => not fits_largest(replica)
     :all_down => every zone: Zone { cluster.failed_zones.has(zone) }
-    :siblings => every zone: Zone {
-      cluster.failed_zones.has(zone) or has_sibling(cluster, replica, zone)
-    }
+    :siblings => not has_zone_left(cluster, replica)
+    :siblings_once_quoted => not has_zone_left(after, replica)
     :all_full => every zone: Zone {
       cluster.failed_zones.has(zone) or size_of(cluster, zone) >= 6
     }
     :siblings_or_full => every zone: Zone {
       not may_add_to(cluster, zone) or has_sibling(cluster, replica, zone)
     }
+    :past_limit => covered_ahead == 12
+    :crowded_out => covered_ahead != 12
+  }
+}
+
+// Whether a machine that she may add would take this copy by itself.
+spec fn could_buy_room(cluster: Cluster, replica: Replica) -> Bool {
+  fits_largest(replica) and any zone: Zone {
+    may_add_to(cluster, zone) and not has_sibling(cluster, replica, zone)
+  }
+}
+
+spec fn has_zone_left(cluster: Cluster, replica: Replica) -> Bool {
+  any zone: Zone {
+    not cluster.failed_zones.has(zone) and not has_sibling(cluster, replica, zone)
   }
 }
 

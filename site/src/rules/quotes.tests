@@ -17,22 +17,27 @@ test "a quote has no preview unless she may add its machines, and each copy goes
   }
 }
 
-test "each hindrance is told from the others" {
+// Why a quote that covers nothing would leave this copy out.
+fn reason_for(cluster: Cluster, replica: Replica) -> Omission {
+  omission(cluster, cluster, replica, 0)
+}
+
+test "each reason that no new machine can help is told from the others" {
   var cluster = cluster_in([:a, :a, :a, :a, :a, :a, :b, :c])
   put(edit cluster, "db-1", 1, 1, host: 6, stays_apart: true)
   put(edit cluster, "db-2", 1, 1, stays_apart: true)
   put(edit cluster, "huge", 12, 49)
   waiting = copy cluster.replicas["db-2"]
-  expect hindrance(cluster, cluster.replicas["huge"]) == :too_large
-  expect hindrance(cluster, waiting) is none
+  expect reason_for(cluster, cluster.replicas["huge"]) == :too_large
+  expect reason_for(cluster, waiting) == :crowded_out
   cluster.fail_zone(:c)
-  expect hindrance(cluster, waiting) == :siblings_or_full
+  expect reason_for(cluster, waiting) == :siblings_or_full
   cluster.fail_zone(:a)
-  expect hindrance(cluster, waiting) == :siblings
+  expect reason_for(cluster, waiting) == :siblings
   cluster.fail_zone(:b)
-  expect hindrance(cluster, waiting) == :all_down
+  expect reason_for(cluster, waiting) == :all_down
   cluster.restore_zone(:a)
-  expect hindrance(cluster, waiting) == :all_full
+  expect reason_for(cluster, waiting) == :all_full
 }
 
 test "a quote only blames its limits on machines if it has reached one that keeps the copy out" {

@@ -4,7 +4,7 @@ import ../rules/cluster { Cluster, max_zone_size }
 import ../rules/model { Move, Quote }
 import ../rules/offers { Offer }
 import ../rules/packing { max_covered, max_machines }
-import ../rules/quotes { Hindrance, Omission }
+import ../rules/quotes { Omission }
 import ./evictions { Evictions }
 import ./words
 
@@ -69,20 +69,15 @@ view LeftOut(covered: [Move], after: Cluster) {
 }
 
 fn describe(omission: Omission, names: Str) -> Text {
+  no_help = "No new machine can help {names}, since"
   match omission {
-    :hindered(hindrance) => "No new machine can help {names}, since {because(hindrance)}."
-    :zones_taken => "No new machine can help {names}, since each zone that’s up would have a sibling once this quote is carried out."
-    :crowded_out => "{names} can’t be covered too. A quote has at most {max_machines} machines, and a zone {max_zone_size}."
+    :too_large => "{no_help} even a Large one is too small."
+    :all_down => "{no_help} every zone is down."
+    :siblings => "{no_help} each zone that’s up has a sibling."
+    :siblings_once_quoted => "{no_help} each zone that’s up would have a sibling once this quote is carried out."
+    :all_full => "{no_help} each zone that’s up has {max_zone_size} machines."
+    :siblings_or_full => "{no_help} each zone that’s up has a sibling or {max_zone_size} machines."
     :past_limit => "A quote stops at {max_covered} copies, which leaves {names}."
-  }
-}
-
-fn because(hindrance: Hindrance) -> Text {
-  match hindrance {
-    :too_large => "even a Large one is too small"
-    :all_down => "every zone is down"
-    :siblings => "each zone that’s up has a sibling"
-    :all_full => "each zone that’s up has {max_zone_size} machines"
-    :siblings_or_full => "each zone that’s up has a sibling or {max_zone_size} machines"
+    :crowded_out => "{names} can’t be covered too. A quote has at most {max_machines} machines, and a zone {max_zone_size}."
   }
 }
