@@ -80,6 +80,7 @@ view Page() {
     class="page"
     on.mount={carrying.guard_clicks()}
     on.keydown={press(event)}
+    on.pointerdown={carrying.begin(event)}
     on.touchmove={if carrying.drag.is_lifted { event.prevent_default() }}
   >
     <Toolbar on.deploy={@is_deploying = true}/>

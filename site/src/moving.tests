@@ -26,6 +26,15 @@ test "a dragged copy moves if it fits, and otherwise the machine says why not" {
   expect copies_on(tab, "C4") == ["checkout-3", "ledger-3", "api-1", "cache-4", "crawler-3"]
 }
 
+test "a waiting copy can be dragged from the queue" {
+  tab = open_page()
+  tab.resize(1440, 900)
+  tab.click("Pause")
+  tab.click("Add a copy of crawler")
+  tab.drag("Explain crawler-4", machine("A2"))
+  expect events(tab).last() == "You put crawler-4 on A2."
+}
+
 test "a drag holds the clock, and Escape drops it and lets the clock run" {
   tab = open_page()
   tab.resize(1440, 900)

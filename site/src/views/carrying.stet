@@ -1,22 +1,18 @@
-// Dragging a copy to another machine, and telling that from a tap.
+// Dragging a copy to another machine. Any element that has a copy's name as its `data-copy` can be
+// dragged.
 import browser
 import page { Rect }
 import extra/sortable/dragging { Point }
 import widgets/toasts
 import ../console
 import ../rules/refusals
+import ./click_guard
 import ./colors { Swatch }
+import ./presses { Press }
 import ./verdict
 
-// A press that ends within this many pixels of its start isn't a drag, since a finger wobbles.
-const wobble = 16.0
-
-// Where in the window the press began. It's none once she has turned the wheel to carry the copy.
-var start: Point? = none
-
-// What the click that ends the latest press is allowed to reach.
-type Reach = anything | only_copy(name: Text) | nothing
-var reach = Reach.anything
+// The latest press on a copy.
+var press: Press? = none
 
 pub live drag = dragging.drag<Text>(
   on.lift: lift(value),
@@ -40,53 +36,39 @@ task follow_wheel {
   run while @drag.is_lifted
 
   await Window.wait_for(["wheel"])
-  @start = none
+  if edit @press is some(press) { press.has_turned_wheel = true }
 }
 
-// The page can shift under a finger, when a copy is lifted or the clock steps, and the browser then
-// clicks whatever is there. So a press on a copy may only click that copy, and not once it's
-// lifted.
+// A new press may click anything, unless it's a second finger, or `begin` finds that it's on a
+// copy.
 pub fn guard_clicks() {
-  window.on_pointerdown(_ => if not @drag.is_pressed { @reach = :anything }, capture: true)
-  window.on_click(click => screen(click), capture: true)
+  window.on_pointerdown(
+    _ => if not @drag.is_pressed { click_guard.allow(:anything) },
+    capture: true,
+  )
+  click_guard.start()
 }
 
-fn screen(click: browser.PointerEvent) {
-  // A click that comes from the keyboard has no press.
-  if click.detail == 0 { return }
-
-  is_allowed = match replace(edit @reach, :anything) {
-    :anything => true
-    :only_copy(name) => click.target_element?.closest("[data-copy='{name}']") is not none
-    :nothing => false
-  }
-
-  if not is_allowed {
-    click.prevent_default()
-    click.stop_immediate_propagation()
-  }
-}
-
-// The element that calls this has to have the copy's name as its `data-copy`.
-pub fn begin(name: Str, event: PointerEvent) {
+// The page calls this for every press. One on a copy may only click that copy, and not once it's
+// lifted.
+pub fn begin(event: PointerEvent) {
+  name = click_guard.copy_under(browser.event_of(event.handle) else return) else return
   if not @drag.begin(name, event.handle) { return }
-  @start = Point { x: event.client_x, y: event.client_y }
-  @reach = :only_copy(name)
+  @press = Press { start: Point { x: event.client_x, y: event.client_y } }
+  click_guard.allow(:only_copy(name))
 }
 
-fn is_where_it_began() -> Bool {
-  @start is some(start) and (@drag.pointer.x - start.x).hypot(@drag.pointer.y - start.y) <= wobble
-}
+fn is_tap() -> Bool { @press is some(press) and press.is_tap(@drag.pointer) }
 
 fn lift(name: Str) {
-  @reach = :nothing
+  click_guard.allow(:nothing)
   console.select(name)
   console.hold_clock(true)
 }
 
 fn aim() {
   @target = none
-  if is_where_it_began() { return }
+  if is_tap() { return }
 
   (x, y) = (@drag.pointer.x, @drag.pointer.y)
   @target = console.cluster.owned_hosts().first_where(
@@ -96,13 +78,13 @@ fn aim() {
   )
 }
 
-pub fn machine_box(host: Int) -> Rect? { page.rect("[data-machine={console.name_of(host)}]") }
+fn machine_box(host: Int) -> Rect? { page.rect("[data-machine={console.name_of(host)}]") }
 
 fn put_down() {
   aim()
 
   // That was only a slow tap, so the copy stays picked.
-  if is_where_it_began() { return console.hold_clock(false) }
+  if is_tap() { return console.hold_clock(false) }
 
   if @target is some(host) { offer_to(host) }
   let_go()

@@ -5,7 +5,6 @@ import ../rules/diagnosis
 import ../rules/model { Replica, Resources }
 import ../rules/scheduler
 import ../rules/simulation { Series }
-import ./carrying
 import ./colors { Swatch }
 import ./leaks { LeakButton }
 import ./plan { Plan }
@@ -39,7 +38,6 @@ view Queue() {
           aria-label="Explain {replica.name}"
           aria-pressed={console.subject?.name == replica.name}
           data-copy={replica.name}
-          on.pointerdown={carrying.begin(replica.name, event)}
           on.click={console.select(replica.name)}
         >
           <Swatch workload={replica.workload}/>{replica.name}

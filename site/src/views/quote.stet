@@ -74,7 +74,8 @@ fn describe(omission: Omission, names: Str) -> Text {
     :too_large => "{no_help} even a Large one is too small."
     :all_down => "{no_help} every zone is down."
     :siblings => "{no_help} each zone that’s up has a sibling."
-    :siblings_once_quoted => "{no_help} each zone that’s up would have a sibling once this quote is carried out."
+    :siblings_once_quoted =>
+      "{no_help} each zone that’s up would have a sibling once this quote is carried out."
     :all_full => "{no_help} each zone that’s up has {max_zone_size} machines."
     :siblings_or_full => "{no_help} each zone that’s up has a sibling or {max_zone_size} machines."
     :past_limit => "A quote stops at {max_covered} copies, which leaves {names}."

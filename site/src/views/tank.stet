@@ -2,7 +2,6 @@
 import ../console
 import ../rules/model { Move, Replica, Resources }
 import ./bands { Band, Layer }
-import ./carrying
 import ./colors
 import ./flights
 import ./words
@@ -108,7 +107,6 @@ view CopyBand(layer: Layer, host: Int) {
     class.sibling={console.subject is some(subject) and subject.is_sibling_of(layer.replica)}
     on.animationend={@has_landed = true}
     data-copy={@name}
-    on.pointerdown={carrying.begin(@name, event)}
     on.click={toggle()}
     on.keydown.enter={toggle()}
     on.keydown.space.prevent={toggle()}
