@@ -1,10 +1,32 @@
 import test_tabs { css, wait }
 import ./acting { open_page }
-import ./reading { copies_on, events, explanation, headline, on_machine, plan_steps, verdict_of }
+import ./reading {
+  copies_on, cost, events, explanation, facts, headline, on_machine, plan_steps, quote, verdict_of,
+}
 
 with test_tabs
 
 fn step(number: Int) -> Text { css(".plan li:nth-child({number}) button") }
+
+test "the README's example runs as shown" {
+  tab = open_page()
+  expect headline(tab) == "33% of the cluster is idle, yet analytics-1 has nowhere to go."
+  expect facts(tab)[..2] == ["6 cores", "30 GiB"]
+  expect explanation(tab).starts_with("The cluster has 44 cores and 176 GiB free, but in pieces.")
+  expect verdict_of(tab, "A1")[0] == "18 GiB short" and verdict_of(tab, "B3")[0] == "3 cores short"
+
+  expect plan_steps(tab)[..2] == ["Move cache-1 from A1 to A3", "Move checkout-1 from A1 to A2"]
+  tab.click(step(1))
+  tab.click("Make these moves")
+  wait(5s)
+  expect copies_on(tab, "A1") == ["ledger-1", "analytics-1"] and cost(tab) == "$3,960"
+
+  tab.click("Undo")
+  expect quote(tab)[..2] == ["1 new machine, at $280 more a month", "A5: Memory, in Zone A"]
+  tab.click("Accept the quote")
+  wait(5s)
+  expect events(tab)[1..] == ["analytics-1 started on A5."] and cost(tab) == "$4,240"
+}
 
 test "the moves that are proposed are the moves that are made" {
   tab = open_page()
